@@ -1,0 +1,40 @@
+// Reads the district's files. A mistake in one stops the server from starting, since a guess could
+// cost a pupil their place.
+import csv
+import io
+import server/config
+import ./district { District, School }
+
+const bad_input_code = 2
+
+pub fn read_district(schools_file: Path) -> District {
+  var district = District.new()
+  add_schools(edit district, io.read_text(schools_file)) catch e {
+    fail config.exit_error(bad_input_code, "can't load {schools_file}: {e}")
+  }
+
+  district
+}
+
+fn add_schools(edit district: District, text: Str) {
+  for school in csv.decode<School>(text, ',', csv.RecordOptions { trim_cells: true }) {
+    district.add_school(school)
+  }
+}
+
+// Every school needs a token, or no round could ever close.
+pub fn read_tokens(file: Path, district: District) -> config.Tokens {
+  tokens = config.tokens_from_file(file)
+  names = Set.of(tokens.names())
+  if district.schools.first_where(school => not names.has(school.id)) is some(school) {
+    fail config.exit_error(bad_input_code, "{file} has no token for the school {school.id}")
+  }
+
+  for name in names {
+    if district.find_school(name) is none {
+      fail config.exit_error(bad_input_code, "{file} has a token for a school that isn't listed")
+    }
+  }
+
+  tokens
+}

@@ -1,0 +1,32 @@
+// Runs a district's school admissions in rounds of deferred acceptance. README.md has the protocol.
+import cli
+import net
+import system
+import tasks
+import server/listener
+import ./district_files
+import ./talk
+
+// Runs school admissions in rounds of deferred acceptance.
+data Options is cli.Cli {
+  listen: net.Address,  // where schools connect
+  schools: cli.File,    // a CSV file with the columns school and capacity
+  tokens: cli.File,     // a file with a line "SCHOOL 0 TOKEN" for each school
+}
+
+// The exit code is 2 for a bad option or input file, and 1 for any other failure.
+fn main() {
+  system.private_file_modes()  // so that this machine's other users can't read what it saves
+  options = cli.read<Options>("admissions")
+  district = district_files.read_district(options.schools.path())
+  tokens = district_files.read_tokens(options.tokens.path(), district)
+  has_listened = listener.serve(
+    options.listen.host,
+    options.listen.port,
+    talk.options,
+    port => Console.line("listening on {options.listen.line_with_port(port)}"),
+    connection => talk.handle_connection(edit connection, district, tokens),
+    talk.send_goodbye,
+  )
+  if not has_listened { tasks.quit(1) }
+}

@@ -1,0 +1,50 @@
+// Handles one school's connection.
+import net
+import server/auth_throttle
+import server/config
+import server/listener
+import ./district { District, SchoolIndex }
+
+const max_line_size = 4_096
+
+pub const options: listener.Options = listener.Options {
+  idle_timeout: 10s,  // This is the time to say HELLO.
+  request_read_timeout: 30s,
+  shutdown_timeout: 4s,
+  files_per_connection: 0,
+}
+
+pub fn handle_connection(
+  edit connection: listener.Connection,
+  district: District,
+  tokens: config.Tokens,
+) {
+  school = sign_in(edit connection, district, tokens) else return connection.send("BYE denied\n")
+  connection.send("WELCOME {district.schools[school].id}\n")
+}
+
+// Reads the first line, which has to be a HELLO with a school's id and that school's token.
+fn sign_in(
+  edit connection: listener.Connection,
+  district: District,
+  tokens: config.Tokens,
+) -> SchoolIndex? {
+  connection.mark_idle()
+  line = connection.read_line(max_line_size)
+  ["HELLO", id, token] = (try line.utf8()).words().list() else return none
+  :valid(owner) = auth_throttle.verify_token_text(connection.socket, token, tokens) else return none
+  if owner == id { district.find_school(id) } else { none }
+}
+
+// The listener calls this whenever a connection ends, unless handle_connection returned normally.
+pub fn send_goodbye(socket: net.Conn, reason: listener.EndReason) {
+  word = match reason {
+    :full => "full"
+    :idle => "timeout"
+    :too_long => "too_long"
+    :draining => "shutdown"
+    :stopped(_) | :closed | :aborted => return
+  }
+
+  _ = Net.write(socket, "BYE {word}\n")
+}
