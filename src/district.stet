@@ -1,4 +1,4 @@
-// The district's schools, as its files give them.
+// The district's schools and pupils, as its files give them.
 import csv
 
 const max_id_size = 64
@@ -14,24 +14,46 @@ fn is_id(text: Str) -> Bool {
     and text.bytes.all(c => c.is_letter() or c.is_digit() or c is '.' | '-' | '_')
 }
 
-// A position in the district's list of schools.
+// Positions in the district's lists of schools and pupils.
 pub type SchoolIndex = Size
+pub type PupilIndex = Size
 
 pub data School { id: Id, capacity: Size }
 School is csv.Csv { id as "school" }
 
+// A ranking begins with the pupil's favorite school, and may leave schools out.
+pub data Pupil { id: Id, ranking: List<SchoolIndex> }
+
 pub type District {
   pub readonly schools: List<School> = [],
+  pub readonly pupils: List<Pupil> = [],
   school_ids: Map<Text, SchoolIndex> = Map(),
+  pupil_ids: Map<Text, PupilIndex> = Map(),
 }
   claim every id, at in @school_ids { at < @schools.size and @schools[at].id == id }
+  claim every id, at in @pupil_ids { at < @pupils.size and @pupils[at].id == id }
 
-pub type Mistake = repeated_school(Text)
+  // Nobody is listed twice, which would let them hold a place for each listing.
+  claim every at, pupil in @pupils { @pupil_ids.get(pupil.id) == at }
+
+  // A ranking names only the district's schools.
+  claim every pupil in @pupils {
+    every school in pupil.ranking { school < @schools.size }
+  }
+
+pub type Mistake =
+  | repeated_school(Text)
+  | repeated_pupil(Text)
+  | unknown_choice(pupil: Text, school: Text)
+  | repeated_choice(pupil: Text, school: Text)
 
 pub Mistake is Shown {
   fn text(self) -> LogLine {
     match self {
       :repeated_school(id) => "the school {id} is listed twice"
+      :repeated_pupil(id) => "the pupil {id} is listed twice"
+      :unknown_choice(pupil, school) => "{pupil} ranks {school}, which isn't a school"
+      :repeated_choice(pupil, school) => "{pupil} ranks {school} twice"
     }
   }
 }
@@ -40,8 +62,25 @@ pub fn District.new() -> District { District {} }
 
 pub fn District.find_school(self, id: Str) -> SchoolIndex? { @school_ids.get(id) }
 
+pub fn District.find_pupil(self, id: Str) -> PupilIndex? { @pupil_ids.get(id) }
+
 pub fn District.add_school(edit self, take school: School) {
   if @school_ids.has(school.id) { fail Mistake.repeated_school(school.id) }
   @school_ids[school.id] = @schools.size
   @schools.push(school)
+}
+
+// `choices` has the ids of schools that were added earlier, with the favorite first.
+pub fn District.add_pupil(edit self, take id: Id, choices: [Str]) {
+  if @pupil_ids.has(id) { fail Mistake.repeated_pupil(id) }
+
+  var ranking = List<SchoolIndex>()
+  for choice in choices {
+    school = @find_school(choice) else fail Mistake.unknown_choice(id, choice)
+    if ranking.has(school) { fail Mistake.repeated_choice(id, choice) }
+    ranking.push(school)
+  }
+
+  @pupil_ids[id] = @pupils.size
+  @pupils.push(Pupil { id, ranking })
 }

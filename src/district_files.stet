@@ -3,14 +3,22 @@
 import csv
 import io
 import server/config
-import ./district { District, School }
+import ./district { District, Id, School }
 
 const bad_input_code = 2
 
-pub fn read_district(schools_file: Path) -> District {
+// The ranking is the ids of schools, with spaces between them.
+data PupilRow { pupil: Id, ranking: Text }
+PupilRow is csv.Csv
+
+pub fn read_district(schools_file: Path, pupils_file: Path) -> District {
   var district = District.new()
   add_schools(edit district, io.read_text(schools_file)) catch e {
     fail config.exit_error(bad_input_code, "can't load {schools_file}: {e}")
+  }
+
+  add_pupils(edit district, io.read_text(pupils_file)) catch e {
+    fail config.exit_error(bad_input_code, "can't load {pupils_file}: {e}")
   }
 
   district
@@ -19,6 +27,12 @@ pub fn read_district(schools_file: Path) -> District {
 fn add_schools(edit district: District, text: Str) {
   for school in csv.decode<School>(text, ',', csv.RecordOptions { trim_cells: true }) {
     district.add_school(school)
+  }
+}
+
+fn add_pupils(edit district: District, text: Str) {
+  for row in csv.decode<PupilRow>(text, ',', csv.RecordOptions { trim_cells: true }) {
+    district.add_pupil(row.pupil, row.ranking.words().list())
   }
 }
 

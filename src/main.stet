@@ -11,6 +11,7 @@ import ./talk
 data Options is cli.Cli {
   listen: net.Address,  // where schools connect
   schools: cli.File,    // a CSV file with the columns school and capacity
+  pupils: cli.File,     // a CSV file with the columns pupil and ranking
   tokens: cli.File,     // a file with a line "SCHOOL 0 TOKEN" for each school
 }
 
@@ -18,7 +19,7 @@ data Options is cli.Cli {
 fn main() {
   system.private_file_modes()  // so that this machine's other users can't read what it saves
   options = cli.read<Options>("admissions")
-  district = district_files.read_district(options.schools.path())
+  district = district_files.read_district(options.schools.path(), options.pupils.path())
   tokens = district_files.read_tokens(options.tokens.path(), district)
   has_listened = listener.serve(
     options.listen.host,

@@ -3,8 +3,11 @@ import server/scenarios { run_command, wait, write_bytes, write_file }
 
 with scenarios
 
-const arguments = "--listen 127.0.0.1:8090 --schools schools.csv --tokens tokens.txt"
+const arguments =
+  "--listen 127.0.0.1:8090 --schools schools.csv --pupils pupils.csv --tokens tokens.txt"
+
 const schools = "school,capacity\nnorth,1\nsouth,2\n"
+const pupils = "pupil,ranking\nann,north south\nbo,north south\ncy,south north\ndi,south\ned,\n"
 const tokens = "north 0 north-secret-0123456789\nsouth 0 south-secret-0123456789\n"
 
 fn with_district(autostart: Bool = true, scene: fn()) {
@@ -12,7 +15,7 @@ fn with_district(autostart: Bool = true, scene: fn()) {
     main,
     autostart,
     settings: arguments.words().list(),
-    files: [("schools.csv", schools), ("tokens.txt", tokens)],
+    files: [("schools.csv", schools), ("pupils.csv", pupils), ("tokens.txt", tokens)],
     scene,
   )
 }
@@ -66,8 +69,15 @@ test "a mistake in a file is named, and stops the server from starting" {
       ("schools.csv", "school,capacity\nnorth,1\nnorth,2\n", "is listed twice"),
       ("schools.csv", "school,capacity\nnorth,-1\nsouth,2\n", "capacity"),
       ("schools.csv", "school,capacity\nnorth side,1\n", "letters, digits"),
-      ("schools.csv", "school,capacity\nnorth,1\n", "a school that isn't listed"),
       ("schools.csv", "school,capacity\nnorth,1\nsouth,2\neast,3\n", "no token for the school"),
+      ("tokens.txt", "{tokens}east 0 east-secret-0123456789\n", "a school that isn't listed"),
+      ("pupils.csv", "pupil,ranking\nann,north\nann,south\n", "is listed twice"),
+      ("pupils.csv", "pupil,ranking\nann,north east\n", "isn't a school"),
+      ("pupils.csv", "pupil,ranking\nann,north south north\n", "twice"),
+      ("pupils.csv", "pupil,ranking\nann,north,south\n", "line 2"),
+      ("pupils.csv", "pupil,ranking\n=ann,north\n", "letters, digits"),
+      ("pupils.csv", "pupil,choices\nann,north\n", "ranking"),
+      ("pupils.csv", "", "pupils.csv"),
     )
     write_file(file, contents)
     outcome = run_command(arguments)
