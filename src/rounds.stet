@@ -1,0 +1,173 @@
+// The rules of deferred acceptance. A Round never changes: the only way to a later one is `close`,
+// which takes the rejections of every school at once.
+import ./district { District, PupilIndex, SchoolIndex }
+
+// How far a pupil has got down their ranking.
+pub data Standing {
+  rank: Size,            // how many schools have rejected them
+  school: SchoolIndex?,  // the one they're before, or none if they have no choice left
+  is_held: Bool,         // whether that school kept them in the last round
+}
+
+// The applicants that one school rejects in one round.
+pub type Rejections = Set<PupilIndex>
+
+pub type Round {
+  pub readonly district: Frozen<District>,
+  pub readonly number: Int,
+  pub readonly standings: List<Standing>,           // for each pupil
+  pub readonly applicants: List<List<PupilIndex>>,  // for each school, both new and held
+}
+  claim @standings.size == @district.pupils.size and @applicants.size == @district.schools.size
+
+  // A pupil is before the first school in their ranking that hasn't rejected them.
+  claim every pupil, standing in @standings {
+    standing.school == @district.pupils[pupil].ranking.get(standing.rank)
+  }
+
+  claim lists_each_pupil(@applicants, @standings)
+
+  // No school holds more pupils than it has seats.
+  claim every school, pupils in @applicants {
+    pupils.count(pupil => is_held(@standings, pupil)) <= @district.schools[school].capacity
+  }
+
+// Each school's list has exactly the pupils who are before it, once each.
+spec fn lists_each_pupil(applicants: [List<PupilIndex>], standings: [Standing]) -> Bool {
+  (every school, pupils in applicants {
+    pupils.all_distinct(pupil => pupil)
+      and every pupil in pupils { pupil < standings.size and standings[pupil].school == school }
+  })
+    and every pupil, standing in standings {
+      if standing.school is some(school) {
+        school < applicants.size and applicants[school].has(pupil)
+      }
+    }
+}
+
+spec fn is_held(standings: [Standing], pupil: Int) -> Bool {
+  0 <= pupil < standings.size and standings[pupil].is_held
+}
+
+// No pupil is ever on two schools' lists, so nobody can be offered two places.
+pub proof fn nobody_is_before_two_schools(
+  round: Round,
+  pupil: PupilIndex,
+  a: SchoolIndex,
+  b: SchoolIndex,
+) {
+  require a < round.applicants.size, b < round.applicants.size
+  claim if round.applicants[a].has(pupil) and round.applicants[b].has(pupil) { a == b }
+}
+
+pub fn Round.first(take district: Frozen<District>) -> Round {
+  // Everyone begins at their favorite school.
+  claim result.number == 1 and identical(result.district, district)
+  claim every standing in result.standings { standing.rank == 0 and not standing.is_held }
+
+  standings =
+    district.pupils.map(pupil => Standing { rank: 0, school: pupil.ranking.get(0), is_held: false })
+  applicants = group_by_school(standings, district.schools.size)
+  Round { district, number: 1, standings, applicants }
+}
+
+fn group_by_school(standings: [Standing], school_count: Size) -> List<List<PupilIndex>> {
+  proved require every standing in standings {
+    if standing.school is some(school) { school < school_count }
+  }
+
+  claim result.size == school_count and lists_each_pupil(result, standings)
+
+  var applicants = List.filled(school_count, List<PupilIndex>())
+  for pupil, standing in standings {
+    invariant applicants.size == school_count and lists_each_pupil(applicants, standings[..pupil])
+
+    if standing.school is some(school) { applicants[school].push(pupil) }
+  }
+
+  applicants
+}
+
+// In a final round there's nothing to answer, and each school's list is the pupils that it admits.
+pub fn Round.is_final(self) -> Bool {
+  // Places are final exactly when each pupil is held, or has been rejected by all of their choices.
+  claim result == every pupil, standing in @standings {
+    standing.is_held or standing.rank >= @district.pupils[pupil].ranking.size
+  }
+
+  @standings.all(standing => standing.is_held or standing.school is none)
+}
+
+// Whether a school has seats for all the applicants that it doesn't reject.
+pub fn Round.has_room(self, school: SchoolIndex, rejected: Rejections) -> Bool {
+  @applicants[school].count(pupil => not rejected.has(pupil)) <= @district.schools[school].capacity
+}
+
+// Returns the next round. `answers` has each school's confirmed rejections.
+pub fn Round.close(self, answers: [Rejections]) -> Round {
+  require answers.size == @applicants.size
+  require every school, rejected in answers { @has_room(school, rejected) }
+  claim result.number == @number + 1 and identical(result.district, @district)
+
+  // A rejected pupil applies to their very next choice, and any other is held where they are.
+  claim every pupil, before in @standings {
+    after = result.standings[pupil]
+    match before.school {
+      none => after == before
+      some(school) if answers[school].has(pupil) =>
+        after.rank == before.rank + 1 and not after.is_held
+      some(school) => after.rank == before.rank and after.school == school and after.is_held
+    }
+  }
+
+  // Nobody is moved past a school that didn't reject them.
+  claim every pupil, before in @standings {
+    every rank, school in @district.pupils[pupil].ranking {
+      if before.rank <= rank < result.standings[pupil].rank { answers[school].has(pupil) }
+    }
+  }
+
+  standings = List.filled_by(@standings.size, pupil => @standing_after(pupil, answers))
+  applicants = group_by_school(standings, @applicants.size)
+  prove every school, pupils in applicants {
+    pupils.count(pupil => is_held(standings, pupil))
+      <= @applicants[school].count(pupil => not answers[school].has(pupil))
+  } by {
+    held_were_kept(pupils, standings, @applicants[school], answers[school])
+  }
+
+  Round { district: @district, number: @number + 1, standings, applicants }
+}
+
+fn Round.standing_after(self, pupil: PupilIndex, answers: [Rejections]) -> Standing {
+  standing = @standings[pupil]
+  school = standing.school else return standing
+  if not answers[school].has(pupil) { return Standing { ..standing, is_held: true } }
+
+  rank = standing.rank + 1
+  Standing { rank, school: @district.pupils[pupil].ranking.get(rank), is_held: false }
+}
+
+// A school that holds only pupils whom it kept holds no more than it kept.
+proof fn held_were_kept(
+  pupils: [PupilIndex],
+  standings: [Standing],
+  applicants: [PupilIndex],
+  rejected: Rejections,
+) {
+  require pupils.all_distinct(pupil => pupil)
+  require every pupil in pupils {
+    if is_held(standings, pupil) { applicants.has(pupil) and not rejected.has(pupil) }
+  }
+
+  claim pupils.count(pupil => is_held(standings, pupil))
+    <= applicants.count(pupil => not rejected.has(pupil))
+
+  filter_is(pupils, pupil => is_held(standings, pupil))
+  filter_is(applicants, pupil => not rejected.has(pupil))
+  pigeonhole(
+    pupils.filter(pupil => is_held(standings, pupil)),
+    pupil => pupil,
+    applicants.filter(pupil => not rejected.has(pupil)),
+  )
+}
