@@ -1,0 +1,72 @@
+// A school's answer, while it's still arriving. A Draft belongs to one connection and changes
+// nothing else, so dropping it undoes the answer entirely.
+import ./district { PupilIndex, SchoolIndex }
+import ./rounds { Rejections, Round }
+
+pub type Draft {
+  pub readonly round: Frozen<Round>,
+  pub readonly school: SchoolIndex,
+  pub readonly kept: Set<PupilIndex> = Set(),
+}
+  claim @school < @round.applicants.size
+
+  // An answer never exceeds the school's capacity, or names someone who didn't apply.
+  claim @kept.size <= @round.district.schools[@school].capacity
+  claim every pupil in @kept { @round.applicants[@school].has(pupil) }
+
+// Why an answer is refused. The school gets "REFUSED" and the case's name.
+pub type Refusal =
+  | not_applicant  // It names someone who isn't before this school, or who doesn't exist.
+  | repeated       // It names a pupil twice.
+  | over_capacity  // It keeps more pupils than the school has seats.
+  | wrong_count    // Its confirmation doesn't have the number of pupils that it kept.
+
+pub fn Draft.new(take round: Frozen<Round>, school: SchoolIndex) -> Draft {
+  require school < round.applicants.size
+  claim identical(result.round, round) and result.school == school and result.kept.is_empty()
+
+  Draft { round, school }
+}
+
+pub fn Draft.keep(edit self, pupil: PupilIndex) fails Refusal {
+  // A school can keep any applicant once, as long as it has a seat left.
+  claim succeeds
+    == (@round.applicants[@school].has(pupil)
+      and not (old @kept).has(pupil)
+      and (old @kept).size < @round.district.schools[@school].capacity)
+  claim every other: PupilIndex {
+    @kept.has(other) == ((old @kept).has(other) or (succeeds and other == pupil))
+  }
+
+  claim identical(@round, old @round) and @school == old @school
+
+  if @round.standings.get(pupil)?.school != @school { fail Refusal.not_applicant }
+  if @kept.has(pupil) { fail Refusal.repeated }
+  if @kept.size >= @round.district.schools[@school].capacity { fail Refusal.over_capacity }
+  @kept.add(pupil)
+}
+
+// Returns whom the finished answer rejects. The school says how many it meant to keep, so that a
+// message it forgot to send doesn't reject anyone.
+pub fn Draft.finish(self, kept_count: Int) -> Rejections fails Refusal {
+  claim succeeds == (kept_count == @kept.size)
+
+  // The school rejects exactly the applicants that it didn't keep, and has seats for the rest.
+  claim if succeeds {
+    every pupil: PupilIndex {
+      result.has(pupil) == (@round.applicants[@school].has(pupil) and not @kept.has(pupil))
+    }
+  }
+
+  claim if succeeds { @round.has_room(@school, result) }
+
+  if kept_count != @kept.size { fail Refusal.wrong_count }
+  applicants = @round.applicants[@school]
+  rejected = Set.of(applicants.filter(pupil => not @kept.has(pupil)))
+  proof pigeonhole(
+    applicants.filter(pupil => not rejected.has(pupil)),
+    pupil => pupil,
+    @kept.keys(),
+  )
+  rejected
+}
