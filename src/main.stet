@@ -4,6 +4,7 @@ import net
 import system
 import tasks
 import server/listener
+import ./coordinator
 import ./district_files
 import ./talk
 
@@ -19,15 +20,17 @@ data Options is cli.Cli {
 fn main() {
   system.private_file_modes()  // so that this machine's other users can't read what it saves
   options = cli.read<Options>("admissions")
-  district = district_files.read_district(options.schools.path(), options.pupils.path())
+  district = Frozen.of(district_files.read_district(options.schools.path(), options.pupils.path()))
   tokens = district_files.read_tokens(options.tokens.path(), district)
-  has_listened = listener.serve(
-    options.listen.host,
-    options.listen.port,
-    talk.options,
-    port => Console.line("listening on {options.listen.line_with_port(port)}"),
-    connection => talk.handle_connection(edit connection, district, tokens),
-    talk.send_goodbye,
-  )
-  if not has_listened { tasks.quit(1) }
+  with coordinator.Current = coordinator.start(district) {
+    has_listened = listener.serve(
+      options.listen.host,
+      options.listen.port,
+      talk.options,
+      port => Console.line("listening on {options.listen.line_with_port(port)}"),
+      connection => talk.handle_connection(edit connection, district, tokens),
+      talk.send_goodbye,
+    )
+    if not has_listened { tasks.quit(1) }
+  }
 }

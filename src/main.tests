@@ -10,6 +10,9 @@ const schools = "school,capacity\nnorth,1\nsouth,2\n"
 const pupils = "pupil,ranking\nann,north south\nbo,north south\ncy,south north\ndi,south\ned,\n"
 const tokens = "north 0 north-secret-0123456789\nsouth 0 south-secret-0123456789\n"
 
+const north_round_1 = "ROUND 1 1 2\nNEW ann\nNEW bo\n"
+const south_round_1 = "ROUND 1 2 2\nNEW cy\nNEW di\n"
+
 fn with_district(autostart: Bool = true, scene: fn()) {
   scenarios.run(
     main,
@@ -33,8 +36,11 @@ fn sign_in(school: Str) -> Text { send(school, hello(school)) }
 
 // ## Signing in
 
-test "a school signs in with its token" {
-  with_district(() => { expect sign_in("north") == "WELCOME north\n" })
+test "a school that signs in gets its own applicants" {
+  with_district(() => {
+    expect sign_in("north") == "WELCOME north\n{north_round_1}"
+    expect sign_in("south") == "WELCOME south\n{south_round_1}"
+  })
 }
 
 test "anything but a school's own token closes the connection" {

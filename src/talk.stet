@@ -3,9 +3,12 @@ import net
 import server/auth_throttle
 import server/config
 import server/listener
+import ./coordinator
 import ./district { District, SchoolIndex }
+import ./rounds { Round }
 
 const max_line_size = 4_096
+const lines_per_write = 256
 
 pub const options: listener.Options = listener.Options {
   idle_timeout: 10s,  // This is the time to say HELLO.
@@ -21,6 +24,23 @@ pub fn handle_connection(
 ) {
   school = sign_in(edit connection, district, tokens) else return connection.send("BYE denied\n")
   connection.send("WELCOME {district.schools[school].id}\n")
+  announce(edit connection, coordinator.current_round(), school)
+}
+
+// Tells a school where things stand.
+fn announce(edit connection: listener.Connection, round: Round, school: SchoolIndex) {
+  applicants = round.applicants[school]
+  capacity = round.district.schools[school].capacity
+  connection.send("ROUND {round.number} {capacity} {applicants.size}\n")
+  for pupils in applicants.chunks(lines_per_write) {
+    var lines = ""
+    for pupil in pupils {
+      word = if round.standings[pupil].is_held { "HELD" } else { "NEW" }
+      lines.add("{word} {round.district.pupils[pupil].id}\n")
+    }
+
+    connection.send(lines)
+  }
 }
 
 // Reads the first line, which has to be a HELLO with a school's id and that school's token.
