@@ -1,6 +1,7 @@
 // A school's answer, while it's still arriving. A Draft belongs to one connection and changes
 // nothing else, so dropping it undoes the answer entirely.
 import ./district { PupilIndex, SchoolIndex }
+import ./refusal { Refusal }
 import ./rounds { Rejections, Round }
 
 pub type Draft {
@@ -13,13 +14,6 @@ pub type Draft {
   // An answer never exceeds the school's capacity, or names someone who didn't apply.
   claim @kept.size <= @round.district.schools[@school].capacity
   claim every pupil in @kept { @round.applicants[@school].has(pupil) }
-
-// Why an answer is refused. The school gets "REFUSED" and the case's name.
-pub type Refusal =
-  | not_applicant  // It names someone who isn't before this school, or who doesn't exist.
-  | repeated       // It names a pupil twice.
-  | over_capacity  // It keeps more pupils than the school has seats.
-  | wrong_count    // Its confirmation doesn't have the number of pupils that it kept.
 
 pub fn Draft.new(take round: Frozen<Round>, school: SchoolIndex) -> Draft {
   require school < round.applicants.size

@@ -4,6 +4,8 @@ import net
 import system
 import tasks
 import server/listener
+import server/saved_state
+import ./answers { database }
 import ./coordinator
 import ./district_files
 import ./talk
@@ -14,23 +16,30 @@ data Options is cli.Cli {
   schools: cli.File,    // a CSV file with the columns school and capacity
   pupils: cli.File,     // a CSV file with the columns pupil and ranking
   tokens: cli.File,     // a file with a line "SCHOOL 0 TOKEN" for each school
+  data: cli.File?,      // the folder for confirmed answers (data by default)
 }
 
-// The exit code is 2 for a bad option or input file, and 1 for any other failure.
+// The exit code is 2 for a bad option or input file, 3 if the data is in use, 4 if it's damaged,
+// and 1 for any other failure.
 fn main() {
   system.private_file_modes()  // so that this machine's other users can't read what it saves
   options = cli.read<Options>("admissions")
   district = Frozen.of(district_files.read_district(options.schools.path(), options.pupils.path()))
   tokens = district_files.read_tokens(options.tokens.path(), district)
-  with coordinator.Current = coordinator.start(district) {
-    has_listened = listener.serve(
-      options.listen.host,
-      options.listen.port,
-      talk.options,
-      port => Console.line("listening on {options.listen.line_with_port(port)}"),
-      connection => talk.handle_connection(edit connection, district, tokens),
-      talk.send_goodbye,
-    )
-    if not has_listened { tasks.quit(1) }
+  data: Path = options.data?.path() else "data"
+  with saved_state.Store = database.open_in(data) {
+    with coordinator.Current = coordinator.start(district) {
+      database.upkeep().run(() => {
+        has_listened = listener.serve(
+          options.listen.host,
+          options.listen.port,
+          talk.options,
+          port => Console.line("listening on {options.listen.line_with_port(port)}"),
+          connection => talk.handle_connection(edit connection, district, tokens),
+          talk.send_goodbye,
+        )
+        if not has_listened { tasks.quit(1) }
+      })
+    }
   }
 }

@@ -1,11 +1,15 @@
 // Handles one school's connection.
+import error
 import net
 import server/auth_throttle
 import server/config
 import server/listener
+import ./answers { database }
 import ./coordinator
 import ./district { District, SchoolIndex }
+import ./refusal { Refusal }
 import ./rounds { Round }
+import ./session { Session, parse_command }
 
 const max_line_size = 4_096
 const lines_per_write = 256
@@ -24,11 +28,34 @@ pub fn handle_connection(
 ) {
   school = sign_in(edit connection, district, tokens) else return connection.send("BYE denied\n")
   connection.send("WELCOME {district.schools[school].id}\n")
-  announce(edit connection, coordinator.current_round(), school)
+
+  var session = Session.new(coordinator.current_round(), school)
+  announce(edit connection, session.round, school)
+  connection.idle_timeout = forever  // A round may take days. TCP keepalive drops a dead peer.
+  loop {
+    connection.mark_idle()
+    line = connection.read_line(max_line_size)
+    command = parse_command(line) else return connection.send("BYE bad_command\n")
+    reply = session.run(command) catch e {
+      match e {
+        Refusal(reason) => "REFUSED {reason.name}"
+        error.Error(failure) => {
+          Log.line("can't save the answer of {district.schools[school].id}: {failure}")
+          return connection.send("BYE unavailable\n")
+        }
+      }
+    }
+
+    connection.send("{reply}\n")
+  }
 }
 
 // Tells a school where things stand.
 fn announce(edit connection: listener.Connection, round: Round, school: SchoolIndex) {
+  if database.state().has_confirmed(round.number, school) {
+    return connection.send("WAITING {round.number}\n")
+  }
+
   applicants = round.applicants[school]
   capacity = round.district.schools[school].capacity
   connection.send("ROUND {round.number} {capacity} {applicants.size}\n")

@@ -1,0 +1,40 @@
+// The confirmed answers, which are all that the server saves. Each round is worked out from them.
+import server/rules
+import server/saved_state
+import server/store
+import ./district { PupilIndex, SchoolIndex }
+import ./drafts { Draft }
+import ./refusal { Refusal }
+
+data Answer { rejected: List<PupilIndex> }
+
+// An answer's key is its round's number and its school.
+pub type State { answers: store.Table<(Int, Int), Answer> = store.Table() }
+pub State is store.Tables
+
+pub const database = saved_state.Database<State>.new()
+
+pub State is saved_state.Stored {
+  fn rules(before: State, after: State, edit tx: saved_state.Tx) {
+    are_fixed = after.answers.all_old_rows(before.answers, _ => false)
+    kept_are_fixed = tx.keeps_rule("a confirmed answer is never changed or removed", are_fixed)
+    proved require kept_are_fixed
+  }
+}
+
+pub fn State.has_confirmed(self, round: Int, school: SchoolIndex) -> Bool {
+  @answers.has((round, school))
+}
+
+// Makes the draft its school's answer, and returns once that's on disk. Any failure but a Refusal
+// comes from the store, and then the answer may or may not have been saved.
+pub fn confirm(draft: Draft, kept_count: Int) {
+  rejected = draft.finish(kept_count).keys()
+  round = draft.round.number
+  id = draft.round.district.schools[draft.school].id
+  database.change(rules.no_caller(), (state, tx) => {
+    if state.has_confirmed(round, draft.school) { fail Refusal.already_confirmed }
+    state.answers.insert((round, draft.school), Answer { rejected })
+    tx.log_after_commit("{id} confirmed round {round}: kept {kept_count}, rejected {rejected.size}")
+  })
+}
