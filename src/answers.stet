@@ -5,6 +5,7 @@ import server/store
 import ./district { PupilIndex, SchoolIndex }
 import ./drafts { Draft }
 import ./refusal { Refusal }
+import ./rounds { Rejections }
 
 data Answer { rejected: List<PupilIndex> }
 
@@ -24,6 +25,19 @@ pub State is saved_state.Stored {
 
 pub fn State.has_confirmed(self, round: Int, school: SchoolIndex) -> Bool {
   @answers.has((round, school))
+}
+
+pub fn State.answer_count(self, round: Int) -> Int { @answers.count_under(round) }
+
+// Returns each school's rejections in a round, or none if any school has yet to confirm.
+pub fn State.every_answer(self, round: Int, school_count: Size) -> List<Rejections>? {
+  var all = List<Rejections>()
+  for school in 0..school_count {
+    answer = try @answers.get((round, school))
+    all.push(Set.of(answer.rejected))
+  }
+
+  all
 }
 
 // Makes the draft its school's answer, and returns once that's on disk. Any failure but a Refusal

@@ -1,7 +1,8 @@
 // These tests run the real main on a simulated network, disk and clock.
 import tasks
 import server/scenarios {
-  close, power_loss, run_command, set_disk_fault, start, wait, write_bytes, write_file,
+  checkpoint, close, day, power_loss, run_command, set_disk_fault, start, wait, write_bytes,
+  write_file,
 }
 
 with scenarios
@@ -15,6 +16,10 @@ const tokens = "north 0 north-secret-0123456789\nsouth 0 south-secret-0123456789
 
 const north_round_1 = "ROUND 1 1 2\nNEW ann\nNEW bo\n"
 const south_round_1 = "ROUND 1 2 2\nNEW cy\nNEW di\n"
+
+// This is round 2 if north keeps ann, and south keeps both of its applicants.
+const north_round_2 = "ROUND 2 1 1\nHELD ann\n"
+const south_round_2 = "ROUND 2 2 3\nNEW bo\nHELD cy\nHELD di\n"
 
 fn with_district(autostart: Bool = true, scene: fn()) {
   scenarios.run(
@@ -46,6 +51,18 @@ fn reconnect(school: Str) -> Text {
 // The lines of a whole answer, which keeps these pupils.
 fn answer(round: Int, kept: [Str]) -> Text {
   "BEGIN {round}\n{kept.map(pupil => "KEEP {pupil}\n").join("")}CONFIRM {kept.size}\n"
+}
+
+// Has both schools answer a round. Returns what each is sent after its confirmation.
+fn play_round(round: Int, north_keeps: [Str], south_keeps: [Str]) -> (Text, Text) {
+  confirmed = "CONFIRMED {round}\n"
+  expect send("north", answer(round, north_keeps)).ends_with(confirmed)
+  (_, south_news) = send("south", answer(round, south_keeps)).cut_text(confirmed)
+  (receive("north"), south_news else panic("south's answer wasn't confirmed"))
+}
+
+fn sign_in_both() {
+  for school in ["north", "south"] { _ = sign_in(school) }
 }
 
 // ## Signing in
@@ -148,6 +165,10 @@ test "when a school confirms on two connections at once, only one answer counts"
     replies =
       simulate(only: [], () => tasks.map(["ann", "bo"], pupil => send(pupil, "CONFIRM 1\n")))
     expect replies.sorted() == ["CONFIRMED 1\n", "REFUSED already_confirmed\n"]
+
+    rejected = if replies[0] == "CONFIRMED 1\n" { "bo" } else { "ann" }
+    expect send("south", "{hello("south")}{answer(1, [])}")
+      .ends_with("ROUND 2 2 1\nNEW {rejected}\n")
   })
 }
 
@@ -167,6 +188,93 @@ test "an answer that can't be saved isn't acknowledged" {
     _ = sign_in("north")
     set_disk_fault(:error)
     expect send("north", answer(1, ["ann"])) == "BEGUN 1\nKEPT 1\nBYE unavailable\n"
+  })
+}
+
+// ## Rounds
+
+test "rounds go on until nobody has an application left to make" {
+  with_district(() => {
+    sign_in_both()
+    expect play_round(1, ["ann"], ["cy", "di"]) == (north_round_2, south_round_2)
+    expect play_round(2, ["ann"], ["bo", "di"])
+      == ("ROUND 3 1 2\nHELD ann\nNEW cy\n", "ROUND 3 2 2\nHELD bo\nHELD di\n")
+    expect play_round(3, ["cy"], ["bo", "di"])
+      == ("ROUND 4 1 1\nHELD cy\n", "ROUND 4 2 3\nNEW ann\nHELD bo\nHELD di\n")
+    expect play_round(4, ["cy"], ["ann", "bo"])
+      == ("FINAL 1\nPLACED cy\n", "FINAL 2\nPLACED ann\nPLACED bo\n")
+
+    start([])
+    close("north")
+    reply = write_bytes("north", "{hello("north")}{answer(5, [])}", 1s)
+    expect reply.bytes() == "WELCOME north\nFINAL 1\nPLACED cy\n"
+    expect reply.is_closed()
+  })
+}
+
+test "a round waits for a school with no newcomers, and the log names it" {
+  with_district(() => {
+    sign_in_both()
+    _ = play_round(1, ["ann"], ["cy", "di"])
+    expect send("south", answer(2, ["bo", "di"])).ends_with("CONFIRMED 2\n")
+
+    since = checkpoint()
+    wait(day * 3)
+    expect receive("south") == ""
+    expect since.log_lines().any(line => line.contains("is waiting for") and line.contains("north"))
+    expect not since.was_logged("south")
+
+    expect send("north", answer(2, ["ann"])).contains("CONFIRMED 2\nROUND 3")
+  })
+}
+
+test "a pupil whom an undone answer left out isn't rejected" {
+  with_district(() => {
+    sign_in_both()
+    expect send("north", "BEGIN 1\nKEEP bo\n") == "BEGUN 1\nKEPT 1\n"
+    expect reconnect("north") == north_round_1
+    expect play_round(1, ["ann"], ["cy", "di"]) == (north_round_2, south_round_2)
+  })
+}
+
+test "an answer to an earlier round doesn't count in a later one" {
+  with_district(() => {
+    sign_in_both()
+    _ = send("late", "{hello("north")}BEGIN 1\nKEEP ann\n")
+    _ = play_round(1, ["ann"], ["cy", "di"])
+    expect receive("late") == north_round_2
+    expect send("late", "CONFIRM 1\nBEGIN 1\n") == "REFUSED not_begun\nREFUSED wrong_round\n"
+  })
+}
+
+test "a school can't keep a pupil that it rejected earlier" {
+  with_district(() => {
+    sign_in_both()
+    _ = play_round(1, ["ann"], ["cy", "di"])
+    expect send("north", "BEGIN 2\nKEEP bo\n") == "BEGUN 2\nREFUSED not_applicant\n"
+  })
+}
+
+// This runs many times, with a crash, a power loss or a bad disk at each step in turn.
+test "whatever fails as schools confirm together, no acknowledged answer is lost" {
+  with_district(() => {
+    sign_in_both()
+    turns = [
+      ("north", answer(1, ["ann"]), north_round_1),
+      ("south", answer(1, ["cy", "di"]), south_round_1),
+    ]
+    replies = simulate(() => tasks.map(turns, ((school, lines, _)) => send(school, lines)))
+
+    for at, (school, lines, first_round) in turns {
+      if reconnect(school) != first_round { continue }
+      expect not replies[at].contains("CONFIRMED")
+      expect send(school, lines).contains("CONFIRMED 1\n")
+    }
+
+    power_loss()
+    start([])
+    expect reconnect("north") == north_round_2
+    expect reconnect("south") == south_round_2
   })
 }
 

@@ -17,8 +17,8 @@ pub fn parse_command(line: [u8]) -> Command? {
   }
 }
 
-// One connection's part in one round.
-pub type Session { pub readonly round: Frozen<Round>, school: SchoolIndex, draft: Draft? = none }
+// One connection's part in one round, which isn't the final one.
+pub type Session { round: Frozen<Round>, school: SchoolIndex, draft: Draft? = none }
 
 pub fn Session.new(take round: Frozen<Round>, school: SchoolIndex) -> Session {
   Session { round, school }
@@ -32,7 +32,7 @@ pub fn Session.run(edit self, command: Command) -> Text {
   unfinished = @draft.take()
   match command {
     :begin(number) => {
-      if number != @round.number or @round.is_final() { fail Refusal.wrong_round }
+      if number != @round.number { fail Refusal.wrong_round }
       if database.state().has_confirmed(number, @school) { fail Refusal.already_confirmed }
       @draft = Draft.new(@round, @school)
       "BEGUN {number}"

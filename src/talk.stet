@@ -29,25 +29,48 @@ pub fn handle_connection(
   school = sign_in(edit connection, district, tokens) else return connection.send("BYE denied\n")
   connection.send("WELCOME {district.schools[school].id}\n")
 
-  var session = Session.new(coordinator.current_round(), school)
-  announce(edit connection, session.round, school)
   connection.idle_timeout = forever  // A round may take days. TCP keepalive drops a dead peer.
   loop {
+    round = coordinator.current_round()
+    announce(edit connection, round, school)
+    if round.is_final() { return }
+    if serve_round(edit connection, round, school) is :hang_up(reason) {
+      return connection.send("BYE {reason}\n")
+    }
+  }
+}
+
+type RoundEnd = closed | hang_up(reason: Text)
+
+// Replies to the school's commands until the round closes.
+fn serve_round(
+  edit connection: listener.Connection,
+  round: Frozen<Round>,
+  school: SchoolIndex,
+) -> RoundEnd {
+  var session = Session.new(round, school)
+  while not coordinator.has_closed(round) {
     connection.mark_idle()
-    line = connection.read_line(max_line_size)
-    command = parse_command(line) else return connection.send("BYE bad_command\n")
+    line = connection.read_line_or(
+      max_line_size,
+      coordinator.round_changed,
+      () => coordinator.has_closed(round),
+    ) else break
+    command = parse_command(line) else return :hang_up("bad_command")
     reply = session.run(command) catch e {
       match e {
         Refusal(reason) => "REFUSED {reason.name}"
         error.Error(failure) => {
-          Log.line("can't save the answer of {district.schools[school].id}: {failure}")
-          return connection.send("BYE unavailable\n")
+          Log.line("can't save the answer of {round.district.schools[school].id}: {failure}")
+          return :hang_up("unavailable")
         }
       }
     }
 
     connection.send("{reply}\n")
   }
+
+  :closed
 }
 
 // Tells a school where things stand.
@@ -58,11 +81,20 @@ fn announce(edit connection: listener.Connection, round: Round, school: SchoolIn
 
   applicants = round.applicants[school]
   capacity = round.district.schools[school].capacity
-  connection.send("ROUND {round.number} {capacity} {applicants.size}\n")
+  is_final = round.is_final()
+  heading = if is_final { "FINAL" } else { "ROUND {round.number} {capacity}" }
+  connection.send("{heading} {applicants.size}\n")
   for pupils in applicants.chunks(lines_per_write) {
     var lines = ""
     for pupil in pupils {
-      word = if round.standings[pupil].is_held { "HELD" } else { "NEW" }
+      word = if is_final {
+        "PLACED"
+      } else if round.standings[pupil].is_held {
+        "HELD"
+      } else {
+        "NEW"
+      }
+
       lines.add("{word} {round.district.pupils[pupil].id}\n")
     }
 
