@@ -12,12 +12,13 @@ import ./talk
 
 // Runs school admissions in rounds of deferred acceptance.
 data Options is cli.Cli {
-  listen: net.Address,  // where schools connect
-  schools: cli.File,    // a CSV file with the columns school and capacity
-  pupils: cli.File,     // a CSV file with the columns pupil and ranking
-  tokens: cli.File,     // a file with a line "SCHOOL 0 TOKEN" for each school
-  data: cli.File?,      // the folder for confirmed answers (data by default)
-}
+  listen: net.Address,            // where schools connect
+  schools: cli.File,              // a CSV file with the columns school and capacity
+  pupils: cli.File,               // a CSV file with the columns pupil and ranking
+  tokens: cli.File,               // a file with a line "SCHOOL 0 TOKEN" for each school
+  data: cli.File?,                // the folder for confirmed answers (data by default)
+  stall_timeout: Duration = 60s,  // how long a school may be silent partway through an answer
+} where stall_timeout > 0s, "--stall-timeout has to be more than 0s"
 
 // The exit code is 2 for a bad option or input file, 3 if the data is in use, 4 if it's damaged,
 // and 1 for any other failure.
@@ -35,7 +36,12 @@ fn main() {
           options.listen.port,
           talk.options,
           port => Console.line("listening on {options.listen.line_with_port(port)}"),
-          connection => talk.handle_connection(edit connection, district, tokens),
+          connection => talk.handle_connection(
+            edit connection,
+            district,
+            tokens,
+            options.stall_timeout,
+          ),
           talk.send_goodbye,
           background: coordinator.run_rounds,
         )

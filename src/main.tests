@@ -1,8 +1,8 @@
 // These tests run the real main on a simulated network, disk and clock.
 import tasks
 import server/scenarios {
-  checkpoint, close, day, power_loss, run_command, set_disk_fault, start, wait, write_bytes,
-  write_file,
+  checkpoint, close, day, power_loss, run_command, send_sigterm, set_disk_fault, start, wait,
+  write_bytes, write_file,
 }
 
 with scenarios
@@ -156,6 +156,48 @@ test "a disconnection undoes an unfinished answer, even partway through its conf
     expect reconnect("north") == north_round_1
     expect send("north", "CONFIRM 1\n") == "REFUSED not_begun\n"
     expect send("north", answer(1, ["bo"])) == "BEGUN 1\nKEPT 1\nCONFIRMED 1\n"
+  })
+}
+
+test "a school that stalls is cut off, and its unfinished answer is undone" {
+  with_district(() => {
+    _ = send("north", "{hello("north")}BEGIN 1\n")
+    wait(50s)
+    expect send("north", "KEEP ann\n") == "KEPT 1\n"
+    wait(50s)
+    expect receive("north") == ""
+    wait(10s)
+    reply = write_bytes("north", "", 1s)
+    expect reply.bytes() == "BYE timeout\n"
+    expect reply.is_closed()
+
+    expect reconnect("north") == north_round_1
+    expect send("north", answer(1, ["bo"])) == "BEGUN 1\nKEPT 1\nCONFIRMED 1\n"
+  })
+}
+
+test "the district chooses the stall timeout, which also covers half a line" {
+  with_district(autostart: false, () => {
+    expect run_command("{arguments} --stall-timeout 0s").exit_code == 2
+
+    start("{arguments} --stall-timeout 5s".words().map(word => copy word))
+    _ = send("north", "{hello("north")}BEGIN 1\n{each("", "KEEP a")}")
+    wait(5s)
+    expect receive("north") == "BYE timeout\n"
+  })
+}
+
+test "a shutdown undoes an unfinished answer, and doesn't wait for it" {
+  with_district(() => {
+    _ = send("north", "{hello("north")}BEGIN 1\nKEEP ann\n")
+    since = checkpoint()
+    send_sigterm()
+    expect since.exit_codes() == [0]
+    expect checkpoint().at - since.at < 1_000
+    expect receive("north") == "BYE shutdown\n"
+
+    start([])
+    expect reconnect("north") == north_round_1
   })
 }
 

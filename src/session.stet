@@ -24,6 +24,8 @@ pub fn Session.new(take round: Frozen<Round>, school: SchoolIndex) -> Session {
   Session { round, school }
 }
 
+pub fn Session.is_answering(self) -> Bool { @draft is not none }
+
 // Returns the reply.
 pub fn Session.run(edit self, command: Command) -> Text {
   // A refusal drops the whole answer, so a CONFIRM that was sent behind it can't confirm a part.

@@ -25,16 +25,16 @@ pub fn handle_connection(
   edit connection: listener.Connection,
   district: District,
   tokens: config.Tokens,
+  stall_timeout: Duration,
 ) {
   school = sign_in(edit connection, district, tokens) else return connection.send("BYE denied\n")
   connection.send("WELCOME {district.schools[school].id}\n")
 
-  connection.idle_timeout = forever  // A round may take days. TCP keepalive drops a dead peer.
   loop {
     round = coordinator.current_round()
     announce(edit connection, round, school)
     if round.is_final() { return }
-    if serve_round(edit connection, round, school) is :hang_up(reason) {
+    if serve_round(edit connection, round, school, stall_timeout) is :hang_up(reason) {
       return connection.send("BYE {reason}\n")
     }
   }
@@ -47,9 +47,12 @@ fn serve_round(
   edit connection: listener.Connection,
   round: Frozen<Round>,
   school: SchoolIndex,
+  stall_timeout: Duration,
 ) -> RoundEnd {
   var session = Session.new(round, school)
   while not coordinator.has_closed(round) {
+    // Between answers, a school may take days to decide or wait. TCP keepalive drops a dead one.
+    connection.idle_timeout = if session.is_answering() { stall_timeout } else { forever }
     connection.mark_idle()
     line = connection.read_line_or(
       max_line_size,
