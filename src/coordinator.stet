@@ -4,6 +4,7 @@ import shared_state { SharedState }
 import tasks
 import ./answers { State, database }
 import ./district { District }
+import ./report
 import ./rounds { Round }
 
 const reminder_interval = 10m
@@ -35,11 +36,11 @@ fn next_round(round: Round, saved: State) -> Round? {
   round.close(try saved.every_answer(round.number, round.district.schools.size))
 }
 
-// Returns when places are final, or the server is stopping.
-pub fn run_rounds() {
+// Returns when the final report is saved, or the server is stopping.
+pub fn run_rounds(report_file: Path) {
   while not tasks.is_canceled() {
     round = current_round()
-    if round.is_final() { return Log.line("places are final") }
+    if round.is_final() { return report.save_report(report_file, round) }
     next = next_round(round, database.state()) else {
       wait_for_answers(round)
       continue

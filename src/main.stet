@@ -16,6 +16,7 @@ data Options is cli.Cli {
   schools: cli.File,              // a CSV file with the columns school and capacity
   pupils: cli.File,               // a CSV file with the columns pupil and ranking
   tokens: cli.File,               // a file with a line "SCHOOL 0 TOKEN" for each school
+  report: cli.File,               // where to write the final places, as CSV
   data: cli.File?,                // the folder for confirmed answers (data by default)
   stall_timeout: Duration = 60s,  // how long a school may be silent partway through an answer
 } where stall_timeout > 0s, "--stall-timeout has to be more than 0s"
@@ -43,7 +44,7 @@ fn main() {
             options.stall_timeout,
           ),
           talk.send_goodbye,
-          background: coordinator.run_rounds,
+          background: () => coordinator.run_rounds(options.report.path()),
         )
         if not has_listened { tasks.quit(1) }
       })

@@ -1,14 +1,13 @@
 // These tests run the real main on a simulated network, disk and clock.
 import tasks
 import server/scenarios {
-  checkpoint, close, day, power_loss, run_command, send_sigterm, set_disk_fault, start, wait,
-  write_bytes, write_file,
+  checkpoint, close, day, power_loss, read_file, remove_file, run_command, send_sigterm,
+  set_disk_fault, start, wait, write_bytes, write_file,
 }
 
 with scenarios
 
-const arguments =
-  "--listen 127.0.0.1:8090 --schools schools.csv --pupils pupils.csv --tokens tokens.txt"
+const arguments = "--listen 127.0.0.1:8090 --schools schools.csv --pupils pupils.csv --tokens tokens.txt --report report.csv"
 
 const schools = "school,capacity\nnorth,1\nsouth,2\n"
 const pupils = "pupil,ranking\nann,north south\nbo,north south\ncy,south north\ndi,south\ned,\n"
@@ -317,6 +316,57 @@ test "whatever fails as schools confirm together, no acknowledged answer is lost
     start([])
     expect reconnect("north") == north_round_2
     expect reconnect("south") == south_round_2
+  })
+}
+
+// ## The report
+
+const final_report = "pupil,school,choice\nann,north,1\nbo,south,2\ncy,south,1\ndi,,\ned,,\n"
+
+// After this, places are final as soon as south keeps bo and cy.
+fn play_until_last_answer() {
+  sign_in_both()
+  _ = play_round(1, ["ann"], ["cy", "di"])
+  _ = send("north", answer(2, ["ann"]))
+}
+
+test "the report is written once places are final, and again at each start" {
+  with_district(() => {
+    play_until_last_answer()
+    expect read_file("report.csv") is none
+
+    _ = send("south", answer(2, ["bo", "cy"]))
+    wait(1s)  // Schools are told their places without waiting for the report.
+    expect read_file("report.csv") == final_report
+
+    remove_file("report.csv")
+    start([])
+    wait(1s)
+    expect read_file("report.csv") == final_report
+  })
+}
+
+test "whatever fails after the last answer, the report is written" {
+  with_district(() => {
+    play_until_last_answer()
+    simulate(() => {
+      _ = send("south", answer(2, ["bo", "cy"]))
+      wait(1s)
+    })
+
+    if reconnect("south") == south_round_2 { _ = send("south", answer(2, ["bo", "cy"])) }
+    wait(11s)
+    expect read_file("report.csv") == final_report
+  })
+}
+
+test "with no applications to make, the report is written at once" {
+  with_district(autostart: false, () => {
+    write_file("pupils.csv", "pupil,ranking\ned,\n")
+    start([])
+    expect sign_in("north") == "WELCOME north\nFINAL 0\n"
+    wait(1s)
+    expect read_file("report.csv") == "pupil,school,choice\ned,,\n"
   })
 }
 
