@@ -1,16 +1,20 @@
 // The confirmed answers, which are all that the server saves. Each round is worked out from them.
+import server/config
 import server/rules
 import server/saved_state
 import server/store
-import ./district { PupilIndex, SchoolIndex }
+import ./district { District, PupilIndex, SchoolIndex }
 import ./drafts { Draft }
 import ./refusal { Refusal }
 import ./rounds { Rejections }
 
 data Answer { rejected: List<PupilIndex> }
 
-// An answer's key is its round's number and its school.
-pub type State { answers: store.Table<(Int, Int), Answer> = store.Table() }
+pub type State {
+  district_fingerprint: Text = "",
+  answers: store.Table<(Int, Int), Answer> = store.Table(),  // by round number and school
+}
+
 pub State is store.Tables
 
 pub const database = saved_state.Database<State>.new()
@@ -21,6 +25,22 @@ pub State is saved_state.Stored {
     kept_are_fixed = tx.keeps_rule("a confirmed answer is never changed or removed", are_fixed)
     proved require kept_are_fixed
   }
+}
+
+// Answers name pupils and schools by position, so with other files they'd reject the wrong pupils.
+// The files can still be corrected until the first school confirms.
+pub fn tie_to_district(district: District) {
+  fingerprint = district.fingerprint()
+  saved = database.state()
+  if saved.district_fingerprint == fingerprint { return }
+  if saved.answers.size() > 0 {
+    fail config.exit_error(
+      2,
+      "the schools or pupils have changed since the saved answers were given. Put the files back, or start over with a new --data folder",
+    )
+  }
+
+  database.change(rules.no_caller(), (state, _) => state.district_fingerprint = fingerprint)
 }
 
 pub fn State.has_confirmed(self, round: Int, school: SchoolIndex) -> Bool {

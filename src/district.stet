@@ -1,5 +1,7 @@
 // The district's schools and pupils, as its files give them.
+import codec
 import csv
+import sha256
 
 const max_id_size = 64
 
@@ -83,4 +85,17 @@ pub fn District.add_pupil(edit self, take id: Id, choices: [Str]) {
 
   @pupil_ids[id] = @pupils.size
   @pupils.push(Pupil { id, ranking })
+}
+
+// Two districts have the same fingerprint if they list the same things in the same order.
+pub fn District.fingerprint(self) -> Text {
+  var hash = sha256.Sha256.new()
+  for school in @schools { hash.add("school {school.id} {school.capacity}\n") }
+  for pupil in @pupils {
+    hash.add("pupil {pupil.id}")
+    for school in pupil.ranking { hash.add(" {school}") }
+    hash.add("\n")
+  }
+
+  codec.hex(hash.digest())
 }

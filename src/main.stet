@@ -30,6 +30,7 @@ fn main() {
   tokens = district_files.read_tokens(options.tokens.path(), district)
   data: Path = options.data?.path() else "data"
   with saved_state.Store = database.open_in(data) {
+    answers.tie_to_district(district)
     with coordinator.Current = coordinator.start(district) {
       database.upkeep().run(() => {
         has_listened = listener.serve(

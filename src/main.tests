@@ -394,3 +394,28 @@ test "a mistake in a file is named, and stops the server from starting" {
     expect outcome.stderr.contains(complaint)
   })
 }
+
+test "the files can be corrected until a school has confirmed, and not after that" {
+  with_district(() => {
+    (file, original, corrected) = each(
+      ("schools.csv", schools, "school,capacity\nnorth,1\nsouth,3\n"),
+      ("schools.csv", schools, "school,capacity\nsouth,2\nnorth,1\n"),
+      ("pupils.csv", pupils, pupils.replace("bo,north south", "bo,north")[..]),
+      ("pupils.csv", pupils, pupils.replace("ed,", "eve,")[..]),
+    )
+    write_file(file, corrected)
+    start([])
+    expect send("north", "{hello("north")}{answer(1, ["ann"])}").ends_with("CONFIRMED 1\n")
+
+    send_sigterm()
+    write_file(file, original)
+    outcome = run_command(arguments)
+    expect outcome.exit_code == 2
+    expect outcome.stderr.contains("have changed")
+
+    // Saving a file again from a spreadsheet isn't a change.
+    write_file(file, "\u{feff}{corrected.replace("\n", "\r\n")}")
+    start([])
+    expect reconnect("north") == "WAITING 1\n"
+  })
+}
