@@ -1,0 +1,160 @@
+// Runs a large city's admissions through the built server, with every school connected at once.
+// Schools sometimes hang up partway through a wrong answer. The report has to be a stable matching.
+import csv
+import exec
+import io
+import net
+import random
+import settings
+import tasks
+import server/listener
+
+const school_count = 400
+const pupil_count = 80_000
+const choice_count = 12
+const capacity = 180  // So there are fewer seats than pupils.
+
+// A school prefers pupils with a lower score.
+fn score(school: Int, pupil: Int) -> (Int, Int) {
+  var rng = random.new(school * pupil_count + pupil)
+  (rng.below(1_000_000), pupil)
+}
+
+fn random_ranking(edit rng: random.Rng) -> List<Int> {
+  var ranking = List<Int>()
+  while ranking.size < choice_count {
+    ranking.push_unique(min(rng.below(school_count), rng.below(school_count)))
+  }
+
+  ranking
+}
+
+fn token(school: Int) -> Text { "secret-of-school-{school}" }
+
+fn write_files(rankings: [List<Int>]) {
+  var schools = "school,capacity\n", tokens = "", pupils = "pupil,ranking\n"
+  for school in 0..school_count {
+    schools.add("{school},{capacity}\n")
+    tokens.add("{school} 0 {token(school)}\n")
+  }
+
+  for pupil, ranking in rankings {
+    pupils.add("{pupil},{ranking.map(school => "{school}").join(" ")}\n")
+  }
+
+  io.save("schools.csv", schools)
+  io.save("tokens.txt", tokens)
+  io.save("pupils.csv", pupils)
+}
+
+fn number(word: Str) -> Int { word.to_int() else panic("{word} isn't a number") }
+
+fn next_line(edit connection: listener.Connection) -> Text {
+  connection.read_line(256).utf8_lossy()
+}
+
+fn ask(edit connection: listener.Connection, command: Str, expected: Str) {
+  connection.send("{command}\n")
+  reply = next_line(edit connection)
+  if reply != expected { panic("got {reply}, and not {expected}") }
+}
+
+fn read_pupils(edit connection: listener.Connection, count: Str) -> List<Int> {
+  List.filled_by(number(count), _ => number(next_line(edit connection).cut(' ').1 else ""))
+}
+
+fn keep(edit connection: listener.Connection, round: Str, pupils: [Int]) {
+  ask(edit connection, "BEGIN {round}", "BEGUN {round}")
+  var total = 0
+  for batch in pupils.chunks(100) {
+    total += batch.size
+    ask(edit connection, "KEEP {batch.map(pupil => "{pupil}").join(" ")}", "KEPT {total}")
+  }
+}
+
+// Returns the school's final pupils, or none if it hung up first.
+fn play_connection(port: net.Port, school: Int, edit rng: random.Rng) -> List<Int>? {
+  socket = net.connect("127.0.0.1", port)
+  var connection = listener.wrap_outgoing(socket.id(), 60s)
+  ask(edit connection, "HELLO {school} {token(school)}", "WELCOME {school}")
+  loop {
+    heading = next_line(edit connection)
+    match heading.words().list() {
+      ["FINAL", count] => return read_pupils(edit connection, count)
+      ["ROUND", round, _, count] => {
+        applicants = read_pupils(edit connection, count).sorted_by(pupil => score(school, pupil))
+        if rng.below(50) == 0 {
+          keep(edit connection, round, applicants.last_items(capacity))
+          return none
+        }
+
+        favorites = applicants.first_items(capacity)
+        keep(edit connection, round, favorites)
+        ask(edit connection, "CONFIRM {favorites.size}", "CONFIRMED {round}")
+      }
+      else => panic("got {heading}")
+    }
+  }
+}
+
+fn play_school(port: net.Port, school: Int) -> List<Int> {
+  var rng = random.new(school)
+  loop { return play_connection(port, school, edit rng) else continue }
+}
+
+data Row { pupil: Int, school: Int?, choice: Int? }
+Row is csv.Csv
+
+fn check_report(rows: [Row], rankings: [List<Int>], admitted: [List<Int>]) {
+  if rows.map(row => row.pupil) != List.filled_by(pupil_count, pupil => pupil) {
+    panic("the report doesn't have each pupil once")
+  }
+
+  var reported = List.filled(school_count, List<Int>())
+  for row in rows {
+    if row.school is some(school) { reported[school].push(row.pupil) }
+  }
+
+  if reported != admitted { panic("the report differs from what the schools were told") }
+  if admitted.any(pupils => pupils.size > capacity) { panic("a school is over its capacity") }
+
+  // A school with a free seat has no cutoff.
+  cutoffs = List.filled_by(school_count, school => {
+    if admitted[school].size < capacity { return none }
+    admitted[school].map(pupil => score(school, pupil)).max()
+  })
+
+  for row in rows {
+    ranking = rankings[row.pupil]
+    rank = (row.choice else choice_count + 1) - 1
+    if ranking.get(rank) != row.school { panic("pupil {row.pupil} has the wrong choice") }
+    for school in ranking[..rank] {
+      if not (cutoffs[school] is some(cutoff) and score(school, row.pupil) > cutoff) {
+        panic("pupil {row.pupil} should have had a place at school {school}")
+      }
+    }
+  }
+}
+
+fn main() {
+  program = Env.get("PROGRAM") else panic("PROGRAM isn't set")
+  port = settings.port("PORT") else panic("PORT isn't set")
+  var rng = random.new(1)
+  rankings = List.filled_by(pupil_count, _ => random_ranking(edit rng))
+  write_files(rankings)
+
+  files = "--schools schools.csv --pupils pupils.csv --tokens tokens.txt --report report.csv"
+  command =
+    exec.any_program(program, "--listen 127.0.0.1:{port} {files}".words().map(word => copy word))
+  :started(server) = exec.start(command, exec.Start { output: :pipe, error: :inherit })
+    else panic("the server didn't start")
+  if Exec.stream(server, :output)?.next() is none { panic("the server didn't start") }
+
+  admitted = tasks.map_index(school_count, school => play_school(port, school))
+  for _ in 0..300 {
+    if not io.exists("report.csv") { _ = tasks.sleep(100ms) }
+  }
+
+  check_report(csv.decode<Row>(io.read_text("report.csv"), ','), rankings, admitted)
+  if exec.stop(server, :term, 10s) is not :exited(0) { panic("the server didn't stop cleanly") }
+}
