@@ -12,3 +12,12 @@
 5. An answer that isn't confirmed counts for nothing, and the school can answer again.
 6. An answer that the server has acknowledged is never lost or changed.
 7. Only a school itself can see its applicants or answer for them.
+
+## Other rules
+- A school may have several connections, each with its own unfinished answer. The first to confirm counts, and the others are refused.
+- Applicants are listed in the order of the pupils' file. A school isn't told how a pupil ranked it, or whether a pupil who didn't apply to it exists.
+- A line that has been started has 30 seconds to arrive in full, whatever the stall timeout.
+- The server doesn't start if a pupil or school is listed twice, a ranking repeats a school or names an unknown one, a school has no token, or a token has no school.
+- Once any school has confirmed, the server doesn't start with different schools, capacities, pupils or rankings, or with their rows in another order. Tokens can be changed at any restart.
+- Schools are told their final pupils without waiting for the report. If it can't be saved, the server tries again every 10 seconds. It's saved again at each later start.
+- A file that's already at the report's path stays there until places are final.
