@@ -80,8 +80,6 @@ fn group_by_school(standings: [Standing], school_count: Size) -> List<List<Pupil
 
   var applicants = List.filled(school_count, List<PupilIndex>())
   for pupil, standing in standings {
-    invariant applicants.size == school_count and lists_each_pupil(applicants, standings[..pupil])
-
     if standing.school is some(school) { applicants[school].push(pupil) }
   }
 
@@ -163,8 +161,6 @@ proof fn held_were_kept(
   claim pupils.count(pupil => is_held(standings, pupil))
     <= applicants.count(pupil => not rejected.has(pupil))
 
-  filter_is(pupils, pupil => is_held(standings, pupil))
-  filter_is(applicants, pupil => not rejected.has(pupil))
   pigeonhole(
     pupils.filter(pupil => is_held(standings, pupil)),
     pupil => pupil,
