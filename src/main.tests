@@ -186,6 +186,17 @@ test "the district chooses the stall timeout, which also covers half a line" {
   })
 }
 
+test "a line has thirty seconds to arrive, even between answers" {
+  with_district(() => {
+    _ = sign_in("north")
+    expect send("north", "BEG") == ""
+    wait(25s)
+    expect receive("north") == ""
+    wait(5s)
+    expect receive("north") == "BYE timeout\n"
+  })
+}
+
 test "a shutdown undoes an unfinished answer, and doesn't wait for it" {
   with_district(() => {
     _ = send("north", "{hello("north")}BEGIN 1\nKEEP ann\n")
