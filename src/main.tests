@@ -406,6 +406,11 @@ test "a mistake in a file is named, and stops the server from starting" {
   })
 }
 
+// The pupils' file, with two neighboring rows the other way round.
+fn with_rows_swapped(first: Str, second: Str) -> Text {
+  pupils.replace("{first}\n{second}\n", "{second}\n{first}\n")
+}
+
 test "the files can be corrected until a school has confirmed, and not after that" {
   with_district(() => {
     (file, original, corrected) = each(
@@ -413,6 +418,10 @@ test "the files can be corrected until a school has confirmed, and not after tha
       ("schools.csv", schools, "school,capacity\nsouth,2\nnorth,1\n"),
       ("pupils.csv", pupils, pupils.replace("bo,north south", "bo,north")[..]),
       ("pupils.csv", pupils, pupils.replace("ed,", "eve,")[..]),
+      ("pupils.csv", pupils, pupils.replace("bo,north south", "bo,south north")[..]),
+      ("pupils.csv", pupils, with_rows_swapped("ann,north south", "bo,north south")[..]),
+      ("pupils.csv", pupils, with_rows_swapped("bo,north south", "cy,south north")[..]),
+      ("pupils.csv", pupils, pupils.replace("di,south\ned,", "di,\ned,south")[..]),
     )
     write_file(file, corrected)
     start([])
