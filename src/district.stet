@@ -38,10 +38,15 @@ pub type District {
   // Nobody is listed twice, which would let them hold a place for each listing.
   claim every at, pupil in @pupils { @pupil_ids.get(pupil.id) == at }
 
-  // A ranking names only the district's schools.
+  // Nor is a school, which would let it sign in for only one of its listings.
+  claim every at, school in @schools { @school_ids.get(school.id) == at }
+
+  // A ranking names only the district's schools, and none of them twice.
   claim every pupil in @pupils {
     every school in pupil.ranking { school < @schools.size }
   }
+
+  claim every pupil in @pupils { pupil.ranking.all_distinct(school => school) }
 
 pub type Mistake =
   | repeated_school(Text)
@@ -62,11 +67,25 @@ pub Mistake is Shown {
 
 pub fn District.new() -> District { District {} }
 
-pub fn District.find_school(self, id: Str) -> SchoolIndex? { @school_ids.get(id) }
+pub fn District.find_school(self, id: Str) -> SchoolIndex? {
+  claim if result is some(at) { at < @schools.size }
+  claim every at, school in @schools { (result == at) == (school.id == id) }
 
-pub fn District.find_pupil(self, id: Str) -> PupilIndex? { @pupil_ids.get(id) }
+  @school_ids.get(id)
+}
+
+pub fn District.find_pupil(self, id: Str) -> PupilIndex? {
+  claim if result is some(at) { at < @pupils.size }
+  claim every at, pupil in @pupils { (result == at) == (pupil.id == id) }
+
+  @pupil_ids.get(id)
+}
 
 pub fn District.add_school(edit self, take school: School) {
+  claim succeeds == every other in old @schools { other.id != school.id }
+  claim @schools == if succeeds { old @schools + [school] } else { old @schools }
+  claim @pupils == old @pupils
+
   if @school_ids.has(school.id) { fail Mistake.repeated_school(school.id) }
   @school_ids[school.id] = @schools.size
   @schools.push(school)
@@ -74,6 +93,25 @@ pub fn District.add_school(edit self, take school: School) {
 
 // `choices` has the ids of schools that were added earlier, with the favorite first.
 pub fn District.add_pupil(edit self, take id: Id, choices: [Str]) {
+  // Any new pupil is added, unless their ranking repeats a school or names an unknown one.
+  claim succeeds
+    == ((every other in old @pupils { other.id != id })
+      and choices.all_distinct(choice => choice)
+      and every choice in choices { (old self).find_school(choice) is not none })
+
+  // Their ranking is kept whole and in order, and nothing else changes.
+  claim if succeeds {
+    @pupils.last() is some(added)
+      and @pupils == old @pupils + [added]
+      and added.id == id
+      and added.ranking.size == choices.size
+      and every rank, school in added.ranking { @schools[school].id == choices[rank] }
+  } else {
+    @pupils == old @pupils
+  }
+
+  claim @schools == old @schools
+
   if @pupil_ids.has(id) { fail Mistake.repeated_pupil(id) }
 
   var ranking = List<SchoolIndex>()
