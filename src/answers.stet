@@ -40,17 +40,35 @@ pub fn tie_to_district(district: District) {
     )
   }
 
-  database.change(rules.no_caller(), (state, _) => state.district_fingerprint = fingerprint)
+  database.change(rules.no_caller(), (state, _) => {
+    claim identical(state.answers, old state.answers)
+
+    state.district_fingerprint = fingerprint
+  })
 }
 
 pub fn State.has_confirmed(self, round: Int, school: SchoolIndex) -> Bool {
+  claim result == (@answers.row((round, school)) is not none)
+
   @answers.has((round, school))
+}
+
+// Whether the school has a saved answer for that round, which rejects the pupil.
+pub spec fn State.has_rejected(self, round: Int, school: SchoolIndex, pupil: PupilIndex) -> Bool {
+  @answers.row((round, school)) is some(answer) and answer.rejected.has(pupil)
 }
 
 pub fn State.answer_count(self, round: Int) -> Int { @answers.count_under(round) }
 
 // Returns each school's rejections in a round, or none if any school has yet to confirm.
 pub fn State.every_answer(self, round: Int, school_count: Size) -> List<Rejections>? {
+  claim (result is not none) == every school in 0..school_count { @has_confirmed(round, school) }
+  claim if result is some(found) {
+    found.size == school_count and every school, rejected in found {
+      every pupil: PupilIndex { rejected.has(pupil) == @has_rejected(round, school, pupil) }
+    }
+  }
+
   var all = List<Rejections>()
   for school in 0..school_count {
     answer = try @answers.get((round, school))
@@ -60,15 +78,53 @@ pub fn State.every_answer(self, round: Int, school_count: Size) -> List<Rejectio
   all
 }
 
+fn State.add_answer(edit self, round: Int, school: SchoolIndex, rejected: [PupilIndex])
+    fails Refusal {
+  // A school's first answer to a round is always taken, and no later one is.
+  claim succeeds == not (old self).has_confirmed(round, school)
+  claim if fails { identical(self, old self) }
+  claim if succeeds {
+    @has_confirmed(round, school)
+      and @answers.differs_only_at(old @answers, (round, school))
+      and every pupil: PupilIndex { @has_rejected(round, school, pupil) == rejected.has(pupil) }
+  }
+
+  if @has_confirmed(round, school) { fail Refusal.already_confirmed }
+  @answers.insert((round, school), Answer { rejected })
+}
+
 // Makes the draft its school's answer, and returns once that's on disk. Any failure but a Refusal
 // comes from the store, and then the answer may or may not have been saved.
 pub fn confirm(draft: Draft, kept_count: Int) {
+  // What's saved is just the applicants that the draft left out, under its own round and school.
+  claim before State.add_answer(_, number, school, pupils) {
+    number == draft.round.number
+      and school == draft.school
+      and kept_count == draft.kept.size
+      and every pupil: PupilIndex {
+        pupils.has(pupil)
+          == (draft.round.applicants[school].has(pupil) and not draft.kept.has(pupil))
+      }
+  }
+
+  // It succeeds exactly when the store has taken the answer, and only a wrong count stops it
+  // trying.
+  claim succeeds == saved_state.Database.change returned _
+  claim if succeeds { State.add_answer returned _ }
+  claim saved_state.Database.change.calls.size == if kept_count == draft.kept.size { 1 } else { 0 }
+
   rejected = draft.finish(kept_count).keys()
   round = draft.round.number
   id = draft.round.district.schools[draft.school].id
   database.change(rules.no_caller(), (state, tx) => {
-    if state.has_confirmed(round, draft.school) { fail Refusal.already_confirmed }
-    state.answers.insert((round, draft.school), Answer { rejected })
+    // The change adds that one row, and edits nothing else.
+    claim state.district_fingerprint == old state.district_fingerprint
+    claim if succeeds {
+      state.answers.row((round, draft.school))?.rejected == rejected
+        and state.answers.differs_only_at(old state.answers, (round, draft.school))
+    }
+
+    state.add_answer(round, draft.school, rejected)
     tx.log_after_commit("{id} confirmed round {round}: kept {kept_count}, rejected {rejected.size}")
   })
 }

@@ -21,6 +21,9 @@ data Options is cli.Cli {
   stall_timeout: Duration = 60s,  // how long a school may be silent partway through an answer
 } where stall_timeout > 0s, "--stall-timeout has to be more than 0s"
 
+// Nothing else changes what's saved.
+claim never uses saved_state.Database.change except [answers.confirm, answers.tie_to_district]
+
 // The exit code is 2 for a bad option or input file, 3 if the data is in use, 4 if it's damaged,
 // and 1 for any other failure.
 fn main() {
