@@ -58,6 +58,16 @@ pub spec fn State.has_rejected(self, round: Int, school: SchoolIndex, pupil: Pup
   @answers.row((round, school)) is some(answer) and answer.rejected.has(pupil)
 }
 
+pub spec fn State.keeps_answers_of(self, earlier: State) -> Bool {
+  every round: Int {
+    every school: SchoolIndex {
+      if earlier.has_confirmed(round, school) {
+        @answers.row((round, school)) == earlier.answers.row((round, school))
+      }
+    }
+  }
+}
+
 pub fn State.answer_count(self, round: Int) -> Int { @answers.count_under(round) }
 
 // Returns each school's rejections in a round, or none if any school has yet to confirm.

@@ -2,8 +2,10 @@
 // ever worked out from answers that are already on disk, so a restart arrives at the same one.
 import shared_state { SharedState }
 import tasks
+import server/saved_state
 import ./answers { State, database }
 import ./district { District }
+import ./replay
 import ./report
 import ./rounds { Round }
 
@@ -13,46 +15,52 @@ pub const round_changed = tasks.Notify.new()
 
 pub shared port Current = SharedState<Frozen<Round>>
 
-// Replays the saved answers, up to the first round that lacks one.
-pub fn start(take district: Frozen<District>) -> SharedState<Frozen<Round>> {
-  saved = database.state()
-  var round = Round.first(district)
-  while next_round(round, saved) is some(next) { round = next }
-  shared_state.new(Frozen.of(round))
+// Returns the round that the server starts in, which is the one that its saved answers lead to.
+pub fn start(take district: Frozen<District>) -> Frozen<Round> {
+  claim identical(result.district, district)
+  claim last saved_state.Database<State>.state returned saved
+    and replay.follows_from(result, saved)
+    and not replay.can_close(result, saved)
+
+  Frozen.of(replay.latest_round(district, database.state()))
 }
 
 pub fn current_round() -> Frozen<Round> { shared_state.read(Current, round => round) }
 
 pub fn has_closed(round: Round) -> Bool { current_round().number > round.number }
 
-fn next_round(round: Round, saved: State) -> Round? {
-  // A round closes when every school has confirmed, and no sooner.
-  claim (result is not none)
-    == (not round.is_final() and every school in 0..round.district.schools.size {
-      saved.has_confirmed(round.number, school)
-    })
-
-  if round.is_final() { return none }
-  round.close(try saved.every_answer(round.number, round.district.schools.size))
-}
-
 // Returns when the final report is saved, or the server is stopping.
 pub fn run_rounds(report_file: Path) {
+  // The only round that it opens is the one after the current one, given the answers on disk.
+  claim before open_round(opened) {
+    last current_round returned current
+      and last saved_state.Database<State>.state returned saved
+      and last replay.next_round(closed, used) returned some(next)
+      and identical(closed, current.value)
+      and identical(used, saved.value)
+      and identical(next, opened.value)
+  }
+
   while not tasks.is_canceled() {
     round = current_round()
     if round.is_final() { return report.save_report(report_file, round) }
-    next = next_round(round, database.state()) else {
+    next = replay.next_round(round, database.state()) else {
       wait_for_answers(round)
       continue
     }
 
     Log.line("round {round.number} is closed")
-    opened = Frozen.of(next)
-    shared_state.change(Current, (current, tx) => {
-      current = opened
-      tx.wake_all(round_changed)
-    })
+    open_round(Frozen.of(next))
   }
+}
+
+fn open_round(round: Frozen<Round>) {
+  shared_state.change(Current, (current, tx) => {
+    claim identical(current, round)
+
+    current = round
+    tx.wake_all(round_changed)
+  })
 }
 
 // If the answers take long, this tells the district whom to chase, and returns.

@@ -1,6 +1,7 @@
 // Runs a district's school admissions in rounds of deferred acceptance. README.md has the protocol.
 import cli
 import net
+import shared_state
 import system
 import tasks
 import server/listener
@@ -24,6 +25,10 @@ data Options is cli.Cli {
 // Nothing else changes what's saved.
 claim never uses saved_state.Database.change except [answers.confirm, answers.tie_to_district]
 
+// Nothing else changes which round is open.
+claim never uses coordinator.open_round except [coordinator.run_rounds]
+claim never uses shared_state.change except [coordinator.open_round]
+
 // The exit code is 2 for a bad option or input file, 3 if the data is in use, 4 if it's damaged,
 // and 1 for any other failure.
 fn main() {
@@ -34,7 +39,7 @@ fn main() {
   data: Path = options.data?.path() else "data"
   with saved_state.Store = database.open_in(data) {
     answers.tie_to_district(district)
-    with coordinator.Current = coordinator.start(district) {
+    with coordinator.Current = shared_state.new(coordinator.start(district)) {
       database.upkeep().run(() => {
         has_listened = listener.serve(
           options.listen.host,

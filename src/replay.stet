@@ -1,0 +1,105 @@
+// Works out the rounds from the saved answers, and from nothing else.
+import ./answers { State }
+import ./district { District, PupilIndex, SchoolIndex }
+import ./rounds { Round }
+
+// How far down their ranking a pupil is in a round. They move one step for each earlier round in
+// which the school that they were before confirmed that it rejects them.
+pub spec fn rank_in(number: Int, pupil: PupilIndex, ranking: [SchoolIndex], saved: State) -> Int {
+  claim 0 <= result <= ranking.size
+
+  if number <= 1 { return 0 }
+  rank = rank_in(number - 1, pupil, ranking, saved)
+  school = ranking.get(rank) else return rank
+  if saved.has_rejected(number - 1, school, pupil) { rank + 1 } else { rank }
+}
+
+// Every school confirmed each earlier round, and those answers put each pupil where they are.
+pub spec fn follows_from(round: Round, saved: State) -> Bool {
+  round.number >= 1
+    and (every number in 1..round.number {
+      every school in 0..round.district.schools.size { saved.has_confirmed(number, school) }
+    })
+    and every pupil, standing in round.standings {
+      ranking = round.district.pupils[pupil].ranking
+      has_stayed =
+        round.number > 1 and standing.rank == rank_in(round.number - 1, pupil, ranking, saved)
+      standing.rank == rank_in(round.number, pupil, ranking, saved)
+        and standing.is_held == (has_stayed and standing.rank < ranking.size)
+    }
+}
+
+pub spec fn can_close(round: Round, saved: State) -> Bool {
+  not round.is_final()
+    and every school in 0..round.district.schools.size { saved.has_confirmed(round.number, school) }
+}
+
+// Replays the saved answers, up to the first round that's final or lacks one.
+pub fn latest_round(take district: Frozen<District>, saved: State) -> Round {
+  claim identical(result.district, district)
+  claim follows_from(result, saved) and not can_close(result, saved)
+
+  var round = Round.first(district)
+  while next_round(round, saved) is some(next) {
+    invariant follows_from(round, saved)
+
+    round = next
+  }
+
+  round
+}
+
+pub fn next_round(round: Round, saved: State) -> Round? {
+  // A round closes when every school has confirmed, and no sooner.
+  claim (result is not none) == can_close(round, saved)
+  claim if result is some(next) {
+    next.number == round.number + 1 and identical(next.district, round.district)
+  }
+
+  claim if result is some(next) and follows_from(round, saved) { follows_from(next, saved) }
+
+  if round.is_final() { return none }
+  round.close(try saved.every_answer(round.number, round.district.schools.size))
+}
+
+// No pupil skips a choice: each school that they've moved past has a saved answer that rejects
+// them.
+pub proof fn nobody_skips_a_choice(round: Round, saved: State, pupil: PupilIndex) {
+  require follows_from(round, saved), pupil < round.standings.size
+  claim every rank, school in round.district.pupils[pupil].ranking {
+    if rank < round.standings[pupil].rank {
+      any number in 1..round.number { saved.has_rejected(number, school, pupil) }
+    }
+  }
+
+  passed_schools_rejected(round.number, pupil, round.district.pupils[pupil].ranking, saved)
+}
+
+proof fn passed_schools_rejected(
+  last: Int,
+  pupil: PupilIndex,
+  ranking: [SchoolIndex],
+  saved: State,
+) {
+  claim every rank, school in ranking {
+    if rank < rank_in(last, pupil, ranking, saved) {
+      any number in 1..last { saved.has_rejected(number, school, pupil) }
+    }
+  }
+
+  if last > 1 { passed_schools_rejected(last - 1, pupil, ranking, saved) }
+}
+
+// A round still follows from the saved answers after more are added, which is all that
+// `State.rules` allows. So what holds of the round that the server starts in holds of each later
+// one.
+pub proof fn later_answers_move_nobody(round: Round, saved: State, later: State) {
+  require follows_from(round, saved), later.keeps_answers_of(saved)
+  claim follows_from(round, later)
+
+  prove every pupil, entry in round.district.pupils {
+    every number in 0..=round.number {
+      rank_in(number, pupil, entry.ranking, later) == rank_in(number, pupil, entry.ranking, saved)
+    }
+  }
+}
