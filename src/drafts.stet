@@ -32,12 +32,29 @@ pub fn Draft.keep(edit self, pupil: PupilIndex) fails Refusal {
     @kept.has(other) == ((old @kept).has(other) or (succeeds and other == pupil))
   }
 
+  claim @kept.size == (old @kept).size + if succeeds { 1 } else { 0 }
   claim identical(@round, old @round) and @school == old @school
 
   if @round.standings.get(pupil)?.school != @school { fail Refusal.not_applicant }
   if @kept.has(pupil) { fail Refusal.repeated }
   if @kept.size >= @round.district.schools[@school].capacity { fail Refusal.over_capacity }
   @kept.add(pupil)
+}
+
+// Keeps each of these pupils in turn, and stops at the first that it can't.
+pub fn Draft.keep_named(edit self, ids: [Text]) fails Refusal {
+  // It adds just the pupils who are named.
+  claim if succeeds {
+    @kept.size == (old @kept).size + ids.size and every at, pupil in @round.district.pupils {
+      @kept.has(at) == ((old @kept).has(at) or ids.has(pupil.id))
+    }
+  }
+
+  claim identical(@round, old @round) and @school == old @school
+
+  for id in ids {
+    @keep(@round.district.find_pupil(id) else fail Refusal.not_applicant)
+  }
 }
 
 // Returns whom the finished answer rejects. The school says how many it meant to keep, so that a

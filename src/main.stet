@@ -9,6 +9,7 @@ import server/saved_state
 import ./answers { database }
 import ./coordinator
 import ./district_files
+import ./session
 import ./talk
 
 // Runs school admissions in rounds of deferred acceptance.
@@ -24,6 +25,7 @@ data Options is cli.Cli {
 
 // Nothing else changes what's saved.
 claim never uses saved_state.Database.change except [answers.confirm, answers.tie_to_district]
+claim never uses answers.confirm except [session.Session.run]
 
 // Nothing else changes which round is open.
 claim never uses coordinator.open_round except [coordinator.run_rounds]

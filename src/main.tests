@@ -112,6 +112,19 @@ test "a school answers over several messages, and only once" {
   })
 }
 
+test "a second BEGIN drops the unfinished answer, and starts an empty one" {
+  with_district(() => {
+    sign_in_both()
+    expect send("south", "BEGIN 1\nKEEP cy\nBEGIN 1\nCONFIRM 1\n")
+      == "BEGUN 1\nKEPT 1\nBEGUN 1\nREFUSED wrong_count\n"
+    expect send("south", "BEGIN 1\nKEEP cy\nBEGIN 1\nKEEP di\nCONFIRM 1\n")
+      == "BEGUN 1\nKEPT 1\nBEGUN 1\nKEPT 1\nCONFIRMED 1\n"
+
+    expect send("north", answer(1, ["ann"])).ends_with("ROUND 2 1 2\nHELD ann\nNEW cy\n")
+    expect receive("south") == "ROUND 2 2 2\nNEW bo\nHELD di\n"
+  })
+}
+
 test "a refusal drops the whole answer, and the school can answer again" {
   with_district(() => {
     (command, reason) = each(

@@ -1,5 +1,6 @@
 // Carries out the commands of a school that has signed in.
-import ./answers { database }
+import server/saved_state
+import ./answers { State, database }
 import ./district { SchoolIndex }
 import ./drafts { Draft }
 import ./refusal { Refusal }
@@ -19,8 +20,15 @@ pub fn parse_command(line: [u8]) -> Command? {
 
 // One connection's part in one round, which isn't the final one.
 pub type Session { round: Frozen<Round>, school: SchoolIndex, draft: Draft? = none }
+  claim @school < @round.applicants.size
+
+  // It answers only for its own school, in its own round.
+  claim if @draft is some(draft) { identical(draft.round, @round) and draft.school == @school }
 
 pub fn Session.new(take round: Frozen<Round>, school: SchoolIndex) -> Session {
+  require school < round.applicants.size
+  claim identical(result.round, round) and result.school == school and result.draft is none
+
   Session { round, school }
 }
 
@@ -30,6 +38,46 @@ pub fn Session.is_answering(self) -> Bool { @draft is not none }
 pub fn Session.run(edit self, command: Command) -> Text {
   // A refusal drops the whole answer, so a CONFIRM that was sent behind it can't confirm a part.
   claim if fails { @draft is none }
+  claim identical(@round, old @round) and @school == old @school
+
+  // BEGIN starts an empty answer, whatever came before it, until the school has confirmed the
+  // round.
+  claim if command is :begin(number) {
+    if number != @round.number {
+      fails Refusal.wrong_round
+    } else if last saved_state.Database<State>.state returned saved
+        and saved.has_confirmed(number, @school) {
+      fails Refusal.already_confirmed
+    } else {
+      succeeds and result == "BEGUN {number}" and @draft is some(draft) and draft.kept.is_empty()
+    }
+  }
+
+  claim if command is not :begin(_) and old @draft is none { fails Refusal.not_begun }
+
+  // KEEP adds just the pupils whom it names.
+  claim if succeeds and command is :keep(ids) and old @draft is some(earlier) {
+    @draft is some(draft)
+      and draft.kept.size == earlier.kept.size + ids.size
+      and result == "KEPT {draft.kept.size}"
+      and every at, pupil in @round.district.pupils {
+        draft.kept.has(at) == (earlier.kept.has(at) or ids.has(pupil.id))
+      }
+  }
+
+  // Only CONFIRM saves anything, and what it saves is the answer as it stood.
+  claim never uses saved_state.Database.change except [answers.confirm]
+  claim before answers.confirm(draft, kept_count) {
+    command == :confirm(kept_count) and old @draft is some(earlier) and identical(draft, earlier)
+  }
+
+  // It's acknowledged exactly when that has succeeded.
+  claim if command is :confirm(_) and old @draft is not none {
+    answers.confirm called
+      and succeeds == answers.confirm returned _
+      and @draft is none
+      and if succeeds { result == "CONFIRMED {@round.number}" }
+  }
 
   unfinished = @draft.take()
   match command {
@@ -41,10 +89,7 @@ pub fn Session.run(edit self, command: Command) -> Text {
     }
     :keep(ids) => {
       var draft = unfinished else fail Refusal.not_begun
-      for id in ids {
-        draft.keep(@round.district.find_pupil(id) else fail Refusal.not_applicant)
-      }
-
+      draft.keep_named(ids)
       reply = "KEPT {draft.kept.size}"
       @draft = draft
       reply
