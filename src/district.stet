@@ -81,6 +81,10 @@ pub fn District.find_pupil(self, id: Str) -> PupilIndex? {
   @pupil_ids.get(id)
 }
 
+pub spec fn District.ids_of(self, pupils: [PupilIndex]) -> [Text] {
+  pupils.map(pupil => @pupils.get(pupil)?.id else "")
+}
+
 pub fn District.add_school(edit self, take school: School) {
   claim succeeds == every other in old @schools { other.id != school.id }
   claim @schools == if succeeds { old @schools + [school] } else { old @schools }

@@ -1,7 +1,7 @@
 // A school's answer, while it's still arriving. A Draft belongs to one connection and changes
 // nothing else, so dropping it undoes the answer entirely.
 import ./district { PupilIndex, SchoolIndex }
-import ./refusal { Refusal }
+import ./refusal { Refusal, keep_refusal }
 import ./rounds { Rejections, Round }
 
 pub type Draft {
@@ -41,8 +41,23 @@ pub fn Draft.keep(edit self, pupil: PupilIndex) fails Refusal {
   @kept.add(pupil)
 }
 
+// Why a KEEP of these pupils would be refused, if it would.
+pub spec fn Draft.refusal_of(self, ids: [Text]) -> Refusal? {
+  district = @round.district
+  applicants = district.ids_of(@round.applicants[@school])
+  keep_refusal(
+    ids,
+    0,
+    applicants,
+    district.ids_of(@kept.keys()),
+    district.schools[@school].capacity,
+  )
+}
+
 // Keeps each of these pupils in turn, and stops at the first that it can't.
 pub fn Draft.keep_named(edit self, ids: [Text]) fails Refusal {
+  claim if (old self).refusal_of(ids) is some(reason) { fails reason } else { succeeds }
+
   // It adds just the pupils who are named.
   claim if succeeds {
     @kept.size == (old @kept).size + ids.size and every at, pupil in @round.district.pupils {
@@ -52,7 +67,21 @@ pub fn Draft.keep_named(edit self, ids: [Text]) fails Refusal {
 
   claim identical(@round, old @round) and @school == old @school
 
-  for id in ids {
+  spec applicants = @round.district.ids_of(@round.applicants[@school])
+  spec kept = @round.district.ids_of(@kept.keys())
+  spec capacity = @round.district.schools[@school].capacity
+  for at, id in ids {
+    invariant identical(@round, old @round) and @school == old @school
+    invariant @kept.size == (old @kept).size + at
+    invariant every other, pupil in @round.district.pupils {
+      @kept.has(other) == ((old @kept).has(other) or ids[..at].has(pupil.id))
+    }
+
+    invariant (old self).refusal_of(ids) == keep_refusal(ids, at, applicants, kept, capacity)
+
+    prove applicants.has(id)
+      == (@round.district.find_pupil(id) is some(pupil) and @round.applicants[@school].has(pupil))
+    prove kept.has(id) == (@round.district.find_pupil(id) is some(pupil) and (old @kept).has(pupil))
     @keep(@round.district.find_pupil(id) else fail Refusal.not_applicant)
   }
 }

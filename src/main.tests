@@ -97,6 +97,45 @@ test "a caller has ten seconds to say hello" {
   })
 }
 
+// ## What a school can learn
+
+// All that north is sent in round 1 as it asks after everyone, with its seat free and with it
+// taken.
+fn pry() -> Text {
+  var heard = sign_in("north")
+  for pupil in ["ann", "bo", "cy", "di", "ed", "flo", "south"] {
+    heard.add(send("north", "BEGIN 1\nKEEP {pupil} {pupil}\nBEGIN 1\nKEEP ann {pupil}\n"))
+  }
+
+  close("north")
+  heard
+}
+
+test "a school is told the same, whatever the rankings and whoever else exists" {
+  with_district(() => {
+    heard = pry()
+    expect heard.starts_with("WELCOME north\n{north_round_1}BEGUN 1\nREFUSED repeated\n")
+
+    write_file(
+      "pupils.csv",
+      each(
+        "pupil,ranking\nann,north\nbo,north\n",
+        "pupil,ranking\nflo,south north\nann,north\ned,south north\nbo,north south\ncy,\n",
+      ),
+    )
+    start([])
+    expect pry() == heard
+  })
+}
+
+test "a school can't tell what another has answered in the open round" {
+  with_district(() => {
+    heard = pry()
+    expect send("south", "{hello("south")}{answer(1, ["di"])}").ends_with("CONFIRMED 1\n")
+    expect pry() == heard
+  })
+}
+
 // ## Answering
 
 test "a school answers over several messages, and only once" {

@@ -8,3 +8,22 @@ pub type Refusal =
   | wrong_round        // That round isn't open.
   | not_begun          // No answer is under way on this connection.
   | already_confirmed  // The school has answered this round, perhaps on another connection.
+
+// Why a KEEP is refused, if it is: the first thing that's wrong with the ids that it names, from
+// position `at` on. This is given only what the school already knows, so a refusal that agrees with
+// it can't reveal a ranking, or whether someone who didn't apply exists.
+pub spec fn keep_refusal(
+  named: [Text],
+  at: Int,
+  applicants: [Text],
+  kept: [Text],
+  capacity: Int,
+) -> Refusal? {
+  decreases named.size - at
+
+  id = try named.get(at)
+  if not applicants.has(id) { return :not_applicant }
+  if kept.has(id) or named[..at].has(id) { return :repeated }
+  if kept.size + at >= capacity { return :over_capacity }
+  keep_refusal(named, at + 1, applicants, kept, capacity)
+}

@@ -55,6 +55,11 @@ pub fn Session.run(edit self, command: Command) -> Text {
 
   claim if command is not :begin(_) and old @draft is none { fails Refusal.not_begun }
 
+  // Whether a KEEP is refused, and why, depends only on what the school already knows.
+  claim if command is :keep(ids) and old @draft is some(earlier) {
+    if earlier.refusal_of(ids) is some(reason) { fails Refusal(reason) } else { succeeds }
+  }
+
   // KEEP adds just the pupils whom it names.
   claim if succeeds and command is :keep(ids) and old @draft is some(earlier) {
     @draft is some(draft)
