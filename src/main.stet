@@ -31,6 +31,11 @@ claim never uses answers.confirm except [session.Session.run]
 claim never uses coordinator.open_round except [coordinator.run_rounds]
 claim never uses shared_state.change except [coordinator.open_round]
 
+// Nothing else replies to a school, or acts for one.
+claim never uses listener.Connection.send except [talk.handle_connection]
+claim never uses talk.serve_round except [talk.handle_connection]
+claim never uses session.Session.run except [talk.serve_round]
+
 // The exit code is 2 for a bad option or input file, 3 if the data is in use, 4 if it's damaged,
 // and 1 for any other failure.
 fn main() {

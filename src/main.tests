@@ -89,6 +89,40 @@ test "anything but a school's own token closes the connection" {
   })
 }
 
+test "a school can't answer for another's applicants" {
+  with_district(() => {
+    sign_in_both()
+    expect send("north", answer(1, ["cy"])) == "BEGUN 1\nREFUSED not_applicant\nREFUSED not_begun\n"
+    expect send("north", answer(1, [])) == "BEGUN 1\nCONFIRMED 1\n"
+    expect reconnect("south") == south_round_1
+  })
+}
+
+test "a token can be replaced at a restart, and the old one is then denied" {
+  with_district(() => {
+    _ = send("north", "{hello("north")}{answer(1, ["ann"])}")
+
+    // The rows are also in another order than the schools'.
+    write_file("tokens.txt", "south 0 south-secret-0123456789\nnorth 0 another-secret-0123456789\n")
+    start([])
+    expect send("old", hello("north")) == "BYE denied\n"
+    expect send("new", "HELLO north another-secret-0123456789\n") == "WELCOME north\nWAITING 1\n"
+    expect sign_in("south") == "WELCOME south\n{south_round_1}"
+  })
+}
+
+test "a stranger's guesses don't lock a school out, and no token is logged" {
+  with_district(() => {
+    since = checkpoint()
+    for guess in 0..30 {
+      expect send("guess {guess}", "HELLO north secret-{guess}\n") == "BYE denied\n"
+    }
+
+    expect sign_in("north") == "WELCOME north\n{north_round_1}"
+    expect not since.was_logged("secret")
+  })
+}
+
 test "a caller has ten seconds to say hello" {
   with_district(() => {
     expect receive("stranger") == ""
@@ -443,6 +477,7 @@ test "a mistake in a file is named, and stops the server from starting" {
       ("schools.csv", "school,capacity\nnorth side,1\n", "letters, digits"),
       ("schools.csv", "school,capacity\nnorth,1\nsouth,2\neast,3\n", "no token for the school"),
       ("tokens.txt", "{tokens}east 0 east-secret-0123456789\n", "a school that isn't listed"),
+      ("tokens.txt", tokens.replace("south-secret", "north-secret")[..], "exactly once"),
       ("pupils.csv", "pupil,ranking\nann,north\nann,south\n", "is listed twice"),
       ("pupils.csv", "pupil,ranking\nann,north east\n", "isn't a school"),
       ("pupils.csv", "pupil,ranking\nann,north south north\n", "twice"),

@@ -19,7 +19,11 @@ pub fn parse_command(line: [u8]) -> Command? {
 }
 
 // One connection's part in one round, which isn't the final one.
-pub type Session { round: Frozen<Round>, school: SchoolIndex, draft: Draft? = none }
+pub type Session {
+  pub readonly round: Frozen<Round>,
+  pub readonly school: SchoolIndex,
+  draft: Draft? = none,
+}
   claim @school < @round.applicants.size
 
   // It answers only for its own school, in its own round.

@@ -27,6 +27,19 @@ pub fn handle_connection(
   tokens: config.Tokens,
   stall_timeout: Duration,
 ) {
+  // Someone who hasn't signed in is told nothing about the district.
+  claim before listener.Connection.send(_, bytes) {
+    sign_in returned some(_) or bytes == "BYE denied\n"
+  }
+
+  // A school sees only its own applicants, and answers only for itself, in the round that's open.
+  claim before sign_in(_, listed, known) {
+    identical(listed, district) and identical(known, tokens)
+  }
+
+  claim before announce(_, round, school) { is_served(round, school) }
+  claim before serve_round(_, round, school, _) { is_served(round, school) }
+
   school = sign_in(edit connection, district, tokens) else return connection.send("BYE denied\n")
   connection.send("WELCOME {district.schools[school].id}\n")
 
@@ -40,6 +53,13 @@ pub fn handle_connection(
   }
 }
 
+// Whether this is the school that signed in, and the round that the coordinator last gave out.
+spec fn is_served(round: Round, school: SchoolIndex) -> Bool {
+  last sign_in returned some(school)
+    and last coordinator.current_round returned current
+    and identical(current.value, round)
+}
+
 type RoundEnd = closed | hang_up(reason: Text)
 
 // Replies to the school's commands until the round closes.
@@ -49,6 +69,21 @@ fn serve_round(
   school: SchoolIndex,
   stall_timeout: Duration,
 ) -> RoundEnd {
+  // It sends only the session's replies and refusals.
+  claim before listener.Connection.send(_, bytes) {
+    (last Session.run returned reply and bytes == "{reply}\n")
+      or any Session.run failed Refusal(reason) { bytes == "REFUSED {reason.name}\n" }
+  }
+
+  claim before Session.run(session, _) {
+    identical(session.round, round) and session.school == school
+  }
+
+  // Each command is one that this connection has just sent.
+  claim before Session.run(_, command) {
+    last listener.Connection.read_line_or returned some(line) and parse_command(line) == command
+  }
+
   var session = Session.new(round, school)
   while not coordinator.has_closed(round) {
     // Between answers, a school may take days to decide or wait. TCP keepalive drops a dead one.
@@ -111,6 +146,20 @@ fn sign_in(
   district: District,
   tokens: config.Tokens,
 ) -> SchoolIndex? {
+  // The caller is taken for a school exactly when its HELLO names the owner of the token in it.
+  claim if succeeds and result is some(at) { at < district.schools.size }
+  claim if succeeds {
+    last listener.Connection.read_line returned line and every at, school in district.schools {
+      (result == at)
+        == (line.utf8() is some(text)
+          and text.word_list() is ["HELLO", id, token]
+          and id == school.id
+          and any auth_throttle.verify_token_text(_, checked, known) returned :valid(owner) {
+            checked == token and identical(known, tokens) and owner == school.id
+          })
+    }
+  }
+
   connection.mark_idle()
   line = connection.read_line(max_line_size)
   ["HELLO", id, token] = (try line.utf8()).words().list() else return none
