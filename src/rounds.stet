@@ -27,6 +27,9 @@ pub type Round {
 
   claim lists_each_pupil(@applicants, @standings)
 
+  // Each list is in the order of the pupils' file, so its order says nothing about their rankings.
+  claim every pupils in @applicants { pupils.is_sorted() }
+
   // No school holds more pupils than it has seats.
   claim every school, pupils in @applicants {
     pupils.count(pupil => is_held(@standings, pupil)) <= @district.schools[school].capacity
@@ -77,6 +80,7 @@ fn group_by_school(standings: [Standing], school_count: Size) -> List<List<Pupil
   }
 
   claim result.size == school_count and lists_each_pupil(result, standings)
+  claim every pupils in result { pupils.is_sorted() }
 
   var applicants = List.filled(school_count, List<PupilIndex>())
   for pupil, standing in standings {

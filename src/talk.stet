@@ -4,15 +4,16 @@ import net
 import server/auth_throttle
 import server/config
 import server/listener
-import ./answers { database }
+import server/saved_state
+import ./answers { State, database }
 import ./coordinator
 import ./district { District, SchoolIndex }
+import ./notices
 import ./refusal { Refusal }
 import ./rounds { Round }
 import ./session { Session, parse_command }
 
 const max_line_size = 4_096
-const lines_per_write = 256
 
 pub const options: listener.Options = listener.Options {
   idle_timeout: 10s,  // This is the time to say HELLO.
@@ -113,30 +114,37 @@ fn serve_round(
 
 // Tells a school where things stand.
 fn announce(edit connection: listener.Connection, round: Round, school: SchoolIndex) {
+  require school < round.applicants.size
+
+  // Unless it has confirmed, the school is sent each part of its own notice in turn, and no more.
+  claim before listener.Connection.send(_, bytes) {
+    last saved_state.Database<State>.state returned saved
+      and if saved.has_confirmed(round.number, school) {
+        bytes == "WAITING {round.number}\n"
+      } else {
+        bytes == notices.view_of(round, school).part(listener.Connection.send.calls.size)
+      }
+  }
+
+  claim if succeeds {
+    last saved_state.Database<State>.state returned saved
+      and listener.Connection.send.calls.size
+        == if saved.has_confirmed(round.number, school) {
+          1
+        } else {
+          notices.part_count(round, school)
+        }
+  }
+
   if database.state().has_confirmed(round.number, school) {
     return connection.send("WAITING {round.number}\n")
   }
 
-  applicants = round.applicants[school]
-  capacity = round.district.schools[school].capacity
   is_final = round.is_final()
-  heading = if is_final { "FINAL" } else { "ROUND {round.number} {capacity}" }
-  connection.send("{heading} {applicants.size}\n")
-  for pupils in applicants.chunks(lines_per_write) {
-    var lines = ""
-    for pupil in pupils {
-      word = if is_final {
-        "PLACED"
-      } else if round.standings[pupil].is_held {
-        "HELD"
-      } else {
-        "NEW"
-      }
+  for at in 0..notices.part_count(round, school) {
+    invariant listener.Connection.send.calls.size == at
 
-      lines.add("{word} {round.district.pupils[pupil].id}\n")
-    }
-
-    connection.send(lines)
+    connection.send(notices.part_text(round, school, is_final, at))
   }
 }
 
