@@ -41,6 +41,10 @@ pub fn run_rounds(report_file: Path) {
       and identical(next, opened.value)
   }
 
+  claim before report.save_report(_, reported) {
+    last current_round returned current and identical(reported, current.value)
+  }
+
   while not tasks.is_canceled() {
     round = current_round()
     if round.is_final() { return report.save_report(report_file, round) }

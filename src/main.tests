@@ -443,6 +443,19 @@ test "the report is written once places are final, and again at each start" {
   })
 }
 
+test "a file at the report's path stays there until places are final" {
+  with_district(() => {
+    write_file("report.csv", "last year's")
+    start([])
+    play_until_last_answer()
+    expect read_file("report.csv") == "last year's"
+
+    _ = send("south", answer(2, ["bo", "cy"]))
+    wait(1s)
+    expect read_file("report.csv") == final_report
+  })
+}
+
 test "whatever fails after the last answer, the report is written" {
   with_district(() => {
     play_until_last_answer()

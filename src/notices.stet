@@ -25,6 +25,19 @@ pub spec fn view_of(round: Round, school: SchoolIndex) -> View {
   }
 }
 
+// A FINAL notice names just the pupils that the school holds, so nobody is told of two places, and
+// no school of more pupils than it has seats.
+pub proof fn final_notice_gives_places(round: Round, school: SchoolIndex) {
+  require round.is_final(), school < round.applicants.size
+
+  spec view = view_of(round, school)
+  claim every at, pupil in round.district.pupils {
+    view.applicants.any(applicant => applicant.id == pupil.id) == (round.place_of(at) == school)
+  }
+
+  claim view.applicants.size <= view.capacity
+}
+
 pub spec fn View.heading(self) -> [u8] {
   if @is_final {
     "FINAL {@applicants.size}\n".bytes

@@ -100,6 +100,11 @@ pub fn Round.is_final(self) -> Bool {
   @standings.all(standing => standing.is_held or standing.school is none)
 }
 
+// The school that holds this pupil, if one does.
+pub spec fn Round.place_of(self, pupil: Int) -> SchoolIndex? {
+  if is_held(@standings, pupil) { @standings[pupil].school } else { none }
+}
+
 // Whether a school has seats for all the applicants that it doesn't reject.
 pub fn Round.has_room(self, school: SchoolIndex, rejected: Rejections) -> Bool {
   @applicants[school].count(pupil => not rejected.has(pupil)) <= @district.schools[school].capacity
