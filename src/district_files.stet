@@ -3,7 +3,7 @@
 import csv
 import io
 import server/config
-import ./district { District, Id, School }
+import ./district { District, Id, Pupil, School }
 
 const bad_input_code = 2
 
@@ -25,15 +25,39 @@ pub fn read_district(schools_file: Path, pupils_file: Path) -> District {
 }
 
 fn add_schools(edit district: District, text: Str) {
+  claim if succeeds {
+    last csv.decode<School> returned rows and district.schools == (old district).schools + rows
+  }
+
   for school in csv.decode<School>(text, ',', csv.RecordOptions { trim_cells: true }) {
     district.add_school(school)
   }
 }
 
 fn add_pupils(edit district: District, text: Str) {
+  proved require district.pupils.is_empty()
+
+  // Each row becomes a pupil, who ranks just the schools that it names, in its order.
+  claim if succeeds {
+    last csv.decode<PupilRow> returned rows
+      and district.pupils.size == rows.size
+      and every at, row in rows { is_loaded(row, district.pupils[at], district.schools) }
+  }
+
+  claim district.schools == (old district).schools
+
   for row in csv.decode<PupilRow>(text, ',', csv.RecordOptions { trim_cells: true }) {
     district.add_pupil(row.pupil, row.ranking.words().list())
   }
+}
+
+spec fn is_loaded(row: PupilRow, pupil: Pupil, schools: [School]) -> Bool {
+  choices = row.ranking.word_list()
+  pupil.id == row.pupil
+    and pupil.ranking.size == choices.size
+    and every rank, school in pupil.ranking {
+      school < schools.size and schools[school].id == choices[rank]
+    }
 }
 
 // Every school needs a token, or no round could ever close.

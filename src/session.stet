@@ -9,6 +9,15 @@ import ./rounds { Round }
 pub type Command = begin(round: Int) | keep(pupils: List<Text>) | confirm(kept_count: Int)
 
 pub fn parse_command(line: [u8]) -> Command? {
+  // A KEEP names every word after its first, and no other line is taken for a confirmation.
+  claim if result is some(:keep(ids)) {
+    line.word_list() == ["KEEP".bytes] + ids.map(id => id.bytes)
+  }
+
+  claim if result is some(:confirm(count)) {
+    line.word_list() is ["CONFIRM", digits] and digits.parse_digits(10) == count
+  }
+
   words = (try line.utf8()).words().list()
   match words {
     ["BEGIN", round] => :begin(try round.parse_digits(10))
