@@ -1,9 +1,11 @@
 // These tests run the real main on a simulated network, disk and clock.
+import random
 import tasks
 import server/scenarios {
   checkpoint, close, day, power_loss, read_file, remove_file, run_command, send_sigterm,
   set_disk_fault, start, wait, write_bytes, write_file,
 }
+import ./model { Caller, Model, ModelPupil }
 
 with scenarios
 
@@ -537,5 +539,121 @@ test "the files can be corrected until a school has confirmed, and not after tha
     write_file(file, "\u{feff}{corrected.replace("\n", "\r\n")}")
     start([])
     expect reconnect("north") == "WAITING 1\n"
+  })
+}
+
+// ## Against a plain version
+
+const school_ids: List<Text> = ["north", "south", "east"]
+const pupil_ids: List<Text> = ["flo", "ann", "ed", "bo", "di", "cy"]
+
+// Writes the files of a small district, and returns its model.
+fn write_random_district(edit rng: random.Rng) -> Model {
+  capacities = Map.of(school_ids, id => (id, Size(rng.below(4))))
+  var model = Model { capacities, pupils: [] }
+  for at, id in pupil_ids {
+    var ranking = copy school_ids
+    rng.shuffle(edit ranking)
+    if at > 0 { ranking.truncate(rng.below(4)) }  // So there's always a round to play.
+    model.pupils.push(ModelPupil { id, ranking })
+  }
+
+  school_rows = capacities.map((id, capacity) => "{id},{capacity}\n")
+  pupil_rows = model.pupils.map(pupil => "{pupil.id},{pupil.ranking.join(" ")}\n")
+  write_file("schools.csv", "school,capacity\n{school_rows.join("")}")
+  write_file("pupils.csv", "pupil,ranking\n{pupil_rows.join("")}")
+  write_file("tokens.txt", "{tokens}east 0 east-secret-0123456789\n")
+  model
+}
+
+// The lines of an answer that the school could give in the open round.
+fn valid_answer(edit rng: random.Rng, model: Model, school: Str) -> List<Text> {
+  var kept = model.applicants(school).map(pupil => pupil.id)
+  rng.shuffle(edit kept)
+  kept.truncate(min(model.capacities[school], rng.below(5)))
+  keeps = kept.chunks(1 + rng.below(2)).map(ids => "KEEP {ids.join(" ")}")
+  ["BEGIN {model.round}"] + keeps + ["CONFIRM {kept.size}"]
+}
+
+fn stray_command(edit rng: random.Rng, model: Model) -> Text {
+  match rng.below(4) {
+    0 => "BEGIN {model.round - 1 + rng.below(3)}"
+    1 => "CONFIRM {rng.below(3)}"
+    else => "KEEP {pupil_ids.get(rng.below(pupil_ids.size + 1)) else "nobody"}"
+  }
+}
+
+// Sends each line to the server and the model, signing in first if need be. Every connection has to
+// hear the same from both.
+fn send_to_both(edit model: Model, connection: Str, school: Str, lines: [Text]) {
+  if not model.callers.has(connection) {
+    model.callers[connection] = Caller { school }
+    expect send(connection, hello(school)) == "WELCOME {school}\n{model.notice(school)}"
+  }
+
+  for line in lines {
+    if model.is_final() { return }
+    reply = model.run(connection, line)
+    has_closed = model.close_round()
+    news = if has_closed { model.notice(school) } else { "" }
+    expect send(connection, "{line}\n") == "{reply}\n{news}"
+    for other, caller in model.callers {
+      if has_closed and other != connection { expect receive(other) == model.notice(caller.school) }
+    }
+  }
+}
+
+fn hang_up(edit model: Model, connection: Str) {
+  if model.callers.swap_remove(connection) is not none { close(connection) }
+}
+
+fn take_random_step(edit rng: random.Rng, edit model: Model) {
+  school = school_ids[rng.below(school_ids.size)]
+  connection = "{school} {rng.below(2)}"
+  var lines = valid_answer(edit rng, model, school)
+  match rng.below(20) {
+    0 => {
+      power_loss()
+      for name in model.callers.keys() { hang_up(edit model, name) }
+      return start([])
+    }
+    1 => {
+      wait(61s)
+      for name, caller in copy model.callers {
+        if caller.unfinished is none { continue }
+        expect receive(name) == "BYE timeout\n"
+        hang_up(edit model, name)
+      }
+
+      return
+    }
+    2 | 3 => return hang_up(edit model, connection)
+    4..=7 => lines.truncate(lines.size - 1)
+    8..=11 => lines = [stray_command(edit rng, model)]
+    12..=15 => lines.insert(1 + rng.below(lines.size - 1), stray_command(edit rng, model))
+    else => {}
+  }
+
+  send_to_both(edit model, connection, school, lines)
+}
+
+test "through mistakes, stalls and power cuts, the server says just what a plain version does" (
+  seed: Int,
+) {
+  with_district(autostart: false, () => {
+    var rng = random.new(seed)
+    var model = write_random_district(edit rng)
+    start([])
+    for _ in 0..80 {
+      if not model.is_final() { take_random_step(edit rng, edit model) }
+    }
+
+    while not model.is_final() {
+      school = school_ids.first_where(id => not model.kept.has(id)) else panic("the round is open")
+      send_to_both(edit model, school, school, valid_answer(edit rng, model, school))
+    }
+
+    wait(1s)
+    expect read_file("report.csv") == model.report()
   })
 }

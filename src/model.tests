@@ -1,0 +1,94 @@
+// A slow, plain version of the whole server, written from README.md. It shares no code with it.
+
+pub data ModelPupil {
+  id: Text,
+  ranking: List<Text>,
+  rejected_by: List<Text> = [],
+  is_held: Bool = false,
+}
+
+fn ModelPupil.school(self) -> Text? { @ranking.first_where(school => not @rejected_by.has(school)) }
+
+pub data Caller { school: Text, unfinished: List<Text>? = none }
+
+pub data Model {
+  capacities: Map<Text, Size>,
+  pupils: List<ModelPupil>,
+  round: Int = 1,
+  kept: Map<Text, List<Text>> = Map(),  // for each school that has confirmed this round
+  callers: Map<Text, Caller> = Map(),   // by the connection's name
+}
+
+pub fn Model.applicants(self, school: Str) -> List<ModelPupil> {
+  @pupils.filter(pupil => pupil.school() == school)
+}
+
+pub fn Model.is_final(self) -> Bool {
+  @pupils.all(pupil => pupil.is_held or pupil.school() is none)
+}
+
+pub fn Model.notice(self, school: Str) -> Text {
+  if @kept.has(school) { return "WAITING {@round}\n" }
+  pupils = @applicants(school)
+  if @is_final() {
+    return "FINAL {pupils.size}\n" + pupils.map(pupil => "PLACED {pupil.id}\n").join("")
+  }
+
+  lines = pupils.map(pupil => if pupil.is_held { "HELD {pupil.id}\n" } else { "NEW {pupil.id}\n" })
+  "ROUND {@round} {@capacities[school]} {pupils.size}\n{lines.join("")}"
+}
+
+// Carries out a well-formed command, and returns the reply.
+pub fn Model.run(edit self, connection: Str, line: Str) -> Text {
+  school = @callers[connection].school
+  unfinished = @callers[connection].unfinished.take()
+  words = line.words().list()
+  if words[0] == "BEGIN" {
+    if words[1] != "{@round}" { return "REFUSED wrong_round" }
+    if @kept.has(school) { return "REFUSED already_confirmed" }
+    @callers[connection].unfinished = some([])
+    return "BEGUN {@round}"
+  }
+
+  var kept = unfinished else return "REFUSED not_begun"
+  if words[0] == "CONFIRM" {
+    if words[1] != "{kept.size}" { return "REFUSED wrong_count" }
+    if @kept.has(school) { return "REFUSED already_confirmed" }
+    @kept[school] = kept
+    return "CONFIRMED {@round}"
+  }
+
+  for id in words[1..] {
+    if not @applicants(school).any(pupil => pupil.id == id) { return "REFUSED not_applicant" }
+    if kept.has(id) { return "REFUSED repeated" }
+    kept.push(id)
+    if kept.size > @capacities[school] { return "REFUSED over_capacity" }
+  }
+
+  @callers[connection].unfinished = kept
+  "KEPT {kept.size}"
+}
+
+// Returns false if a school has yet to confirm.
+pub fn Model.close_round(edit self) -> Bool {
+  if @kept.size < @capacities.size { return false }
+  for edit pupil in @pupils {
+    school = pupil.school() else continue
+    pupil.is_held = @kept[school].has(pupil.id)
+    if not pupil.is_held { pupil.rejected_by.push(school) }
+  }
+
+  for name in @callers.keys() { @callers[name].unfinished = none }
+  @kept.clear()
+  @round += 1
+  true
+}
+
+pub fn Model.report(self) -> Text {
+  rows = @pupils.map(pupil => match pupil.school() {
+    some(school) => "{pupil.id},{school},{pupil.rejected_by.size + 1}\n"
+    none => "{pupil.id},,\n"
+  })
+
+  "pupil,school,choice\n{rows.join("")}"
+}
