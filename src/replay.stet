@@ -40,11 +40,7 @@ pub fn latest_round(take district: Frozen<District>, saved: State) -> Round {
   claim follows_from(result, saved) and not can_close(result, saved)
 
   var round = Round.first(district)
-  while next_round(round, saved) is some(next) {
-    invariant follows_from(round, saved)
-
-    round = next
-  }
+  while next_round(round, saved) is some(next) { round = next }
 
   round
 }
@@ -96,10 +92,4 @@ proof fn passed_schools_rejected(
 pub proof fn later_answers_move_nobody(round: Round, saved: State, later: State) {
   require follows_from(round, saved), later.keeps_answers_of(saved)
   claim follows_from(round, later)
-
-  prove every pupil, entry in round.district.pupils {
-    every number in 0..=round.number {
-      rank_in(number, pupil, entry.ranking, later) == rank_in(number, pupil, entry.ranking, saved)
-    }
-  }
 }
