@@ -24,6 +24,11 @@ pub State is saved_state.Stored {
     are_fixed = after.answers.all_old_rows(before.answers, _ => false)
     kept_are_fixed = tx.keeps_rule("a confirmed answer is never changed or removed", are_fixed)
     proved require kept_are_fixed
+
+    // This is the same rule, in the form that replay.later_answers_move_nobody needs.
+    if not tx.skips_proof {
+      proved require after.keeps_answers_of(before)
+    }
   }
 }
 
