@@ -70,10 +70,14 @@ fn serve_round(
   school: SchoolIndex,
   stall_timeout: Duration,
 ) -> RoundEnd {
-  // It sends only the session's replies and refusals.
+  // It sends only the session's replies and refusals, one for each command.
   claim before listener.Connection.send(_, bytes) {
-    (last Session.run returned reply and bytes == "{reply}\n")
-      or any Session.run failed Refusal(reason) { bytes == "REFUSED {reason.name}\n" }
+    listener.Connection.send.calls.size + 1 == Session.run.calls.size
+      and if last Session.run returned reply {
+        bytes == "{reply}\n"
+      } else {
+        any Session.run failed Refusal(reason) { bytes == "REFUSED {reason.name}\n" }
+      }
   }
 
   claim before Session.run(session, _) {
