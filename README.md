@@ -64,7 +64,7 @@ After the welcome, and whenever a round opens, the server sends one of these:
 
 A refused command gets `REFUSED reason` and **drops the whole answer**, so the school has to begin again. The reason is `over_capacity`, `not_applicant`, `repeated`, `wrong_count`, `wrong_round`, `not_begun` or `already_confirmed`.
 
-`BYE reason` closes the connection, which also drops an unfinished answer. The reason is `denied`, `bad_command`, `too_long`, `timeout`, `full`, `shutdown` or `unavailable` (the answer couldn't be saved for certain). If a `CONFIRM` gets no `CONFIRMED`, reconnect: the same `ROUND` again means that the school still has to answer.
+`BYE reason` closes the connection, which also drops an unfinished answer. The reason is `denied`, `bad_command`, `too_long`, `timeout`, `full`, `shutdown` or `unavailable` (the answer couldn't be saved for certain). If a `CONFIRM` gets no `CONFIRMED`, reconnect: if the same `ROUND` comes again, answer it again. The first answer may still have been on its way to the disk. Then that's the one that counts, and the second is refused.
 
 ## What's proved
 These are about the functions that work out rounds and check answers, for any district and any answers.

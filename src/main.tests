@@ -312,6 +312,26 @@ test "when a school confirms on two connections at once, only one answer counts"
   })
 }
 
+test "a whole CONFIRM counts, even if the school is back before it's saved" {
+  with_district(() => {
+    sign_in_both()
+    set_disk_fault(:slow(4s))
+    _ = send("north", "BEGIN 1\nKEEP ann\n")
+    expect send("north", "CONFIRM 1\n") == ""
+    expect reconnect("north") == north_round_1
+
+    // It isn't told that it has already confirmed until that answer is safe on disk.
+    expect send("north", "BEGIN 1\nKEEP bo\n") == "BEGUN 1\nKEPT 1\n"
+    expect write_bytes("north", "CONFIRM 1\n", 20s).bytes() == "REFUSED already_confirmed\n"
+    power_loss()
+    set_disk_fault(:ok)
+    start([])
+    expect reconnect("north") == "WAITING 1\n"
+    expect reconnect("south") == south_round_1
+    expect send("south", answer(1, ["cy", "di"])).ends_with(south_round_2)
+  })
+}
+
 test "a power failure keeps a confirmed answer, and undoes an unfinished one" {
   with_district(() => {
     _ = send("north", "{hello("north")}{answer(1, ["ann"])}")
@@ -405,6 +425,7 @@ test "whatever fails as schools confirm together, no acknowledged answer is lost
     ]
     replies = simulate(() => tasks.map(turns, ((school, lines, _)) => send(school, lines)))
 
+    wait(10s)  // Until a slow save has ended, ROUND doesn't show that an answer was lost.
     for at, (school, lines, first_round) in turns {
       if reconnect(school) != first_round { continue }
       expect not replies[at].contains("CONFIRMED")
