@@ -3,6 +3,7 @@
 ## Open questions about the spec
 - **Does a school with no newcomers have to answer?** The spec says that a round closes only when *every* school has confirmed, so it does, even if it has no applicants at all. One absent school therefore holds up the whole district, for as long as it's away.
 - **May a school reject a pupil while it has a free seat?** The spec says that a school keeps its favorites "up to capacity", and lists only two reasons to refuse an answer. So it may, and it may also drop a pupil that it held before. If the district forbids that, such answers have to be refused too.
+- **May a school work out a pupil's ranking from when they apply?** It's never told a ranking, but a pupil who's new in round 1 put it first, one who's new in round 2 put it second, and one who's new in round n put it no lower than nth. That comes with asking schools round by round, as the spec does. To hide it, schools would have to rank pupils in advance.
 
 ## Rules that must always hold
 1. No pupil ever holds two places, or is before two schools at once.
@@ -14,10 +15,10 @@
 7. Only a school itself can see its applicants or answer for them.
 
 ## Other rules
-- A school may have several connections, each with its own unfinished answer. The first to confirm counts, and the others are refused.
+- A school may have several connections, each with its own unfinished answer. The first to confirm counts, and the others are refused, or dropped when the round closes.
 - Applicants are listed in the order of the pupils' file. A school isn't told how a pupil ranked it, or whether a pupil who didn't apply to it exists.
-- A line that has been started has 30 seconds to arrive in full, whatever the stall timeout.
-- The server doesn't start if a pupil or school is listed twice, a ranking repeats a school or names an unknown one, a school has no token, or a token has no school.
+- A line that has been started has at most 30 seconds to arrive in full, however long the stall timeout is.
+- The server doesn't start if a pupil or school is listed twice, a ranking repeats a school or names an unknown one, a school has no token, two schools share one, or a token has no school.
 - Once any school has confirmed, the server doesn't start with different schools, capacities, pupils or rankings, or with their rows in another order. Tokens can be changed at any restart.
 - Schools are told their final pupils without waiting for the report. If it can't be saved, the server tries again every 10 seconds. It's saved again at each later start.
 - A file that's already at the report's path stays there until places are final.

@@ -67,14 +67,33 @@ A refused command gets `REFUSED reason` and **drops the whole answer**, so the s
 `BYE reason` closes the connection, which also drops an unfinished answer. The reason is `denied`, `bad_command`, `too_long`, `timeout`, `full`, `shutdown` or `unavailable` (the answer couldn't be saved for certain). If a `CONFIRM` gets no `CONFIRMED`, reconnect: if the same `ROUND` comes again, answer it again. The first answer may still have been on its way to the disk. Then that's the one that counts, and the second is refused.
 
 ## What's proved
-These are about the functions that work out rounds and check answers, for any district and any answers.
+These hold for any district and any answers. They take the word of Stet's libraries for what the store, the listener, the token check and the CSV code do. `stet prove --list-claims` has the exact claims.
+
+**The files**
+- Each row that the CSV reader returns becomes one school or pupil. A ranking is kept whole and in order, and is refused exactly when it repeats a school or names an unknown one. Nobody is listed twice.
+
+**An answer**
+- `BEGIN` starts an empty answer, even over an unfinished one. `KEEP` adds just the pupils whom it names, and is accepted exactly when each is an applicant, isn't named twice and has a seat. A command that's refused leaves no unfinished answer behind.
+- Only a `CONFIRM` with the right total saves an answer. It saves just the applicants that weren't kept, under that round and school. `CONFIRMED` is sent only once the store says that they're saved.
+- A school's first answer to a round is the only one that's saved, and it's never changed or removed.
+
+**The rounds**
+- A pupil starts at their first choice, and moves only to the very next one, exactly when their school's saved answer for that round rejects them. Otherwise they're held where they are. So every school that they've moved past has confirmed that it rejects them.
 - In each round, a pupil is on at most one school's list, so nobody holds two places.
-- A pupil starts at their first choice, and moves only to the very next one, exactly when their school's answer rejects them. Otherwise they're held where they are.
 - No school holds more pupils than its capacity. That relies on each saved answer fitting its school, which is proved when it's confirmed, and checked again at run time when its round closes.
-- A school can keep a pupil exactly when they're one of its applicants, it hasn't named them yet, and it has a seat left. Its finished answer rejects exactly the other applicants.
-- A command that's refused leaves no unfinished answer behind.
-- The next round is worked out only when every school has a saved answer, and a saved answer is never changed or removed.
-- Places are final exactly when each pupil is held or has no choice left, and the report isn't written before that.
+- The server starts in a round that its saved answers lead to, and that's final or lacks an answer. After that it only opens the round that follows the current one, and only when every school has a saved answer. That it does so promptly, and that each connection then hears of it, is only tested.
+- Places are final exactly when each pupil is held or has no choice left. The report isn't written before that, and its text has one row for each pupil, with the place that they hold and which choice it was. A `FINAL` notice lists just the pupils that its school holds.
+
+**Who sees what**
+- A connection is taken for a school only if its `HELLO` names that school, and the token check says that its token is that school's. Until then it's sent no reply but `BYE denied`. After that it gets only that school's notices, and answers only for that school.
+- A notice is made only from the round's number, whether it's final, whether the school has confirmed, its capacity, and its own applicants: their ids, in the file's order, and whether they're held.
+- The reply that's worked out for a `KEEP` depends only on the school's own applicants, capacity and answer so far. So it can't reveal a ranking, or whether someone who didn't apply exists.
+- These say nothing about how long a reply takes, or what a school can infer from the round in which a pupil applies (see NOTES.md). The `WELCOME` line and the other `BYE` lines are only tested, and so is that a `REFUSED` line has the latest command's reason, and not an earlier one's.
 
 ## What's only tested
-Reading the files, signing in, the protocol's text, the report's contents, timeouts and disconnections are only tested. So is that answers are read back as they were saved, and that an acknowledged one survives a crash, a power loss or a bad disk. The rounds are compared with a version of the algorithm that has none. test/city.stet runs 80,000 pupils and 400 schools through the built server, in about 7 seconds, and checks that the result is stable: no pupil and school would both prefer each other.
+- Reading the files as CSV, loading the tokens, and which lines count as commands.
+- That the server refuses to resume with changed or reordered files. The proofs about rounds rely on this, since saved answers name pupils and schools by position.
+- Timeouts, disconnections and shutdowns.
+- That an acknowledged answer survives a crash, a power loss or a bad disk, and that the report does get written.
+
+The whole server is compared with a plain version, reply for reply, on random districts whose schools make mistakes, stall and hang up while the power fails. The rounds are also compared with a version of the algorithm that has none. test/city.stet runs 80,000 pupils and 400 schools through the built server, in about 7 seconds, and checks that the result is stable: no pupil and school would both prefer each other.
