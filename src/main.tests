@@ -529,6 +529,20 @@ test "a mistake in a file is named, and stops the server from starting" {
   })
 }
 
+test "a value that has spilled into a column with no heading stops the server from starting" {
+  with_district(autostart: false, () => {
+    (file, contents) = each(
+      ("pupils.csv", "pupil,ranking,\nann,north,\nbo,north,south\n"),
+      ("schools.csv", "school,capacity,\nnorth,900,\nsouth,1,200\n"),
+    )
+    write_file(file, contents)
+    outcome = run_command(arguments)
+    expect outcome.exit_code == 2
+    expect outcome.stderr.contains(file)
+    expect outcome.stderr.contains("line 3 has something in column 3, which has no heading")
+  })
+}
+
 // The pupils' file, with two neighboring rows the other way round.
 fn with_rows_swapped(first: Str, second: Str) -> Text {
   pupils.replace("{first}\n{second}\n", "{second}\n{first}\n")
