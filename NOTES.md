@@ -19,6 +19,7 @@
 - Applicants are listed in the order of the pupils' file. A school isn't told how a pupil ranked it, or whether a pupil who didn't apply to it exists.
 - A line that has been started has at most 30 seconds to arrive in full, however long the stall timeout is.
 - The server doesn't start if a pupil or school is listed twice, a ranking repeats a school or names an unknown one, a school has no token, two schools share one, or a token has no school.
+- The two CSV files may have other columns, such as a pupil's name, and those are ignored. But the server doesn't start if a column with no heading has anything in it, since that may be the rest of a ranking or a capacity.
 - Once any school has confirmed, the server doesn't start with different schools, capacities, pupils or rankings, or with their rows in another order. Tokens can be changed at any restart.
 - Schools are told their final pupils without waiting for the report. If it can't be saved, the server tries again every 10 seconds. It's saved again at each later start.
 - A file that's already at the report's path stays there until places are final.

@@ -11,6 +11,14 @@ const bad_input_code = 2
 data PupilRow { pupil: Id, ranking: Text }
 PupilRow is csv.Csv
 
+type StrayCell { line: Int, column: Int }
+
+StrayCell is Shown {
+  fn text(self) -> LogLine {
+    "line {@line} has something in column {@column}, which has no heading"
+  }
+}
+
 pub fn read_district(schools_file: Path, pupils_file: Path) -> District {
   var district = District.new()
   add_schools(edit district, io.read_text(schools_file)) catch e {
@@ -24,11 +32,25 @@ pub fn read_district(schools_file: Path, pupils_file: Path) -> District {
   district
 }
 
+// Decoding ignores other columns. But a cell with no heading may be the rest of a ranking or a
+// capacity that was written with commas.
+fn refuse_stray_cells(text: Str) {
+  var reader = csv.named_reader(text, ',')
+  while reader.next() {
+    for at, cell in reader.row {
+      if reader.names[at].is_blank() and not cell.is_blank() {
+        fail StrayCell { line: reader.line, column: at + 1 }
+      }
+    }
+  }
+}
+
 fn add_schools(edit district: District, text: Str) {
   claim if succeeds {
     last csv.decode<School> returned rows and district.schools == (old district).schools + rows
   }
 
+  refuse_stray_cells(text)
   for school in csv.decode<School>(text, ',', csv.RecordOptions { trim_cells: true }) {
     district.add_school(school)
   }
@@ -46,6 +68,7 @@ fn add_pupils(edit district: District, text: Str) {
 
   claim district.schools == (old district).schools
 
+  refuse_stray_cells(text)
   for row in csv.decode<PupilRow>(text, ',', csv.RecordOptions { trim_cells: true }) {
     district.add_pupil(row.pupil, row.ranking.words().list())
   }

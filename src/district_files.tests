@@ -22,7 +22,7 @@ fn unexplained_count(extras: [(Int, Str, Str)], filled: Str) -> Int {
   extras.count(((_, heading, cell)) => heading.is_blank() and cell == filled)
 }
 
-test "a pupil's file is loaded exactly when that loses none of their choices" {
+test "the pupils' file is loaded exactly when that loses none of their choices" {
   var district = District.new()
   add_schools(edit district, "school,capacity\nnorth,1\nsouth,1\n")
   extras = each_extra_columns("south")
@@ -35,7 +35,7 @@ test "a pupil's file is loaded exactly when that loses none of their choices" {
   }
 }
 
-test "a schools' file is loaded exactly when that loses no part of a capacity" {
+test "the schools' file is loaded exactly when that loses no part of a capacity" {
   var district = District.new()
   extras = each_extra_columns("200")
   text = file_with(["school", "capacity"], ["north", "1"], extras)
