@@ -3,7 +3,7 @@ import random
 import tasks
 import server/scenarios {
   checkpoint, close, day, power_loss, read_file, remove_file, run_command, send_sigterm,
-  set_disk_fault, start, wait, write_bytes, write_file,
+  set_disk_fault, start, start_command, wait, write_bytes, write_file,
 }
 import ./model { Caller, Model, ModelPupil }
 
@@ -500,6 +500,17 @@ test "with no applications to make, the report is written at once" {
     expect sign_in("north") == "WELCOME north\nFINAL 0\n"
     wait(1s)
     expect read_file("report.csv") == "pupil,school,choice\ned,,\n"
+  })
+}
+
+test "the report isn't written over the pupils' file" {
+  with_district(autostart: false, () => {
+    write_file("pupils.csv", "pupil,ranking\ned,\n")
+    server = start_command(arguments.replace("report.csv", "pupils.csv"))
+    exit_code = server.wait_for_exit(5s)
+    expect read_file("pupils.csv") == "pupil,ranking\ned,\n"
+    expect exit_code == 2
+    expect server.stderr().contains("--report")
   })
 }
 
