@@ -2,8 +2,8 @@
 import random
 import tasks
 import server/scenarios {
-  checkpoint, close, day, power_loss, read_file, remove_file, run_command, send_sigterm,
-  set_disk_fault, start, start_command, wait, write_bytes, write_file,
+  checkpoint, close, day, main_host, power_loss, read_file, read_file_bytes, remove_file,
+  run_command, send_sigterm, set_disk_fault, start, start_command, wait, write_bytes, write_file,
 }
 import ./model { Caller, Model, ModelPupil }
 
@@ -511,6 +511,34 @@ test "the report isn't written over the pupils' file" {
     expect read_file("pupils.csv") == "pupil,ranking\ned,\n"
     expect exit_code == 2
     expect server.stderr().contains("--report")
+  })
+}
+
+test "wherever the report is sent, it replaces nothing that the server needs" {
+  with_district(() => {
+    play_until_last_answer()
+    _ = send("south", answer(2, ["bo", "cy"]))
+    wait(1s)
+    send_sigterm()
+    remove_file("report.csv")
+
+    needed = main_host().edit_disk(disk => disk.files.keys())
+    expect needed.has("pupils.csv") and needed.any(file => file.starts_with("data/"))
+    for file in needed {
+      for path in [file[..], "./{file}", "data/../{file}", "/here/{file}"] {
+        contents = read_file_bytes(file)
+        exit_code = start_command(arguments.replace("report.csv", path)).wait_for_exit(5s)
+        expect read_file_bytes(file) == contents
+        expect exit_code == 2
+      }
+    }
+
+    // A name that only looks like one of those is fine.
+    path = each("data.csv", "pupils.csv.report", "data/../places.csv")
+    start(arguments.replace("report.csv", path).words().map(word => copy word))
+    expect reconnect("north") == "FINAL 1\nPLACED ann\n"
+    wait(1s)
+    expect read_file(path.trim_prefix("data/../")) == final_report
   })
 }
 
