@@ -22,4 +22,4 @@
 - The two CSV files may have other columns, such as a pupil's name, and those are ignored. But the server doesn't start if a column with no heading has anything in it, since that may be the rest of a ranking or a capacity.
 - Once any school has confirmed, the server doesn't start with different schools, capacities, pupils or rankings, or with their rows in another order. Tokens can be changed at any restart.
 - Schools are told their final pupils without waiting for the report. If it can't be saved, the server tries again every 10 seconds. It's saved again at each later start.
-- A file that's already at the report's path stays there until places are final.
+- A file that's already at the report's path stays there until places are final. The server doesn't start if that's one of its three input files, or if the path is in the folder for saved answers.

@@ -1,9 +1,11 @@
 // Runs a district's school admissions in rounds of deferred acceptance. README.md has the protocol.
 import cli
+import io
 import net
 import shared_state
 import system
 import tasks
+import server/config
 import server/listener
 import server/saved_state
 import ./answers { database }
@@ -36,6 +38,20 @@ claim never uses listener.Connection.send except [talk.handle_connection]
 claim never uses talk.serve_round except [talk.handle_connection]
 claim never uses session.Session.run except [talk.serve_round]
 
+// The report replaces whatever is at its path, and the server can't start again without these.
+fn check_report_path(options: Options, data: Path) {
+  report = options.report.path()
+  if io.is_within(report, data) {
+    fail config.exit_error(2, "--report has to be outside {data}, the folder for saved answers")
+  }
+
+  for input in [options.schools.path(), options.pupils.path(), options.tokens.path()] {
+    if io.is_same_file(report, input) {
+      fail config.exit_error(2, "--report would replace {input}, which the server needs")
+    }
+  }
+}
+
 // The exit code is 2 for a bad option or input file, 3 if the data is in use, 4 if it's damaged,
 // and 1 for any other failure.
 fn main() {
@@ -44,6 +60,7 @@ fn main() {
   district = Frozen.of(district_files.read_district(options.schools.path(), options.pupils.path()))
   tokens = district_files.read_tokens(options.tokens.path(), district)
   data: Path = options.data?.path() else "data"
+  check_report_path(options, data)
   with saved_state.Store = database.open_in(data) {
     answers.tie_to_district(district)
     with coordinator.Current = shared_state.new(coordinator.start(district)) {
