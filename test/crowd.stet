@@ -7,54 +7,109 @@ import settings
 import tasks
 import server/listener
 
-const max_files = 256  // The server has room for fewer connections than this.
+const max_files = 128  // The server has room for fewer connections than this.
+
+// The schools below these two make up the crowd.
+const early_school = max_files
+const late_school = max_files + 1
+
+type Crowd =
+  | strangers  // who never sign in
+  | leaked     // one school's forgotten connections
+  | deciding   // schools that haven't begun to answer
+  | waiting    // schools that have confirmed
 
 fn token(school: Int) -> Text { "secret-of-school-{school}" }
 
 fn write_files() {
   var schools = "school,capacity\n", tokens = ""
-  for school in 0..max_files {
+  for school in 0..=late_school {
     schools.add("{school},1\n")
     tokens.add("{school} 0 {token(school)}\n")
   }
 
   io.save("schools.csv", schools)
   io.save("tokens.txt", tokens)
-  io.save("pupils.csv", "pupil,ranking\nann,0\n")
+  io.save("pupils.csv", "pupil,ranking\nann,{early_school}\n")
 }
 
-fn ask(edit connection: listener.Connection, command: Str) -> Text {
-  connection.send("{command}\n")
-  connection.read_line(256).utf8_lossy()
+type Client { socket: net.Conn, connection: listener.Connection }
+
+fn Client.new(port: net.Port) -> Client {
+  socket = net.connect("127.0.0.1", port)
+  connection = listener.wrap_outgoing(socket.id(), 30s)
+  Client { socket, connection }
+}
+
+// Sends the commands, and reads up to the expected line.
+fn Client.ask(edit self, commands: Str, expected: Str) {
+  @connection.send(commands)
+  loop {
+    line = @connection.read_line(256).utf8_lossy()
+    if line == expected { return }
+    if line.starts_with("BYE") or line.starts_with("REFUSED") {
+      panic("got {line}, and not {expected}")
+    }
+  }
 }
 
 // Returns none if the server is full.
-fn sign_in(port: net.Port, school: Int) -> net.Conn? {
-  socket = net.connect("127.0.0.1", port)
-  var connection = listener.wrap_outgoing(socket.id(), 30s)
-  reply = ask(edit connection, "HELLO {school} {token(school)}")
+fn sign_in(port: net.Port, school: Int) -> Client? {
+  var client = Client.new(port)
+  client.connection.send("HELLO {school} {token(school)}\n")
+  reply = client.connection.read_line(256).utf8_lossy()
   if reply == "BYE full" { return none }
   if reply != "WELCOME {school}" { panic("got {reply}") }
-  socket
+  client
 }
 
-fn main() {
-  program = Env.get("PROGRAM") else panic("PROGRAM isn't set")
-  port = settings.port("PORT") else panic("PORT isn't set")
-  write_files()
+fn join(port: net.Port, crowd: Crowd, number: Int) -> Client? {
+  match crowd {
+    :strangers => Client.new(port)
+    :leaked => sign_in(port, 0)
+    :deciding => sign_in(port, number)
+    :waiting => {
+      var client = try sign_in(port, number)
+      client.ask("BEGIN 1\nCONFIRM 0\n", "CONFIRMED 1")
+      client
+    }
+  }
+}
 
+fn answer_through(port: net.Port, crowd: Crowd) {
+  var early = sign_in(port, early_school) else panic("the server is full already")
+  early.ask("BEGIN 1\nKEEP ann\n", "KEPT 1")
+
+  var clients = List<Client>()
+  for number in 0..max_files { clients.push(join(port, crowd, number) else break) }
+
+  _ = tasks.sleep(8s)
+  var late = sign_in(port, late_school)
+    else panic("{clients.size} {crowd.name} connections keep a school out")
+  late.ask("BEGIN 1\nCONFIRM 0\n", "CONFIRMED 1")
+
+  // This has been silent for longer than any of the crowd, but it's partway through its answer.
+  early.ask("CONFIRM 1\n", "CONFIRMED 1")
+}
+
+fn run_server_with(program: Str, port: net.Port, crowd: Crowd) {
   files = "--schools schools.csv --pupils pupils.csv --tokens tokens.txt --report report.csv"
-  command =
-    exec.any_program(program, "--listen 127.0.0.1:{port} {files}".words().map(word => copy word))
+  arguments = "--listen 127.0.0.1:{port} --data {crowd.name} {files}"
+  command = exec.any_program(program, arguments.words().map(word => copy word))
   limit = exec.ResourceLimit { resource: :files, soft: max_files, hard: max_files }
   :started(server) = exec.start(command, exec.Start { output: :pipe, limits: [limit] })
     else panic("the server didn't start")
   if Exec.stream(server, :output)?.next() is none { panic("the server didn't start") }
 
-  var crowd = List<net.Conn>()
-  for _ in 0..max_files { crowd.push(sign_in(port, 1) else break) }
-
-  _ = tasks.sleep(8s)
-  if sign_in(port, 2) is none { panic("{crowd.size} idle connections keep a school out") }
+  answer_through(port, crowd)
   if exec.stop(server, :term, 10s) is not :exited(0) { panic("the server didn't stop cleanly") }
+}
+
+fn main() {
+  program = Env.get("PROGRAM") else panic("PROGRAM isn't set")
+  first_port = settings.port("PORT") else panic("PORT isn't set")
+  write_files()
+  _ = tasks.map(Crowd.all, crowd => {
+    run_server_with(program, net.Port(Int(first_port) + Int(crowd)), crowd)
+  })
 }
