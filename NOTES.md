@@ -4,6 +4,7 @@
 - **Does a school with no newcomers have to answer?** The spec says that a round closes only when *every* school has confirmed, so it does, even if it has no applicants at all. One absent school therefore holds up the whole district, for as long as it's away.
 - **May a school reject a pupil while it has a free seat?** The spec says that a school keeps its favorites "up to capacity", and lists only two reasons to refuse an answer. So it may, and it may also drop a pupil that it held before. If the district forbids that, such answers have to be refused too.
 - **May a school work out a pupil's ranking from when they apply?** It's never told a ranking, but a pupil who's new in round 1 put it first, one who's new in round 2 put it second, and one who's new in round n put it no lower than nth. That comes with asking schools round by round, as the spec does. To hide it, schools would have to rank pupils in advance.
+- **Should there be a limit on one school's connections?** There's none. Quiet ones give way when the server is full, but a school that kept enough of them busy could shut the others out, and a stranger's flood can make quiet schools reconnect. A limit would stop the first, but could also refuse a school with many staff.
 
 ## Rules that must always hold
 1. No pupil ever holds two places, or is before two schools at once.
@@ -16,6 +17,7 @@
 
 ## Other rules
 - A school may have several connections, each with its own unfinished answer. The first to confirm counts, and the others are refused, or dropped when the round closes.
+- When the server has no room for another connection, a new caller takes the place of one that has been quiet for 5 seconds and isn't partway through an answer. That one gets `BYE timeout`, and can reconnect. If there's none, the caller gets `BYE full`.
 - Applicants are listed in the order of the pupils' file. A school isn't told how a pupil ranked it, or whether a pupil who didn't apply to it exists.
 - A line that has been started has at most 30 seconds to arrive in full, however long the stall timeout is.
 - The server doesn't start if a pupil or school is listed twice, a ranking repeats a school or names an unknown one, a school has no token, two schools share one, or a token has no school.

@@ -93,7 +93,7 @@ These hold for any district and any answers. They take the word of Stet's librar
 ## What's only tested
 - Reading the files as CSV, loading the tokens, and which lines count as commands.
 - That the server refuses to resume with changed or reordered files. The proofs about rounds rely on this, since saved answers name pupils and schools by position.
-- Timeouts, disconnections and shutdowns.
+- Timeouts, disconnections and shutdowns, and that a school can get into a server that's full of idle connections (test/crowd.stet).
 - That an acknowledged answer survives a crash, a power loss or a bad disk, and that the report does get written.
 
 The whole server is compared with a plain version, reply for reply, on random districts whose schools make mistakes, stall and hang up while the power fails. The rounds are also compared with a version of the algorithm that has none. test/city.stet runs 80,000 pupils and 400 schools through the built server, in about 7 seconds, and checks that the result is stable: no pupil and school would both prefer each other.

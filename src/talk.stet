@@ -93,6 +93,9 @@ fn serve_round(
   while not coordinator.has_closed(round) {
     // Between answers, a school may take days to decide or wait. TCP keepalive drops a dead one.
     connection.idle_timeout = if session.is_answering() { stall_timeout } else { forever }
+
+    // But if the server is full, it gives way to a new caller, whom the round may be waiting for.
+    connection.evict_when_full = if session.is_answering() { :unused } else { :any_idle }
     connection.mark_idle()
     line = connection.read_line_or(
       max_line_size,
