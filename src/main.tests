@@ -388,6 +388,16 @@ test "a round waits for a school with no newcomers, and the log names it" {
   })
 }
 
+test "one school's confirmation doesn't put off the log's reminder about another" {
+  with_district(() => {
+    since = checkpoint()
+    wait(9m)
+    _ = send("north", "{hello("north")}{answer(1, ["ann"])}")
+    wait(2m)
+    expect since.was_logged("round 1 is waiting for south")
+  })
+}
+
 test "a pupil whom an undone answer left out isn't rejected" {
   with_district(() => {
     sign_in_both()
