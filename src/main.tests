@@ -398,6 +398,23 @@ test "one school's confirmation doesn't put off the log's reminder about another
   })
 }
 
+test "whenever schools confirm, every ten minutes the log names just those that haven't" {
+  with_district(() => {
+    turns = [("north", each(1, 9, 14)), ("south", each(6, 19, 23))]
+    wait(10s)  // So a reminder falls inside one of these minutes, and not between two.
+    for minute in 1..=21 {
+      since = checkpoint()
+      wait(1m)
+      reminded = turns.filter(((school, _)) => since.was_logged("round 1 is waiting for {school}"))
+      expect reminded == turns.filter(((_, turn)) => minute % 10 == 0 and turn >= minute)
+
+      for (school, turn) in turns {
+        if turn == minute { _ = send(school, "{hello(school)}{answer(1, [])}") }
+      }
+    }
+  })
+}
+
 test "a pupil whom an undone answer left out isn't rejected" {
   with_district(() => {
     sign_in_both()
