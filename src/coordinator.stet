@@ -69,16 +69,27 @@ fn open_round(round: Frozen<Round>) {
 
 // If the answers take long, this tells the district whom to chase, and returns.
 fn wait_for_answers(round: Round) {
-  schools = round.district.schools
-  news = database.watch(saved => saved.answer_count(round.number) == schools.size) catch e {
-    panic("the answers are in memory, so they can be read: {e}")
-  }
-
-  if news.key.wait_until(reminder_interval, () => news.is_due()) or tasks.is_canceled() { return }
+  if tasks.within(reminder_interval, () => wait_until_answered(round)) is :whole(_) { return }
+  if tasks.is_canceled() { return }
   saved = database.state()
-  for at, school in schools {
+  for at, school in round.district.schools {
     if not saved.has_confirmed(round.number, at) {
       Log.line("round {round.number} is waiting for {school.id}")
     }
   }
+}
+
+// A watch is due whenever any school confirms, so this makes a new one each time.
+fn wait_until_answered(round: Round) {
+  while not is_answered(round, database.state()) {
+    news = database.watch(saved => is_answered(round, saved)) catch e {
+      panic("the answers are in memory, so they can be read: {e}")
+    }
+
+    if not news.key.wait_until(forever, () => news.is_due()) { return }
+  }
+}
+
+fn is_answered(round: Round, saved: State) -> Bool {
+  saved.answer_count(round.number) == round.district.schools.size
 }
