@@ -71,6 +71,7 @@ These hold for any district and any answers. They take the word of Stet's librar
 
 **The files**
 - Each row that the CSV reader returns becomes one school or pupil. A ranking is kept whole and in order, and is refused exactly when it repeats a school or names an unknown one. Nobody is listed twice.
+- Saved answers are only replayed if the files have the fingerprint that was saved before the first of them.
 
 **An answer**
 - `BEGIN` starts an empty answer, even over an unfinished one. `KEEP` adds just the pupils whom it names, and is accepted exactly when each is an applicant, isn't named twice and has a seat. A command that's refused leaves no unfinished answer behind.
@@ -85,15 +86,15 @@ These hold for any district and any answers. They take the word of Stet's librar
 - Places are final exactly when each pupil is held or has no choice left. The report isn't written before that, and its text has one row for each pupil, with the place that they hold and which choice it was. A `FINAL` notice lists just the pupils that its school holds.
 
 **Who sees what**
-- A connection is taken for a school only if its `HELLO` names that school, and the token check says that its token is that school's. Until then it's sent no reply but `BYE denied`. After that it gets only that school's notices, and answers only for that school.
+- A connection is taken for a school only if its `HELLO` names that school, and the token check says that its token is that school's. Until then it's sent nothing but a `BYE`. After that it gets only that school's notices, and answers only for that school.
 - A notice is made only from the round's number, whether it's final, whether the school has confirmed, its capacity, and its own applicants: their ids, in the file's order, and whether they're held.
 - The reply that's worked out for a `KEEP` depends only on the school's own applicants, capacity and answer so far. So it can't reveal a ranking, or whether someone who didn't apply exists.
 - These say nothing about how long a reply takes, or what a school can infer from the round in which a pupil applies (see NOTES.md). The `WELCOME` line and the other `BYE` lines are only tested, and so is that a `REFUSED` line has the latest command's reason, and not an earlier one's.
 
 ## What's only tested
 - Reading the files as CSV, loading the tokens, and which lines count as commands.
-- That the server refuses to resume with changed or reordered files. The proofs about rounds rely on this, since saved answers name pupils and schools by position.
+- That changed or reordered files have another fingerprint. The proofs about rounds rely on this, since saved answers name pupils and schools by position.
 - Timeouts, disconnections and shutdowns, and that a school can get into a server that's full of idle connections (test/crowd.stet).
-- That an acknowledged answer survives a crash, a power loss or a bad disk, and that the report does get written.
+- That an acknowledged answer survives a crash, a power loss or a bad disk, and that the report does get written, over nothing that the server needs.
 
 The whole server is compared with a plain version, reply for reply, on random districts whose schools make mistakes, stall and hang up while the power fails. The rounds are also compared with a version of the algorithm that has none. test/city.stet runs 80,000 pupils and 400 schools through the built server, in about 7 seconds, and checks that the result is stable: no pupil and school would both prefer each other.

@@ -35,6 +35,19 @@ pub State is saved_state.Stored {
 // Answers name pupils and schools by position, so with other files they'd reject the wrong pupils.
 // The files can still be corrected until the first school confirms.
 pub fn tie_to_district(district: District) {
+  // It succeeds only if the saved fingerprint is this district's. That's only replaced while there
+  // are no answers.
+  claim if succeeds {
+    last District.fingerprint(hashed) returned current
+      and identical(hashed, district)
+      and last saved_state.Database<State>.state returned found
+      and (found.district_fingerprint == current or saved_state.Database.change returned _)
+  }
+
+  claim before saved_state.Database.change(_, _, _) {
+    last saved_state.Database<State>.state returned found and found.answers.size() == 0
+  }
+
   fingerprint = district.fingerprint()
   saved = database.state()
   if saved.district_fingerprint == fingerprint { return }
@@ -46,7 +59,7 @@ pub fn tie_to_district(district: District) {
   }
 
   database.change(rules.no_caller(), (state, _) => {
-    claim identical(state.answers, old state.answers)
+    claim identical(state.answers, old state.answers) and state.district_fingerprint == fingerprint
 
     state.district_fingerprint = fingerprint
   })

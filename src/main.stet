@@ -11,6 +11,7 @@ import server/saved_state
 import ./answers { database }
 import ./coordinator
 import ./district_files
+import ./report
 import ./session
 import ./talk
 
@@ -29,6 +30,14 @@ data Options is cli.Cli {
 claim never uses saved_state.Database.change except [answers.confirm, answers.tie_to_district]
 claim never uses answers.confirm except [session.Session.run]
 
+// Saved answers are only replayed for the district that they were checked against.
+claim before coordinator.start(district) {
+  any answers.tie_to_district(tied) returned _ { identical(tied, district.value) }
+}
+
+// Nothing else writes the report.
+claim never uses io.save except [report.save_report]
+
 // Nothing else changes which round is open.
 claim never uses coordinator.open_round except [coordinator.run_rounds]
 claim never uses shared_state.change except [coordinator.open_round]
@@ -40,13 +49,13 @@ claim never uses session.Session.run except [talk.serve_round]
 
 // The report replaces whatever is at its path, and the server can't start again without these.
 fn check_report_path(options: Options, data: Path) {
-  report = options.report.path()
-  if io.is_within(report, data) {
+  path = options.report.path()
+  if io.is_within(path, data) {
     fail config.exit_error(2, "--report has to be outside {data}, the folder for saved answers")
   }
 
   for input in [options.schools.path(), options.pupils.path(), options.tokens.path()] {
-    if io.is_same_file(report, input) {
+    if io.is_same_file(path, input) {
       fail config.exit_error(2, "--report would replace {input}, which the server needs")
     }
   }

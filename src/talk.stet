@@ -33,6 +33,13 @@ pub fn handle_connection(
     sign_in returned some(_) or bytes == "BYE denied\n"
   }
 
+  // The claims about `send` cover all that's written. A read only flushes what it held back.
+  claim never uses Net.write except [
+    listener.Connection.send,
+    listener.Connection.read_line,
+    listener.Connection.read_line_or,
+  ]
+
   // A school sees only its own applicants, and answers only for itself, in the round that's open.
   claim before sign_in(_, listed, known) {
     identical(listed, district) and identical(known, tokens)
