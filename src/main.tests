@@ -569,6 +569,16 @@ test "wherever the report is sent, it replaces nothing that the server needs" {
   })
 }
 
+test "at the first start, the report's path may lead through the data folder, but not end there" {
+  with_district(autostart: false, () => {
+    write_file("pupils.csv", "pupil,ranking\ned,\n")
+    (path, exit_code) = each(("new/../report.csv", none), ("new/../new/report.csv", some(2)))
+    server = start_command("{arguments.replace("report.csv", path)} --data new")
+    expect server.wait_for_exit(5s) == exit_code
+    expect (read_file("report.csv") is none) == (exit_code == 2)
+  })
+}
+
 // ## The district's files
 
 test "a mistake in a file is named, and stops the server from starting" {
