@@ -69,8 +69,8 @@ fn main() {
   district = Frozen.of(district_files.read_district(options.schools.path(), options.pupils.path()))
   tokens = district_files.read_tokens(options.tokens.path(), district)
   data: Path = options.data?.path() else "data"
-  check_report_path(options, data)
   with saved_state.Store = database.open_in(data) {
+    check_report_path(options, data)  // A path or a link into the folder can only be followed now.
     answers.tie_to_district(district)
     with coordinator.Current = shared_state.new(coordinator.start(district)) {
       database.upkeep().run(() => {
