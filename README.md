@@ -15,6 +15,7 @@ Build it with `stet build`, which writes tmp/main. Then:
 - An id is 1 to 64 ASCII letters, digits, dots, dashes or underscores, and begins with a letter or digit.
 - Each school needs a token, which should be at least 16 random bytes in hex. The 0 isn't used. Nothing is encrypted, so on a network that you don't trust, put a TLS tunnel in front.
 - `--data` is the folder for saved answers (data by default), and `--stall-timeout` is how long a school may be silent partway through an answer (60s).
+- If the data folder is missing or empty, the server starts at round 1. So after the first start, set `DATA_THERE=1`, and it will refuse to start without its saved answers.
 
 The log shows each confirmation, and every ten minutes it names the schools that a round is waiting for. Once places are final, the server keeps telling schools their pupils until you stop it. The report has a row for each pupil, whose last two cells are empty if they have no place:
 
@@ -49,7 +50,7 @@ Each message is a line of words, of at most 4,096 bytes. Here `>` marks what nor
 
 | The school sends | The reply | Meaning |
 |-|-|-|
-| `HELLO school token` | `WELCOME school` | This comes first, within 10 seconds. |
+| `HELLO school token` | `WELCOME school` | This comes first, and has to begin within 10 seconds. |
 | `BEGIN round` | `BEGUN round` | Starts an answer, and drops any unfinished one. |
 | `KEEP pupil…` | `KEPT total` | Adds pupils to it. Held pupils have to be named again. |
 | `CONFIRM total` | `CONFIRMED round` | Ends it, and rejects every applicant that it didn't keep. |
@@ -97,4 +98,4 @@ These hold for any district and any answers. They take the word of Stet's librar
 - Timeouts, disconnections and shutdowns, and that a school can get into a server that's full of idle connections (test/crowd.stet).
 - That an acknowledged answer survives a crash, a power loss or a bad disk, and that the report does get written, over nothing that the server needs.
 
-The whole server is compared with a plain version, reply for reply, on random districts whose schools make mistakes, stall and hang up while the power fails. The rounds are also compared with a version of the algorithm that has none. test/city.stet runs 80,000 pupils and 400 schools through the built server, in about 7 seconds, and checks that the result is stable: no pupil and school would both prefer each other.
+The whole server is compared with a plain version, reply for reply, on random districts whose schools make mistakes, stall and hang up while the power fails. The rounds are also compared with a version of the algorithm that has none. test/city.stet runs 80,000 pupils and 400 schools through the built server, in about 10 seconds, and checks that the result is stable: no pupil and school would both prefer each other.
