@@ -53,7 +53,8 @@ Each message is a line of words, of at most 4,096 bytes. Here `>` marks what nor
 | `HELLO school token` | `WELCOME school` | This comes first, and has to begin within 10 seconds. |
 | `BEGIN round` | `BEGUN round` | Starts an answer, and drops any unfinished one. |
 | `KEEP pupil…` | `KEPT total` | Adds pupils to it. Held pupils have to be named again. |
-| `CONFIRM total` | `CONFIRMED round` | Ends it, and rejects every applicant that it didn't keep. |
+| `DECLINE pupil…` | `DECLINED total` | Turns applicants away by name, whether they're new or held. It takes no seat, and may come before or after any `KEEP`. |
+| `CONFIRM total` | `CONFIRMED round` | Ends the answer, and rejects every applicant that it didn't keep. The total counts only those kept. |
 
 After the welcome, and whenever a round opens, the server sends one of these:
 
@@ -75,7 +76,7 @@ These hold for any district and any answers. They take the word of Stet's librar
 - Saved answers are only replayed if the files have the fingerprint that was saved before the first of them.
 
 **An answer**
-- `BEGIN` starts an empty answer, even over an unfinished one. `KEEP` adds just the pupils whom it names, and is accepted exactly when each is an applicant, isn't named twice and has a seat. A command that's refused leaves no unfinished answer behind.
+- `BEGIN` starts an empty answer, even over an unfinished one. `KEEP` keeps and `DECLINE` declines just the pupils whom it names. Either is accepted exactly when each is an applicant, isn't named twice in the answer and, for `KEEP`, has a seat. A command that's refused leaves no unfinished answer behind.
 - Only a `CONFIRM` with the right total saves an answer. It saves just the applicants that weren't kept, under that round and school. `CONFIRMED` is sent only once the store says that they're saved.
 - A school's first answer to a round is the only one that's saved, and it's never changed or removed.
 
@@ -89,7 +90,7 @@ These hold for any district and any answers. They take the word of Stet's librar
 **Who sees what**
 - A connection is taken for a school only if its `HELLO` names that school, and the token check says that its token is that school's. Until then it's sent nothing but a `BYE`. After that it gets only that school's notices, and answers only for that school.
 - A notice is made only from the round's number, whether it's final, whether the school has confirmed, its capacity, and its own applicants: their ids, in the file's order, and whether they're held.
-- The reply that's worked out for a `KEEP` depends only on the school's own applicants, capacity and answer so far. So it can't reveal a ranking, or whether someone who didn't apply exists.
+- The reply that's worked out for a `KEEP` or a `DECLINE` depends only on the school's own applicants, capacity and answer so far. So it can't reveal a ranking, or whether someone who didn't apply exists.
 - These say nothing about how long a reply takes, or what a school can infer from the round in which a pupil applies (see NOTES.md). The `WELCOME` line and the other `BYE` lines are only tested, and so is that a `REFUSED` line has the latest command's reason, and not an earlier one's.
 
 ## What's only tested

@@ -141,6 +141,7 @@ fn pry() -> Text {
   var heard = sign_in("north")
   for pupil in ["ann", "bo", "cy", "di", "ed", "flo", "south"] {
     heard.add(send("north", "BEGIN 1\nKEEP {pupil} {pupil}\nBEGIN 1\nKEEP ann {pupil}\n"))
+    heard.add(send("north", "BEGIN 1\nDECLINE {pupil}\nBEGIN 1\nKEEP ann\nDECLINE {pupil}\n"))
   }
 
   close("north")
@@ -207,6 +208,8 @@ test "a refusal drops the whole answer, and the school can answer again" {
       ("KEEP cy", "not_applicant"),
       ("KEEP nobody", "not_applicant"),
       ("KEEP ann", "repeated"),
+      ("DECLINE cy", "not_applicant"),
+      ("DECLINE ann", "repeated"),
       ("CONFIRM 0", "wrong_count"),
       ("BEGIN 2", "wrong_round"),
     )
@@ -221,6 +224,7 @@ test "a line that isn't a command closes the connection, and nothing after it co
   with_district(() => {
     (line, reason) = each(
       ("KEEP", "bad_command"),
+      ("DECLINE", "bad_command"),
       ("keep ann", "bad_command"),
       ("CONFIRM -1", "bad_command"),
       ("CONFIRM 99999999999999999999", "bad_command"),
@@ -348,6 +352,64 @@ test "an answer that can't be saved isn't acknowledged" {
     _ = sign_in("north")
     set_disk_fault(:error)
     expect send("north", answer(1, ["ann"])) == "BEGUN 1\nKEPT 1\nBYE unavailable\n"
+  })
+}
+
+// ## Turning pupils away
+
+// Plays until north, which has two seats here, holds ann and has bo as a newcomer. The round then
+// waits only for north.
+fn with_held_and_new(scene: fn()) {
+  with_district(autostart: false, () => {
+    write_file("schools.csv", "school,capacity\nnorth,2\nsouth,1\n")
+    write_file("pupils.csv", "pupil,ranking\nann,north\nbo,south north\ncy,south\n")
+    start([])
+    sign_in_both()
+    expect play_round(1, ["ann"], ["cy"]).0 == "ROUND 2 2 2\nHELD ann\nNEW bo\n"
+    expect send("south", answer(2, ["cy"])) == "BEGUN 2\nKEPT 1\nCONFIRMED 2\n"
+    scene()
+  })
+}
+
+fn report_rows() -> Text? {
+  wait(1s)
+  copy try (try read_file("report.csv")).strip_prefix("pupil,school,choice\n")
+}
+
+test "a school can decline a pupil by name, before or after it keeps another" {
+  with_held_and_new(() => {
+    (lines, replies) = each(
+      ("DECLINE bo\nKEEP ann", "DECLINED 1\nKEPT 1"),
+      ("KEEP ann\nDECLINE bo", "KEPT 1\nDECLINED 1"),
+    )
+    expect send("north", "BEGIN 2\n{lines}\nCONFIRM 1\n")
+      == "BEGUN 2\n{replies}\nCONFIRMED 2\nFINAL 1\nPLACED ann\n"
+    expect report_rows() == "ann,north,1\nbo,,\ncy,south,1\n"
+  })
+}
+
+test "a DECLINE is refused as a KEEP is, and neither can name a pupil again" {
+  with_held_and_new(() => {
+    (lines, replies) = each(
+      ("KEEP bo\nCONFIRM 2", "KEPT 1\nREFUSED wrong_count"),
+      ("KEEP ann\nDECLINE bo\nCONFIRM 2", "KEPT 1\nDECLINED 1\nREFUSED wrong_count"),
+      ("DECLINE cy", "REFUSED not_applicant"),
+      ("DECLINE nobody", "REFUSED not_applicant"),
+      ("DECLINE bo\nKEEP bo", "DECLINED 1\nREFUSED repeated"),
+      ("KEEP bo\nDECLINE bo", "KEPT 1\nREFUSED repeated"),
+      ("DECLINE bo bo", "REFUSED repeated"),
+    )
+    expect send("north", "BEGIN 2\n{lines}\nDECLINE ann\n")
+      == "BEGUN 2\n{replies}\nREFUSED not_begun\n"
+  })
+}
+
+test "declining takes no seat, and needs none" {
+  with_district(() => {
+    _ = sign_in("north")
+    expect send("north", "BEGIN 1\nDECLINE ann bo\n") == "BEGUN 1\nDECLINED 2\n"
+    expect send("north", "BEGIN 1\nDECLINE ann\nKEEP bo\n") == "BEGUN 1\nDECLINED 1\nKEPT 1\n"
+    expect send("north", "BEGIN 1\nKEEP ann\nDECLINE bo\n") == "BEGUN 1\nKEPT 1\nDECLINED 1\n"
   })
 }
 
@@ -681,16 +743,21 @@ fn write_random_district(edit rng: random.Rng) -> Model {
 fn valid_answer(edit rng: random.Rng, model: Model, school: Str) -> List<Text> {
   var kept = model.applicants(school).map(pupil => pupil.id)
   rng.shuffle(edit kept)
-  kept.truncate(min(model.capacities[school], rng.below(5)))
-  keeps = kept.chunks(1 + rng.below(2)).map(ids => "KEEP {ids.join(" ")}")
-  ["BEGIN {model.round}"] + keeps + ["CONFIRM {kept.size}"]
+  var declined = kept.split_off(min(kept.size, min(model.capacities[school], rng.below(5))))
+  declined.truncate(rng.below(declined.size + 1))
+  var lines = kept.chunks(1 + rng.below(2)).map(ids => "KEEP {ids.join(" ")}")
+  lines += declined.chunks(1 + rng.below(2)).map(ids => "DECLINE {ids.join(" ")}")
+  rng.shuffle(edit lines)
+  ["BEGIN {model.round}"] + lines + ["CONFIRM {kept.size}"]
 }
 
 fn stray_command(edit rng: random.Rng, model: Model) -> Text {
-  match rng.below(4) {
+  pupil = pupil_ids.get(rng.below(pupil_ids.size + 1)) else "nobody"
+  match rng.below(6) {
     0 => "BEGIN {model.round - 1 + rng.below(3)}"
     1 => "CONFIRM {rng.below(3)}"
-    else => "KEEP {pupil_ids.get(rng.below(pupil_ids.size + 1)) else "nobody"}"
+    2 | 3 => "KEEP {pupil}"
+    else => "DECLINE {pupil}"
   }
 }
 

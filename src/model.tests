@@ -9,7 +9,11 @@ pub data ModelPupil {
 
 fn ModelPupil.school(self) -> Text? { @ranking.first_where(school => not @rejected_by.has(school)) }
 
-pub data Caller { school: Text, unfinished: List<Text>? = none }
+pub data Unfinished { kept: List<Text> = [], declined: List<Text> = [] }
+
+fn Unfinished.names(self, id: Str) -> Bool { @kept.has(id) or @declined.has(id) }
+
+pub data Caller { school: Text, unfinished: Unfinished? = none }
 
 pub data Model {
   capacities: Map<Text, Size>,
@@ -46,27 +50,27 @@ pub fn Model.run(edit self, connection: Str, line: Str) -> Text {
   if words[0] == "BEGIN" {
     if words[1] != "{@round}" { return "REFUSED wrong_round" }
     if @kept.has(school) { return "REFUSED already_confirmed" }
-    @callers[connection].unfinished = some([])
+    @callers[connection].unfinished = Unfinished {}
     return "BEGUN {@round}"
   }
 
-  var kept = unfinished else return "REFUSED not_begun"
+  var answer = unfinished else return "REFUSED not_begun"
   if words[0] == "CONFIRM" {
-    if words[1] != "{kept.size}" { return "REFUSED wrong_count" }
+    if words[1] != "{answer.kept.size}" { return "REFUSED wrong_count" }
     if @kept.has(school) { return "REFUSED already_confirmed" }
-    @kept[school] = kept
+    @kept[school] = answer.kept
     return "CONFIRMED {@round}"
   }
 
   for id in words[1..] {
     if not @applicants(school).any(pupil => pupil.id == id) { return "REFUSED not_applicant" }
-    if kept.has(id) { return "REFUSED repeated" }
-    kept.push(id)
-    if kept.size > @capacities[school] { return "REFUSED over_capacity" }
+    if answer.names(id) { return "REFUSED repeated" }
+    if words[0] == "KEEP" { answer.kept.push(id) } else { answer.declined.push(id) }
+    if answer.kept.size > @capacities[school] { return "REFUSED over_capacity" }
   }
 
-  @callers[connection].unfinished = kept
-  "KEPT {kept.size}"
+  @callers[connection].unfinished = answer
+  if words[0] == "KEEP" { "KEPT {answer.kept.size}" } else { "DECLINED {answer.declined.size}" }
 }
 
 // Returns false if a school has yet to confirm.

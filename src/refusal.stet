@@ -2,7 +2,7 @@
 // answer is dropped.
 pub type Refusal =
   | not_applicant      // It names someone who isn't before this school, or who doesn't exist.
-  | repeated           // It names a pupil twice.
+  | repeated           // The answer names a pupil twice, to keep or to decline.
   | over_capacity      // It keeps more pupils than the school has seats.
   | wrong_count        // The confirmation doesn't have the number of pupils that were kept.
   | wrong_round        // That round isn't open.
@@ -17,13 +17,30 @@ pub spec fn keep_refusal(
   at: Int,
   applicants: [Text],
   kept: [Text],
+  declined: [Text],
   capacity: Int,
 ) -> Refusal? {
   decreases named.size - at
 
   id = try named.get(at)
   if not applicants.has(id) { return :not_applicant }
-  if kept.has(id) or named[..at].has(id) { return :repeated }
+  if kept.has(id) or declined.has(id) or named[..at].has(id) { return :repeated }
   if kept.size + at >= capacity { return :over_capacity }
-  keep_refusal(named, at + 1, applicants, kept, capacity)
+  keep_refusal(named, at + 1, applicants, kept, declined, capacity)
+}
+
+// The same for a DECLINE, which takes no seat.
+pub spec fn decline_refusal(
+  named: [Text],
+  at: Int,
+  applicants: [Text],
+  kept: [Text],
+  declined: [Text],
+) -> Refusal? {
+  decreases named.size - at
+
+  id = try named.get(at)
+  if not applicants.has(id) { return :not_applicant }
+  if kept.has(id) or declined.has(id) or named[..at].has(id) { return :repeated }
+  decline_refusal(named, at + 1, applicants, kept, declined)
 }

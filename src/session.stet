@@ -6,12 +6,21 @@ import ./drafts { Draft }
 import ./refusal { Refusal }
 import ./rounds { Round }
 
-pub type Command = begin(round: Int) | keep(pupils: List<Text>) | confirm(kept_count: Int)
+pub type Command =
+  | begin(round: Int)
+  | keep(pupils: List<Text>)
+  | decline(pupils: List<Text>)
+  | confirm(kept_count: Int)
 
 pub fn parse_command(line: [u8]) -> Command? {
-  // A KEEP names every word after its first, and no other line is taken for a confirmation.
+  // A KEEP or a DECLINE names every word after its first, and no other line is taken for a
+  // confirmation.
   claim if result is some(:keep(ids)) {
     line.word_list() == ["KEEP".bytes] + ids.map(id => id.bytes)
+  }
+
+  claim if result is some(:decline(ids)) {
+    line.word_list() == ["DECLINE".bytes] + ids.map(id => id.bytes)
   }
 
   claim if result is some(:confirm(count)) {
@@ -22,6 +31,7 @@ pub fn parse_command(line: [u8]) -> Command? {
   match words {
     ["BEGIN", round] => :begin(try round.parse_digits(10))
     ["KEEP", _, ..] => :keep(words[1..].map(word => copy word))
+    ["DECLINE", _, ..] => :decline(words[1..].map(word => copy word))
     ["CONFIRM", count] => :confirm(try count.parse_digits(10))
     else => none
   }
@@ -62,24 +72,44 @@ pub fn Session.run(edit self, command: Command) -> Text {
         and saved.has_confirmed(number, @school) {
       fails Refusal.already_confirmed
     } else {
-      succeeds and result == "BEGUN {number}" and @draft is some(draft) and draft.kept.is_empty()
+      succeeds
+        and result == "BEGUN {number}"
+        and @draft is some(draft)
+        and draft.kept.is_empty()
+        and draft.declined.is_empty()
     }
   }
 
   claim if command is not :begin(_) and old @draft is none { fails Refusal.not_begun }
 
-  // Whether a KEEP is refused, and why, depends only on what the school already knows.
+  // Whether a KEEP or a DECLINE is refused, and why, depends only on what the school already knows.
   claim if command is :keep(ids) and old @draft is some(earlier) {
-    if earlier.refusal_of(ids) is some(reason) { fails Refusal(reason) } else { succeeds }
+    if earlier.refusal_to_keep(ids) is some(reason) { fails Refusal(reason) } else { succeeds }
   }
 
-  // KEEP adds just the pupils whom it names.
+  claim if command is :decline(ids) and old @draft is some(earlier) {
+    if earlier.refusal_to_decline(ids) is some(reason) { fails Refusal(reason) } else { succeeds }
+  }
+
+  // KEEP keeps just the pupils whom it names, and declines nobody.
   claim if succeeds and command is :keep(ids) and old @draft is some(earlier) {
     @draft is some(draft)
       and draft.kept.size == earlier.kept.size + ids.size
       and result == "KEPT {draft.kept.size}"
+      and identical(draft.declined, earlier.declined)
       and every at, pupil in @round.district.pupils {
         draft.kept.has(at) == (earlier.kept.has(at) or ids.has(pupil.id))
+      }
+  }
+
+  // DECLINE declines just the pupils whom it names, and takes no seat.
+  claim if succeeds and command is :decline(ids) and old @draft is some(earlier) {
+    @draft is some(draft)
+      and draft.declined.size == earlier.declined.size + ids.size
+      and result == "DECLINED {draft.declined.size}"
+      and identical(draft.kept, earlier.kept)
+      and every at, pupil in @round.district.pupils {
+        draft.declined.has(at) == (earlier.declined.has(at) or ids.has(pupil.id))
       }
   }
 
@@ -109,6 +139,13 @@ pub fn Session.run(edit self, command: Command) -> Text {
       var draft = unfinished else fail Refusal.not_begun
       draft.keep_named(ids)
       reply = "KEPT {draft.kept.size}"
+      @draft = draft
+      reply
+    }
+    :decline(ids) => {
+      var draft = unfinished else fail Refusal.not_begun
+      draft.decline_named(ids)
+      reply = "DECLINED {draft.declined.size}"
       @draft = draft
       reply
     }
