@@ -376,6 +376,16 @@ fn report_rows() -> Text? {
   copy try (try read_file("report.csv")).strip_prefix("pupil,school,choice\n")
 }
 
+test "an answer that forgets a held pupil and leaves a seat free is refused" {
+  with_held_and_new(() => {
+    expect send("north", "BEGIN 2\nKEEP bo\nCONFIRM 1\n") == "BEGUN 2\nKEPT 1\nREFUSED seats_free\n"
+    expect send("north", "KEEP ann\n") == "REFUSED not_begun\n"
+    expect send("north", "BEGIN 2\nKEEP ann bo\nCONFIRM 2\n")
+      == "BEGUN 2\nKEPT 2\nCONFIRMED 2\nFINAL 2\nPLACED ann\nPLACED bo\n"
+    expect report_rows() == "ann,north,1\nbo,north,2\ncy,south,1\n"
+  })
+}
+
 test "a school can decline a pupil by name, before or after it keeps another" {
   with_held_and_new(() => {
     (lines, replies) = each(
