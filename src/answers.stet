@@ -135,6 +135,15 @@ pub fn confirm(draft: Draft, kept_count: Int) {
       }
   }
 
+  // Nobody is rejected by oversight. If the pupils who stay leave a seat empty, the school has
+  // declined each of the others by name.
+  claim before State.add_answer(_, _, school, pupils) {
+    staying = draft.round.applicants[school].count(pupil => not pupils.has(pupil))
+    if staying < draft.round.district.schools[school].capacity {
+      every pupil in pupils { draft.declined.has(pupil) }
+    }
+  }
+
   // It succeeds exactly when the store has taken the answer, and only a wrong count stops it
   // trying.
   claim succeeds == saved_state.Database.change returned _

@@ -749,12 +749,13 @@ fn write_random_district(edit rng: random.Rng) -> Model {
   model
 }
 
-// The lines of an answer that the school could give in the open round.
-fn valid_answer(edit rng: random.Rng, model: Model, school: Str) -> List<Text> {
+// The lines of an answer that the school could give in the open round. It may forget to decline
+// someone.
+fn random_answer(edit rng: random.Rng, model: Model, school: Str) -> List<Text> {
   var kept = model.applicants(school).map(pupil => pupil.id)
   rng.shuffle(edit kept)
   var declined = kept.split_off(min(kept.size, min(model.capacities[school], rng.below(5))))
-  declined.truncate(rng.below(declined.size + 1))
+  if rng.below(2) == 0 { declined.truncate(rng.below(declined.size + 1)) }
   var lines = kept.chunks(1 + rng.below(2)).map(ids => "KEEP {ids.join(" ")}")
   lines += declined.chunks(1 + rng.below(2)).map(ids => "DECLINE {ids.join(" ")}")
   rng.shuffle(edit lines)
@@ -798,7 +799,7 @@ fn hang_up(edit model: Model, connection: Str) {
 fn take_random_step(edit rng: random.Rng, edit model: Model) {
   school = school_ids[rng.below(school_ids.size)]
   connection = "{school} {rng.below(2)}"
-  var lines = valid_answer(edit rng, model, school)
+  var lines = random_answer(edit rng, model, school)
   match rng.below(20) {
     0 => {
       power_loss()
@@ -838,7 +839,7 @@ test "through mistakes, stalls and power cuts, the server says just what a plain
 
     while not model.is_final() {
       school = school_ids.first_where(id => not model.kept.has(id)) else panic("the round is open")
-      send_to_both(edit model, school, school, valid_answer(edit rng, model, school))
+      send_to_both(edit model, school, school, random_answer(edit rng, model, school))
     }
 
     wait(1s)

@@ -57,6 +57,8 @@ pub fn Model.run(edit self, connection: Str, line: Str) -> Text {
   var answer = unfinished else return "REFUSED not_begun"
   if words[0] == "CONFIRM" {
     if words[1] != "{answer.kept.size}" { return "REFUSED wrong_count" }
+    has_forgotten = @applicants(school).any(pupil => not answer.names(pupil.id))
+    if answer.kept.size < @capacities[school] and has_forgotten { return "REFUSED seats_free" }
     if @kept.has(school) { return "REFUSED already_confirmed" }
     @kept[school] = answer.kept
     return "CONFIRMED {@round}"
