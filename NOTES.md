@@ -2,7 +2,7 @@
 
 ## Open questions about the spec
 - **Does a school with no newcomers have to answer?** The spec says that a round closes only when *every* school has confirmed, so it does, even if it has no applicants at all. One absent school therefore holds up the whole district, for as long as it's away.
-- **May a school reject a pupil while it has a free seat?** The spec says that a school keeps its favorites "up to capacity", and lists only two reasons to refuse an answer. So it may, and it may also drop a pupil that it held before. If the district forbids that, such answers have to be refused too.
+- **Should a seat that's freed in a later round go to a pupil who was rejected earlier?** A full school rejects pupils without naming them. If it later declines a pupil that it held, it can end with an empty seat, and those pupils aren't called back. Rule 8 is taken to be about each answer, since the ticket allows both steps and a rejection is for good. The alternative is to let a school decline only newcomers.
 - **May a school work out a pupil's ranking from when they apply?** It's never told a ranking, but a pupil who's new in round 1 put it first, one who's new in round 2 put it second, and one who's new in round n put it no lower than nth. That comes with asking schools round by round, as the spec does. To hide it, schools would have to rank pupils in advance.
 - **May the files be corrected after a school has seen its applicants?** They may, until the first school confirms. A school that decided on the earlier list is sent the new one when it reconnects, but nothing makes it look, so its answer would reject a pupil who was added. The alternative is to fix the files as soon as any school signs in.
 - **Should there be a limit on one school's connections?** There's none. Quiet ones give way when the server is full, but a school that kept enough of them busy could shut the others out, and a stranger's flood can make quiet schools reconnect. A limit would stop the first, but could also refuse a school with many staff.
@@ -15,9 +15,12 @@
 5. An answer that isn't confirmed counts for nothing, and the school can answer again.
 6. An answer that the server has acknowledged is never lost or changed.
 7. Only a school itself can see its applicants or answer for them.
+8. A school whose answer leaves a seat empty rejects only pupils whom that answer has declined by name.
 
 ## Other rules
 - A school may have several connections, each with its own unfinished answer. The first to confirm counts, and the others are refused, or dropped when the round closes.
+- A `CONFIRM` is checked for `wrong_count`, then `seats_free`, then `already_confirmed`.
+- Answers that were saved before there was a `DECLINE` stand, even if they left seats free.
 - When the server has no room for another connection, a new caller takes the place of one that has been quiet for 5 seconds and isn't partway through an answer. That one gets `BYE timeout`, and can reconnect. If there's none, the caller gets `BYE full`.
 - Applicants are listed in the order of the pupils' file. A school isn't told how a pupil ranked it, or whether a pupil who didn't apply to it exists.
 - A line that has been started has at most 30 seconds to arrive in full, however long the stall timeout is.

@@ -54,7 +54,7 @@ Each message is a line of words, of at most 4,096 bytes. Here `>` marks what nor
 | `BEGIN round` | `BEGUN round` | Starts an answer, and drops any unfinished one. |
 | `KEEP pupil…` | `KEPT total` | Adds pupils to it. Held pupils have to be named again. |
 | `DECLINE pupil…` | `DECLINED total` | Turns applicants away by name, whether they're new or held. It takes no seat, and may come before or after any `KEEP`. |
-| `CONFIRM total` | `CONFIRMED round` | Ends the answer, and rejects every applicant that it didn't keep. The total counts only those kept. |
+| `CONFIRM total` | `CONFIRMED round` | Ends the answer, and rejects every applicant that it didn't keep. The total counts only those kept. If that leaves a seat empty, each of the others has to have been declined. A full school needn't decline anyone. |
 
 After the welcome, and whenever a round opens, the server sends one of these:
 
@@ -64,7 +64,7 @@ After the welcome, and whenever a round opens, the server sends one of these:
 | `WAITING round` | The school has already confirmed this round. |
 | `FINAL count` | A line `PLACED pupil` follows for each admitted pupil, and the connection closes. |
 
-A refused command gets `REFUSED reason` and **drops the whole answer**, so the school has to begin again. The reason is `over_capacity`, `not_applicant`, `repeated`, `wrong_count`, `wrong_round`, `not_begun` or `already_confirmed`.
+A refused command gets `REFUSED reason` and **drops the whole answer**, so the school has to begin again. The reason is `over_capacity`, `not_applicant`, `repeated`, `wrong_count`, `seats_free` (a seat is empty, and an applicant is neither kept nor declined), `wrong_round`, `not_begun` or `already_confirmed`.
 
 `BYE reason` closes the connection, which also drops an unfinished answer. The reason is `denied`, `bad_command`, `too_long`, `timeout`, `full`, `shutdown` or `unavailable` (the answer couldn't be saved for certain). If a `CONFIRM` gets no `CONFIRMED`, reconnect: if the same `ROUND` comes again, answer it again. The first answer may still have been on its way to the disk. Then that's the one that counts, and the second is refused.
 
@@ -78,6 +78,7 @@ These hold for any district and any answers. They take the word of Stet's librar
 **An answer**
 - `BEGIN` starts an empty answer, even over an unfinished one. `KEEP` keeps and `DECLINE` declines just the pupils whom it names. Either is accepted exactly when each is an applicant, isn't named twice in the answer and, for `KEEP`, has a seat. A command that's refused leaves no unfinished answer behind.
 - Only a `CONFIRM` with the right total saves an answer. It saves just the applicants that weren't kept, under that round and school. `CONFIRMED` is sent only once the store says that they're saved.
+- An answer that leaves a seat empty is saved only if it has declined by name each pupil that it rejects. With the right total, no other answer is refused for free seats. This doesn't cover answers that were saved before there was a `DECLINE`.
 - A school's first answer to a round is the only one that's saved, and it's never changed or removed.
 
 **The rounds**

@@ -144,11 +144,12 @@ pub fn confirm(draft: Draft, kept_count: Int) {
     }
   }
 
-  // It succeeds exactly when the store has taken the answer, and only a wrong count stops it
-  // trying.
+  // It succeeds exactly when the store has taken the answer, and only a wrong count or an
+  // overlooked applicant stops it trying.
   claim succeeds == saved_state.Database.change returned _
   claim if succeeds { State.add_answer returned _ }
-  claim saved_state.Database.change.calls.size == if kept_count == draft.kept.size { 1 } else { 0 }
+  claim saved_state.Database.change.calls.size
+    == if kept_count == draft.kept.size and not draft.overlooks_someone() { 1 } else { 0 }
 
   rejected = draft.finish(kept_count).keys()
   round = draft.round.number

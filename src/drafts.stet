@@ -174,10 +174,24 @@ pub fn Draft.decline_named(edit self, ids: [Text]) fails Refusal {
   }
 }
 
+// Whether it leaves a seat empty without having named every applicant.
+pub spec fn Draft.overlooks_someone(self) -> Bool {
+  @kept.size < @round.district.schools[@school].capacity
+    and any pupil in @round.applicants[@school] {
+      not @kept.has(pupil) and not @declined.has(pupil)
+    }
+}
+
 // Returns whom the finished answer rejects. The school says how many it meant to keep, so that a
 // message it forgot to send doesn't reject anyone.
 pub fn Draft.finish(self, kept_count: Int) -> Rejections fails Refusal {
-  claim succeeds == (kept_count == @kept.size)
+  claim if kept_count != @kept.size {
+    fails Refusal.wrong_count
+  } else if @overlooks_someone() {
+    fails Refusal.seats_free
+  } else {
+    succeeds
+  }
 
   // The school rejects exactly the applicants that it didn't keep, and has seats for the rest.
   claim if succeeds {
@@ -188,13 +202,25 @@ pub fn Draft.finish(self, kept_count: Int) -> Rejections fails Refusal {
 
   claim if succeeds { @round.has_room(@school, result) }
 
+  // Each pupil that it kept fills a seat.
+  claim if succeeds {
+    @round.applicants[@school].count(pupil => not result.has(pupil)) >= @kept.size
+  }
+
   if kept_count != @kept.size { fail Refusal.wrong_count }
   applicants = @round.applicants[@school]
   rejected = Set.of(applicants.filter(pupil => not @kept.has(pupil)))
+  has_free_seat = @kept.size < @round.district.schools[@school].capacity
+  if has_free_seat and not @declined.has_all(rejected) { fail Refusal.seats_free }
   proof pigeonhole(
     applicants.filter(pupil => not rejected.has(pupil)),
     pupil => pupil,
     @kept.keys(),
+  )
+  proof pigeonhole(
+    @kept.keys(),
+    pupil => pupil,
+    applicants.filter(pupil => not rejected.has(pupil)),
   )
   rejected
 }

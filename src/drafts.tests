@@ -7,8 +7,10 @@ fn new_draft() -> Draft {
 
 test "an answer rejects the applicants that it doesn't keep" {
   var draft = new_draft()
+  for pupil in 0..3 { draft.decline(pupil) }
   expect draft.finish(0) == Set.of([0, 1, 2])
 
+  draft = new_draft()
   draft.keep(2)
   draft.keep(0)
   expect draft.finish(2) == Set.of([1])

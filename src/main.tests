@@ -50,8 +50,9 @@ fn reconnect(school: Str) -> Text {
 }
 
 // The lines of a whole answer, which keeps these pupils.
-fn answer(round: Int, kept: [Str]) -> Text {
-  "BEGIN {round}\n{kept.map(pupil => "KEEP {pupil}\n").join("")}CONFIRM {kept.size}\n"
+fn answer(round: Int, kept: [Str], declined: [Str] = []) -> Text {
+  lines = kept.map(pupil => "KEEP {pupil}\n") + declined.map(pupil => "DECLINE {pupil}\n")
+  "BEGIN {round}\n{lines.join("")}CONFIRM {kept.size}\n"
 }
 
 // Has both schools answer a round. Returns what each is sent after its confirmation.
@@ -95,7 +96,8 @@ test "a school can't answer for another's applicants" {
   with_district(() => {
     sign_in_both()
     expect send("north", answer(1, ["cy"])) == "BEGUN 1\nREFUSED not_applicant\nREFUSED not_begun\n"
-    expect send("north", answer(1, [])) == "BEGUN 1\nCONFIRMED 1\n"
+    expect send("north", answer(1, [], ["ann", "bo"]))
+      == "BEGUN 1\nDECLINED 1\nDECLINED 2\nCONFIRMED 1\n"
     expect reconnect("south") == south_round_1
   })
 }
@@ -168,7 +170,7 @@ test "a school is told the same, whatever the rankings and whoever else exists" 
 test "a school can't tell what another has answered in the open round" {
   with_district(() => {
     heard = pry()
-    expect send("south", "{hello("south")}{answer(1, ["di"])}").ends_with("CONFIRMED 1\n")
+    expect send("south", "{hello("south")}{answer(1, ["di"], ["cy"])}").ends_with("CONFIRMED 1\n")
     expect pry() == heard
   })
 }
@@ -193,8 +195,8 @@ test "a second BEGIN drops the unfinished answer, and starts an empty one" {
     sign_in_both()
     expect send("south", "BEGIN 1\nKEEP cy\nBEGIN 1\nCONFIRM 1\n")
       == "BEGUN 1\nKEPT 1\nBEGUN 1\nREFUSED wrong_count\n"
-    expect send("south", "BEGIN 1\nKEEP cy\nBEGIN 1\nKEEP di\nCONFIRM 1\n")
-      == "BEGUN 1\nKEPT 1\nBEGUN 1\nKEPT 1\nCONFIRMED 1\n"
+    expect send("south", "BEGIN 1\nKEEP cy\nBEGIN 1\nKEEP di\nDECLINE cy\nCONFIRM 1\n")
+      == "BEGUN 1\nKEPT 1\nBEGUN 1\nKEPT 1\nDECLINED 1\nCONFIRMED 1\n"
 
     expect send("north", answer(1, ["ann"])).ends_with("ROUND 2 1 2\nHELD ann\nNEW cy\n")
     expect receive("south") == "ROUND 2 2 2\nNEW bo\nHELD di\n"
@@ -311,7 +313,7 @@ test "when a school confirms on two connections at once, only one answer counts"
     expect replies.sorted() == ["CONFIRMED 1\n", "REFUSED already_confirmed\n"]
 
     rejected = if replies[0] == "CONFIRMED 1\n" { "bo" } else { "ann" }
-    expect send("south", "{hello("south")}{answer(1, [])}")
+    expect send("south", "{hello("south")}{answer(1, [], ["cy", "di"])}")
       .ends_with("ROUND 2 2 1\nNEW {rejected}\n")
   })
 }
@@ -398,6 +400,48 @@ test "a school can decline a pupil by name, before or after it keeps another" {
   })
 }
 
+test "a school that leaves its seats free has to decline held pupils too" {
+  with_held_and_new(() => {
+    expect send("north", answer(2, [], ["bo"])) == "BEGUN 2\nDECLINED 1\nREFUSED seats_free\n"
+    expect send("north", answer(2, [], ["bo", "ann"]))
+      == "BEGUN 2\nDECLINED 1\nDECLINED 2\nCONFIRMED 2\nFINAL 0\n"
+    expect report_rows() == "ann,,\nbo,,\ncy,south,1\n"
+  })
+}
+
+test "a pupil whom an undone answer declined isn't declined in the next" {
+  with_held_and_new(() => {
+    expect send("north", "BEGIN 2\nDECLINE bo\n") == "BEGUN 2\nDECLINED 1\n"
+    hangs_up = each(true, false)
+    if hangs_up {
+      expect reconnect("north") == "ROUND 2 2 2\nHELD ann\nNEW bo\n"
+    }
+
+    expect send("north", answer(2, ["ann"])) == "BEGUN 2\nKEPT 1\nREFUSED seats_free\n"
+  })
+}
+
+test "a school with no seats, or no applicants, needn't decline anyone" {
+  with_district(autostart: false, () => {
+    write_file("schools.csv", "school,capacity\neast,0\nwest,3\n")
+    write_file("pupils.csv", "pupil,ranking\nann,east\n")
+    write_file("tokens.txt", tokens.replace("north", "east").replace("south", "west"))
+    start([])
+    expect sign_in("east") == "WELCOME east\nROUND 1 0 1\nNEW ann\n"
+    expect send("east", answer(1, [])) == "BEGUN 1\nCONFIRMED 1\n"
+    expect sign_in("west") == "WELCOME west\nROUND 1 3 0\n"
+    expect send("west", answer(1, [])) == "BEGUN 1\nCONFIRMED 1\nFINAL 0\n"
+  })
+}
+
+test "free seats are checked before whether the school has confirmed on another connection" {
+  with_district(() => {
+    _ = send("late", "{hello("north")}BEGIN 1\n")
+    expect send("north", "{hello("north")}{answer(1, ["ann"])}").ends_with("CONFIRMED 1\n")
+    expect send("late", "CONFIRM 0\n") == "REFUSED seats_free\n"
+  })
+}
+
 test "a DECLINE is refused as a KEEP is, and neither can name a pupil again" {
   with_held_and_new(() => {
     (lines, replies) = each(
@@ -481,7 +525,9 @@ test "whenever schools confirm, every ten minutes the log names just those that 
       expect reminded == turns.filter(((_, turn)) => minute % 10 == 0 and turn >= minute)
 
       for (school, turn) in turns {
-        if turn == minute { _ = send(school, "{hello(school)}{answer(1, [])}") }
+        if turn != minute { continue }
+        lines = if school == "north" { answer(1, ["ann"]) } else { answer(1, ["cy", "di"]) }
+        expect send(school, "{hello(school)}{lines}").contains("CONFIRMED 1\n")
       }
     }
   })

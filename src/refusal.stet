@@ -5,6 +5,7 @@ pub type Refusal =
   | repeated           // The answer names a pupil twice, to keep or to decline.
   | over_capacity      // It keeps more pupils than the school has seats.
   | wrong_count        // The confirmation doesn't have the number of pupils that were kept.
+  | seats_free         // It leaves a seat empty, and an applicant neither kept nor declined.
   | wrong_round        // That round isn't open.
   | not_begun          // No answer is under way on this connection.
   | already_confirmed  // The school has answered this round, perhaps on another connection.
