@@ -2,7 +2,7 @@
 import random
 import tasks
 import server/scenarios {
-  checkpoint, close, day, main_host, power_loss, read_file, read_file_bytes, remove_file,
+  checkpoint, close, day, kill, main_host, power_loss, read_file, read_file_bytes, remove_file,
   run_command, send_sigterm, set_disk_fault, start, start_command, wait, write_bytes, write_file,
 }
 import ./model { Caller, Model, ModelPupil }
@@ -768,6 +768,35 @@ test "the files can be corrected until a school has confirmed, and not after tha
     write_file(file, "\u{feff}{corrected.replace("\n", "\r\n")}")
     start([])
     expect reconnect("north") == "WAITING 1\n"
+  })
+}
+
+const only_ann = "pupil,ranking\nann,north\n"
+const ann_and_bo = "pupil,ranking\nann,north\nbo,north\n"
+
+// Starts the server with two seats at north, and ann as the only pupil.
+fn with_only_ann(scene: fn()) {
+  with_district(autostart: false, () => {
+    write_file("schools.csv", "school,capacity\nnorth,2\nsouth,1\n")
+    write_file("pupils.csv", only_ann)
+    start([])
+    scene()
+  })
+}
+
+test "a pupil can't be added once a school has been sent its applicants" {
+  with_only_ann(() => {
+    expect sign_in("north") == "WELCOME north\nROUND 1 2 1\nNEW ann\n"
+    kill()
+    write_file("pupils.csv", ann_and_bo)
+    server = start_command(arguments)
+    expect server.wait_for_exit(5s) == 2
+    expect server.stderr().contains("have changed")
+    expect server.stderr().contains("Put the files back")
+
+    write_file("pupils.csv", only_ann)
+    start([])
+    expect reconnect("north") == "ROUND 1 2 1\nNEW ann\n"
   })
 }
 
