@@ -742,7 +742,7 @@ fn with_rows_swapped(first: Str, second: Str) -> Text {
   pupils.replace("{first}\n{second}\n", "{second}\n{first}\n")
 }
 
-test "the files can be corrected until a school has confirmed, and not after that" {
+test "the files can be corrected until a school has signed in, and not after that" {
   with_district(() => {
     (file, original, corrected) = each(
       ("schools.csv", schools, "school,capacity\nnorth,1\nsouth,3\n"),
@@ -756,7 +756,12 @@ test "the files can be corrected until a school has confirmed, and not after tha
     )
     write_file(file, corrected)
     start([])
-    expect send("north", "{hello("north")}{answer(1, ["ann"])}").ends_with("CONFIRMED 1\n")
+    notice = sign_in("north").trim_prefix("WELCOME north\n")
+    expect notice.starts_with("ROUND 1")
+    has_answered = each(false, true)
+    if has_answered {
+      expect send("north", answer(1, ["ann"])).ends_with("CONFIRMED 1\n")
+    }
 
     send_sigterm()
     write_file(file, original)
@@ -767,7 +772,7 @@ test "the files can be corrected until a school has confirmed, and not after tha
     // Saving a file again from a spreadsheet isn't a change.
     write_file(file, "\u{feff}{corrected.replace("\n", "\r\n")}")
     start([])
-    expect reconnect("north") == "WAITING 1\n"
+    expect reconnect("north") == if has_answered { "WAITING 1\n" } else { notice }
   })
 }
 
@@ -797,6 +802,28 @@ test "a pupil can't be added once a school has been sent its applicants" {
     write_file("pupils.csv", only_ann)
     start([])
     expect reconnect("north") == "ROUND 1 2 1\nNEW ann\n"
+  })
+}
+
+// This runs many times, with a crash, a power loss or a bad disk at each step in turn.
+test "whatever fails as schools sign in together, no notice is followed by other pupils" {
+  with_district(autostart: false, () => {
+    // It's final at once.
+    if each(false, true) { write_file("pupils.csv", "pupil,ranking\ned,\n") }
+    start([])
+    heard = simulate(() => {
+      first = tasks.map(["north", "south"], school => sign_in(school))
+
+      // The next run may find a save that hasn't reached the disk, and mustn't rely on it.
+      kill()
+      start([])
+      first + [reconnect("north")]
+    })
+
+    power_loss()
+    write_file("pupils.csv", "{pupils}flo,north\n")
+    exit_code = start_command(arguments).wait_for_exit(5s)
+    if heard.any(text => text.contains("ROUND") or text.contains("FINAL")) { expect exit_code == 2 }
   })
 }
 
