@@ -4,7 +4,6 @@
 - **Does a school with no newcomers have to answer?** The spec says that a round closes only when *every* school has confirmed, so it does, even if it has no applicants at all. One absent school therefore holds up the whole district, for as long as it's away.
 - **Should a seat that's freed in a later round go to a pupil who was rejected earlier?** A full school rejects pupils without naming them. If it later declines a pupil that it held, it can end with an empty seat, and those pupils aren't called back. Rule 8 is taken to be about each answer, since the ticket allows both steps and a rejection is for good. The alternative is to let a school decline only newcomers.
 - **May a school work out a pupil's ranking from when they apply?** It's never told a ranking, but a pupil who's new in round 1 put it first, one who's new in round 2 put it second, and one who's new in round n put it no lower than nth. That comes with asking schools round by round, as the spec does. To hide it, schools would have to rank pupils in advance.
-- **May the files be corrected after a school has seen its applicants?** They may, until the first school confirms. A school that decided on the earlier list is sent the new one when it reconnects, but nothing makes it look, so its answer would reject a pupil who was added. The alternative is to fix the files as soon as any school signs in.
 - **Should there be a limit on one school's connections?** There's none. Quiet ones give way when the server is full, but a school that kept enough of them busy could shut the others out, and a stranger's flood can make quiet schools reconnect. A limit would stop the first, but could also refuse a school with many staff.
 
 ## Rules that must always hold
@@ -16,6 +15,7 @@
 6. An answer that the server has acknowledged is never lost or changed.
 7. Only a school itself can see its applicants or answer for them.
 8. A school whose answer leaves a seat empty rejects only pupils whom that answer has declined by name.
+9. Once any school has been sent a notice, the server never runs on that data with different schools or pupils.
 
 ## Other rules
 - A school may have several connections, each with its own unfinished answer. The first to confirm counts, and the others are refused, or dropped when the round closes.
@@ -27,6 +27,7 @@
 - The server doesn't start if a pupil or school is listed twice, a ranking repeats a school or names an unknown one, a school has no token, two schools share one, or a token has no school.
 - The two CSV files may have other columns, such as a pupil's name, and those are ignored. But the server doesn't start if a column with no heading has anything in it, since that may be the rest of a ranking or a capacity.
 - A school may have several tokens, and any of them will do. A token of under 16 bytes is accepted, with a warning in the log.
-- Once any school has confirmed, the server doesn't start with different schools, capacities, pupils or rankings, or with their rows in another order. Tokens can be changed at any restart.
+- If the first sign-in can't be saved for certain, `BYE unavailable` comes in place of `WELCOME`. The files may or may not be fixed after that.
+- Data from before sign-ins were saved is fixed if it has an answer, and otherwise at the next sign-in.
 - Schools are told their final pupils without waiting for the report. If it can't be saved, the server tries again every 10 seconds. It's saved again at each later start.
 - A file that's already at the report's path stays there until places are final. The server doesn't start if that's one of its three input files, or if the path is in the folder for saved answers.

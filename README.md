@@ -14,6 +14,7 @@ Build it with `stet build`, which writes tmp/main. Then:
 - A ranking lists schools with the favorite first. It may leave some out, or be empty.
 - An id is 1 to 64 ASCII letters, digits, dots, dashes or underscores, and begins with a letter or digit.
 - Each school needs a token, which should be at least 16 random bytes in hex. The 0 isn't used. Nothing is encrypted, so on a network that you don't trust, put a TLS tunnel in front.
+- The schools, capacities, pupils and rankings are fixed when any school first signs in, so check the files before you hand out tokens. After that, changed or reordered files stop the start with exit code 2. Put them back, or start over with a new data folder and tell every school to discard its list. Tokens can be changed at any restart.
 - `--data` is the folder for saved answers (data by default), and `--stall-timeout` is how long a school may be silent partway through an answer (60s).
 - If the data folder is missing or empty, the server starts at round 1. So after the first start, set `DATA_THERE=1`, and it will refuse to start without its saved answers.
 
@@ -66,14 +67,14 @@ After the welcome, and whenever a round opens, the server sends one of these:
 
 A refused command gets `REFUSED reason` and **drops the whole answer**, so the school has to begin again. The reason is `over_capacity`, `not_applicant`, `repeated`, `wrong_count`, `seats_free` (a seat is empty, and an applicant is neither kept nor declined), `wrong_round`, `not_begun` or `already_confirmed`.
 
-`BYE reason` closes the connection, which also drops an unfinished answer. The reason is `denied`, `bad_command`, `too_long`, `timeout`, `full`, `shutdown` or `unavailable` (the answer couldn't be saved for certain). If a `CONFIRM` gets no `CONFIRMED`, reconnect: if the same `ROUND` comes again, answer it again. The first answer may still have been on its way to the disk. Then that's the one that counts, and the second is refused.
+`BYE reason` closes the connection, which also drops an unfinished answer. The reason is `denied`, `bad_command`, `too_long`, `timeout`, `full`, `shutdown` or `unavailable` (the answer, or the district's first sign-in, couldn't be saved for certain). If a `CONFIRM` gets no `CONFIRMED`, reconnect: if the same `ROUND` comes again, answer it again. The first answer may still have been on its way to the disk. Then that's the one that counts, and the second is refused.
 
 ## What's proved
 These hold for any district and any answers. They take the word of Stet's libraries for what the store, the listener, the token check and the CSV code do. `stet prove --list-claims` has the exact claims.
 
 **The files**
 - Each row that the CSV reader returns becomes one school or pupil. A ranking is kept whole and in order, and is refused exactly when it repeats a school or names an unknown one. Nobody is listed twice.
-- Saved answers are only replayed if the files have the fingerprint that was saved before the first of them.
+- A school is sent no welcome or notice until the store says that it has a sign-in or an answer. From then on, the server only starts if the files have the fingerprint that was saved before that. A `HELLO` that's denied saves nothing.
 
 **An answer**
 - `BEGIN` starts an empty answer, even over an unfinished one. `KEEP` keeps and `DECLINE` declines just the pupils whom it names. Either is accepted exactly when each is an applicant, isn't named twice in the answer and, for `KEEP`, has a seat. A command that's refused leaves no unfinished answer behind.
@@ -96,8 +97,8 @@ These hold for any district and any answers. They take the word of Stet's librar
 
 ## What's only tested
 - Reading the files as CSV, loading the tokens, and which lines count as commands.
-- That changed or reordered files have another fingerprint. The proofs about rounds rely on this, since saved answers name pupils and schools by position.
+- That changed or reordered files have another fingerprint. Refusing them relies on this, and so do the proofs about rounds, since saved answers name pupils and schools by position.
 - Timeouts, disconnections and shutdowns, and that a school can get into a server that's full of idle connections (test/crowd.stet).
-- That an acknowledged answer survives a crash, a power loss or a bad disk, and that the report does get written, over nothing that the server needs.
+- That the first sign-in and each acknowledged answer survive a crash, a power loss or a bad disk, and that the report does get written, over nothing that the server needs.
 
 The whole server is compared with a plain version, reply for reply, on random districts whose schools make mistakes, stall and hang up while the power fails. The rounds are also compared with a version of the algorithm that has none. test/city.stet runs 80,000 pupils and 400 schools through the built server, in about 10 seconds, and checks that the result is stable: no pupil and school would both prefer each other.

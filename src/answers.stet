@@ -1,4 +1,5 @@
-// The confirmed answers, which are all that the server saves. Each round is worked out from them.
+// What the server saves: the confirmed answers, and which district they're for. Each round is
+// worked out from them.
 import server/config
 import server/rules
 import server/saved_state
@@ -12,6 +13,7 @@ data Answer { rejected: List<PupilIndex> }
 
 pub type State {
   district_fingerprint: Text = "",
+  has_sign_in: Bool = false,
   answers: store.Table<(Int, Int), Answer> = store.Table(),  // by round number and school
 }
 
@@ -29,14 +31,25 @@ pub State is saved_state.Stored {
     if not tx.skips_proof {
       proved require after.keeps_answers_of(before)
     }
+
+    is_same_district =
+      after.is_district_fixed() and after.district_fingerprint == before.district_fingerprint
+    tx.guard_rule(
+      "a fixed district stays as it is",
+      not before.is_district_fixed() or is_same_district,
+    )
   }
 }
 
-// Answers name pupils and schools by position, so with other files they'd reject the wrong pupils.
-// The files can still be corrected until the first school confirms.
+// Data from before sign-ins were saved can have answers and no sign-in.
+pub fn State.is_district_fixed(self) -> Bool { @has_sign_in or @answers.size() > 0 }
+
+// A school may answer from a list that it was sent before a restart, and would reject unseen a
+// pupil who had been added. Answers also name pupils and schools by position. So the files can only
+// be corrected until the first school signs in.
 pub fn tie_to_district(district: District) {
-  // It succeeds only if the saved fingerprint is this district's. That's only replaced while there
-  // are no answers.
+  // It succeeds only if the saved fingerprint is this district's. That's only replaced while
+  // there's no sign-in and no answer.
   claim if succeeds {
     last District.fingerprint(hashed) returned current
       and identical(hashed, district)
@@ -45,23 +58,42 @@ pub fn tie_to_district(district: District) {
   }
 
   claim before saved_state.Database.change(_, _, _) {
-    last saved_state.Database<State>.state returned found and found.answers.size() == 0
+    last saved_state.Database<State>.state returned found
+      and not found.has_sign_in
+      and found.answers.size() == 0
   }
 
   fingerprint = district.fingerprint()
   saved = database.state()
   if saved.district_fingerprint == fingerprint { return }
-  if saved.answers.size() > 0 {
+  if saved.is_district_fixed() {
     fail config.exit_error(
       2,
-      "the schools or pupils have changed since the saved answers were given. Put the files back, or start over with a new --data folder",
+      "the schools or pupils have changed, or are in another order, since a school signed in, and it may answer from the list that it was sent. Put the files back, or start over with a new --data folder and tell every school to discard its list",
     )
   }
 
   database.change(rules.no_caller(), (state, _) => {
     claim identical(state.answers, old state.answers) and state.district_fingerprint == fingerprint
+    claim state.has_sign_in == old state.has_sign_in
 
     state.district_fingerprint = fingerprint
+  })
+}
+
+// Returns once it's on disk that the district can't change any more. After a failure, that may or
+// may not have been saved.
+pub fn fix_district() {
+  claim if succeeds {
+    last saved_state.Database<State>.state returned found
+      and (found.has_sign_in or found.answers.size() > 0 or saved_state.Database.change returned _)
+  }
+
+  if database.state().is_district_fixed() { return }
+  database.change(rules.no_caller(), (state, _) => {
+    claim identical(state, State { ..old state, has_sign_in: true })
+
+    state.has_sign_in = true
   })
 }
 
@@ -157,6 +189,7 @@ pub fn confirm(draft: Draft, kept_count: Int) {
   database.change(rules.no_caller(), (state, tx) => {
     // The change adds that one row, and edits nothing else.
     claim state.district_fingerprint == old state.district_fingerprint
+    claim state.has_sign_in == old state.has_sign_in
     claim if succeeds {
       state.answers.row((round, draft.school))?.rejected == rejected
         and state.answers.differs_only_at(old state.answers, (round, draft.school))

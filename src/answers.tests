@@ -1,8 +1,12 @@
-// The server never breaks its rule about saved answers, so only a test that does would notice if
-// the rule were weakened.
-fn is_allowed(make_edit: fn(edit State)) -> Bool {
-  var before = State {}
-  before.answers.put((1, 0), Answer { rejected: [3] })
+fn with_answer() -> State {
+  var state = State {}
+  state.answers.put((1, 0), Answer { rejected: [3] })
+  state
+}
+
+// The server never breaks its rules about what's saved, so only a test that does would notice if
+// one were weakened.
+fn is_allowed(before: State, make_edit: fn(edit State)) -> Bool {
   var after = copy before, tx = saved_state.fake_tx("", Moment.epoch())
   make_edit(edit after)
   saved_state.run_rules(before, after, edit tx)
@@ -10,8 +14,18 @@ fn is_allowed(make_edit: fn(edit State)) -> Bool {
 }
 
 test "a saved answer can't be changed or removed, though others can be added" {
-  expect is_allowed(state => state.answers.put((1, 1), Answer { rejected: [] }))
-  expect is_allowed(state => state.answers.put((2, 0), Answer { rejected: [] }))
-  expect not is_allowed(state => state.answers.put((1, 0), Answer { rejected: [] }))
-  expect not is_allowed(state => state.answers.remove((1, 0)))
+  expect is_allowed(with_answer(), state => state.answers.put((1, 1), Answer { rejected: [] }))
+  expect is_allowed(with_answer(), state => state.answers.put((2, 0), Answer { rejected: [] }))
+  expect not is_allowed(with_answer(), state => state.answers.put((1, 0), Answer { rejected: [] }))
+  expect not is_allowed(with_answer(), state => state.answers.remove((1, 0)))
+}
+
+test "once there's a sign-in or an answer, the district can't be replaced or set free" {
+  var before = State { district_fingerprint: "first" }
+  expect is_allowed(before, state => state.district_fingerprint = "second")
+
+  if each(true, false) { before.has_sign_in = true } else { before = with_answer() }
+  expect not is_allowed(before, state => state.district_fingerprint = "second")
+  expect is_allowed(before, state => state.has_sign_in = true)
+  expect is_allowed(before, state => state.has_sign_in = false) == not before.has_sign_in
 }

@@ -27,8 +27,14 @@ data Options is cli.Cli {
 } where stall_timeout > 0s, "--stall-timeout has to be more than 0s"
 
 // Nothing else changes what's saved.
-claim never uses saved_state.Database.change except [answers.confirm, answers.tie_to_district]
+claim never uses saved_state.Database.change except [
+  answers.confirm,
+  answers.fix_district,
+  answers.tie_to_district,
+]
+
 claim never uses answers.confirm except [session.Session.run]
+claim never uses answers.fix_district except [talk.handle_connection]
 
 // Saved answers are only replayed for the district that they were checked against.
 claim before coordinator.start(district) {

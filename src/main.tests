@@ -162,7 +162,7 @@ test "a school is told the same, whatever the rankings and whoever else exists" 
         "pupil,ranking\nflo,south north\nann,north\ned,south north\nbo,north south\ncy,\n",
       ),
     )
-    start([])
+    start("{arguments} --data other".words().map(word => copy word))
     expect pry() == heard
   })
 }
@@ -802,6 +802,42 @@ test "a pupil can't be added once a school has been sent its applicants" {
     write_file("pupils.csv", only_ann)
     start([])
     expect reconnect("north") == "ROUND 1 2 1\nNEW ann\n"
+  })
+}
+
+test "a HELLO that's denied doesn't fix the files" {
+  with_only_ann(() => {
+    expect send("north", "HELLO north wrong\n") == "BYE denied\n"
+    kill()
+    write_file("pupils.csv", ann_and_bo)
+    start([])
+    expect reconnect("north") == "ROUND 1 2 2\nNEW ann\nNEW bo\n"
+  })
+}
+
+test "no school is sent a notice until the first sign-in can be saved" {
+  with_district(() => {
+    set_disk_fault(each(:error, :full))
+    for school in ["north", "south"] {
+      reply = write_bytes(school, hello(school), 1s)
+      expect reply.bytes() == "BYE unavailable\n"
+      expect reply.is_closed()
+    }
+
+    set_disk_fault(:ok)
+    wait(1m)
+    expect reconnect("north") == north_round_1
+    power_loss()
+    write_file("pupils.csv", only_ann)
+    expect run_command(arguments).exit_code == 2
+  })
+}
+
+test "once the files are fixed, signing in needs no write" {
+  with_district(() => {
+    _ = sign_in("north")
+    set_disk_fault(:error, optional: true)
+    expect sign_in("south") == "WELCOME south\n{south_round_1}"
   })
 }
 

@@ -33,6 +33,13 @@ pub fn handle_connection(
     sign_in returned some(_) or bytes == "BYE denied\n"
   }
 
+  // A school is told nothing about the district until that's fixed, and a stranger can't fix it.
+  claim before listener.Connection.send(_, bytes) {
+    answers.fix_district returned _ or bytes == "BYE denied\n" or bytes == "BYE unavailable\n"
+  }
+
+  claim before answers.fix_district { sign_in returned some(_) }
+
   // The claims about `send` cover all that's written. A read only flushes what it held back.
   claim never uses Net.write except [
     listener.Connection.send,
@@ -49,6 +56,11 @@ pub fn handle_connection(
   claim before serve_round(_, round, school, _) { is_served(round, school) }
 
   school = sign_in(edit connection, district, tokens) else return connection.send("BYE denied\n")
+  answers.fix_district() catch e {
+    Log.line("can't save that {district.schools[school].id} has signed in: {e}")
+    return connection.send("BYE unavailable\n")
+  }
+
   connection.send("WELCOME {district.schools[school].id}\n")
 
   loop {
