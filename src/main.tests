@@ -863,6 +863,46 @@ test "whatever fails as schools sign in together, no notice is followed by other
   })
 }
 
+// ## Data from an earlier build
+
+// The build from before DECLINE and saved sign-ins wrote these as data/state.1, with zeros after
+// them. In both, south had signed in. In the second it had also kept just cy, and left a seat free.
+const old_unanswered: [u8] = embed "old_data/unanswered.journal"
+const old_answered: [u8] = embed "old_data/answered.journal"
+
+fn with_old_data(journal: [u8], scene: fn()) {
+  with_district(autostart: false, () => {
+    write_file("data/state.0", "\n{"-".repeat(62)}\n")
+    write_file("data/state.1", journal)
+    scene()
+  })
+}
+
+test "an old answer that left a seat free stands, and has fixed the files" {
+  with_old_data(old_answered, () => {
+    write_file("pupils.csv", only_ann)
+    expect run_command(arguments).exit_code == 2
+
+    write_file("pupils.csv", pupils)
+    start(["DATA_THERE=1"])
+    expect sign_in("south") == "WELCOME south\nWAITING 1\n"
+    _ = send("north", "{hello("north")}{answer(1, ["ann"])}")
+    expect receive("south") == "ROUND 2 2 2\nNEW bo\nHELD cy\n"
+  })
+}
+
+test "old data with no answer is fixed at the next sign-in" {
+  with_old_data(old_unanswered, () => {
+    write_file("pupils.csv", only_ann)
+    start(["DATA_THERE=1"])
+    expect sign_in("north") == "WELCOME north\nROUND 1 1 1\nNEW ann\n"
+
+    kill()
+    write_file("pupils.csv", pupils)
+    expect run_command(arguments).exit_code == 2
+  })
+}
+
 // ## Against a plain version
 
 const school_ids: List<Text> = ["north", "south", "east"]
