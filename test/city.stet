@@ -1,5 +1,6 @@
 // Runs a large city's admissions through the built server, with every school connected at once.
-// Schools sometimes hang up partway through a wrong answer. The report has to be a stable matching.
+// Schools sometimes hang up partway through a wrong answer, and half of them decline by name the
+// pupils that they don't keep. The report has to be a stable matching.
 import csv
 import exec
 import io
@@ -63,13 +64,17 @@ fn read_pupils(edit connection: listener.Connection, count: Str) -> List<Int> {
   List.filled_by(number(count), _ => number(next_line(edit connection).cut(' ').1 else ""))
 }
 
-fn keep(edit connection: listener.Connection, round: Str, pupils: [Int]) {
-  ask(edit connection, "BEGIN {round}", "BEGUN {round}")
+fn name_pupils(edit connection: listener.Connection, command: Str, reply: Str, pupils: [Int]) {
   var total = 0
   for batch in pupils.chunks(100) {
     total += batch.size
-    ask(edit connection, "KEEP {batch.map(pupil => "{pupil}").join(" ")}", "KEPT {total}")
+    ask(edit connection, "{command} {batch.map(pupil => "{pupil}").join(" ")}", "{reply} {total}")
   }
+}
+
+fn keep(edit connection: listener.Connection, round: Str, pupils: [Int]) {
+  ask(edit connection, "BEGIN {round}", "BEGUN {round}")
+  name_pupils(edit connection, "KEEP", "KEPT", pupils)
 }
 
 // Returns the school's final pupils, or none if it hung up first.
@@ -90,6 +95,10 @@ fn play_connection(port: net.Port, school: Int, edit rng: random.Rng) -> List<In
 
         favorites = applicants.first_items(capacity)
         keep(edit connection, round, favorites)
+        if school % 2 == 0 {
+          name_pupils(edit connection, "DECLINE", "DECLINED", applicants[favorites.size..])
+        }
+
         ask(edit connection, "CONFIRM {favorites.size}", "CONFIRMED {round}")
       }
       else => panic("got {heading}")
