@@ -1,10 +1,7 @@
 # Notes
 
 ## Open questions about the spec
-- **Does a school with no newcomers have to answer?** The spec says that a round closes only when *every* school has confirmed, so it does, even if it has no applicants at all. One absent school therefore holds up the whole district, for as long as it's away.
 - **Should a seat that's freed in a later round go to a pupil who was rejected earlier?** A full school rejects pupils without naming them. If it later declines a pupil that it held, it can end with an empty seat, and those pupils aren't called back. Rule 8 is taken to be about each answer, since the ticket allows both steps and a rejection is for good. The alternative is to let a school decline only newcomers.
-- **May a school work out a pupil's ranking from when they apply?** It's never told a ranking, but a pupil who's new in round 1 put it first, one who's new in round 2 put it second, and one who's new in round n put it no lower than nth. That comes with asking schools round by round, as the spec does. To hide it, schools would have to rank pupils in advance.
-- **Should there be a limit on one school's connections?** There's none. Quiet ones give way when the server is full, but a school that kept enough of them busy could shut the others out, and a stranger's flood can make quiet schools reconnect. A limit would stop the first, but could also refuse a school with many staff.
 
 ## Rules that must always hold
 1. No pupil ever holds two places, or is before two schools at once.
@@ -18,11 +15,12 @@
 9. Once any school has been sent a notice, the server never runs on that data with different schools or pupils.
 
 ## Other rules
-- A school may have several connections, each with its own unfinished answer. The first to confirm counts, and the others are refused, or dropped when the round closes.
+- Every school confirms every round, even with no newcomers or no applicants. So one absent school holds up the whole district.
+- A school may have several connections, each with its own unfinished answer. The first to confirm counts, and the others are refused, or dropped when the round closes. There's no limit on one school's connections, apart from the server's own.
 - A `CONFIRM` is checked for `wrong_count`, then `seats_free`, then `already_confirmed`.
 - Answers that were saved before there was a `DECLINE` stand, even if they left seats free.
 - When the server has no room for another connection, a new caller takes the place of one that has been quiet for 5 seconds and isn't partway through an answer. That one gets `BYE timeout`, and can reconnect. If there's none, the caller gets `BYE full`.
-- Applicants are listed in the order of the pupils' file. A school isn't told how a pupil ranked it, or whether a pupil who didn't apply to it exists.
+- Applicants are listed in the order of the pupils' file. A school isn't told how a pupil ranked it, or whether a pupil who didn't apply to it exists. It can still infer that a pupil who's new in round n ranked it no lower than nth, and that's accepted.
 - A line that has been started has at most 30 seconds to arrive in full, however long the stall timeout is.
 - The server doesn't start if a pupil or school is listed twice, a ranking repeats a school or names an unknown one, a school has no token, two schools share one, or a token has no school.
 - The two CSV files may have other columns, such as a pupil's name, and those are ignored. But the server doesn't start if a column with no heading has anything in it, since that may be the rest of a ranking or a capacity.
