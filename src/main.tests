@@ -234,7 +234,7 @@ test "a line that isn't a command closes the connection, and nothing after it co
       ("KEEP {"a".repeat(4_092)}", "too_long"),
     )
     _ = sign_in("north")
-    reply = write_bytes("north", "BEGIN 1\n{line}\nCONFIRM 0\n", 1s)
+    reply = write_bytes("north", "BEGIN 1\n{line}\nKEEP ann\nCONFIRM 1\n", 1s)
     expect reply.bytes() == "BEGUN 1\nBYE {reason}\n"
     expect reply.is_closed()
     expect reconnect("north") == north_round_1
