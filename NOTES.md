@@ -1,7 +1,7 @@
 # Notes
 
 ## Open questions about the spec
-- **Should a seat that's freed in a later round go to a pupil who was rejected earlier?** A full school rejects pupils without naming them. If it later declines a pupil that it held, it can end with an empty seat, and those pupils aren't called back. Rule 8 is taken to be about each answer, since the ticket allows both steps and a rejection is for good. The alternative is to let a school decline only newcomers.
+None.
 
 ## Rules that must always hold
 1. No pupil ever holds two places, or is before two schools at once.
@@ -11,15 +11,22 @@
 5. An answer that isn't confirmed counts for nothing, and the school can answer again.
 6. An answer that the server has acknowledged is never lost or changed.
 7. Only a school itself can see its applicants or answer for them.
-8. A school whose answer leaves a seat empty rejects only pupils whom that answer has declined by name.
+8. A school whose answer leaves a seat empty rejects only pupils whom that answer has declined by name. An order declines those that it bars.
 9. Once any school has been sent a notice, the server never runs on that data with different schools or pupils.
+10. An order rejects a pupil only if it bars them, or fills every seat with pupils whom it ranks higher.
+11. An acknowledged order is never lost, and an unfinished one counts for nothing.
+12. No reply to `ORDER`, `RANK`, `BAR` or `LODGE` reveals whether an id is a pupil's, or how anyone ranked the school.
 
 ## Other rules
-- Every school confirms every round, even with no newcomers or no applicants. So one absent school holds up the whole district.
+- Every school confirms every round, by hand or by its order, even with no newcomers or no applicants. So one absent school holds up the whole district, unless its order covers the round.
 - A school may have several connections, each with its own unfinished answer. The first to confirm counts, and the others are refused, or dropped when the round closes. There's no limit on one school's connections, apart from the server's own.
+- Of the orders that a school lodges on several connections, the last to be saved stands. Only the connection that lodged it is sent a notice. If the order answers the round, an unfinished answer on another connection is refused at its `CONFIRM`, as after any other confirmation.
+- A round belongs to the order that covers it from the moment that it opens. The school gets `WAITING`, and `BEGIN` gets `already_confirmed`, even while that answer is still to be saved. If the school lodges another order meanwhile, the earlier one's answer is saved with it, before `LODGED`.
+- If an order's answer can't be saved, the server tries again every second.
+- An order that's unfinished when places become final is dropped, since `FINAL` closes the connection.
 - A `CONFIRM` is checked for `wrong_count`, then `seats_free`, then `already_confirmed`.
 - Answers that were saved before there was a `DECLINE` stand, even if they left seats free.
-- When the server has no room for another connection, a new caller takes the place of one that has been quiet for 5 seconds and isn't partway through an answer. That one gets `BYE timeout`, and can reconnect. If there's none, the caller gets `BYE full`.
+- When the server has no room for another connection, a new caller takes the place of one that has been quiet for 5 seconds and isn't partway through an answer or an order. That one gets `BYE timeout`, and can reconnect. If there's none, the caller gets `BYE full`.
 - Applicants are listed in the order of the pupils' file. A school isn't told how a pupil ranked it, or whether a pupil who didn't apply to it exists. It can still infer that a pupil who's new in round n ranked it no lower than nth, and that's accepted.
 - A line that has been started has at most 30 seconds to arrive in full, however long the stall timeout is.
 - The server doesn't start if a pupil or school is listed twice, a ranking repeats a school or names an unknown one, a school has no token, two schools share one, or a token has no school.
