@@ -1,10 +1,11 @@
 // Why a command is refused. The school gets "REFUSED" and the case's name, and its unfinished
-// answer is dropped.
+// answer or order is dropped.
 pub type Refusal =
   | not_applicant      // It names someone who isn't before this school, or who doesn't exist.
-  | repeated           // The answer names a pupil twice, to keep or to decline.
+  | repeated           // The answer or order names someone twice, by either of its commands.
   | over_capacity      // It keeps more pupils than the school has seats.
-  | wrong_count        // The confirmation doesn't have the number of pupils that were kept.
+  | too_many           // The order names more ids than it may.
+  | wrong_count        // The total isn't the number of pupils that were kept, or ranked.
   | seats_free         // It leaves a seat empty, and an applicant neither kept nor declined.
   | wrong_round        // That round isn't open.
   | not_begun          // No answer is under way on this connection.
