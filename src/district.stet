@@ -10,7 +10,7 @@ pub type Id = Text
   where is_id(it),
     "has to be 1 to 64 letters, digits, dots, dashes or underscores, and begin with a letter or digit"
 
-fn is_id(text: Str) -> Bool {
+pub fn is_id(text: Str) -> Bool {
   1 <= text.size <= max_id_size
     and (text[0].is_letter() or text[0].is_digit())
     and text.bytes.all(c => c.is_letter() or c.is_digit() or c is '.' | '-' | '_')

@@ -23,7 +23,7 @@ data Options is cli.Cli {
   tokens: cli.File,               // a file with a line "SCHOOL 0 TOKEN" for each school
   report: cli.File,               // where to write the final places, as CSV
   data: cli.File?,                // the folder for confirmed answers (data by default)
-  stall_timeout: Duration = 60s,  // how long a school may be silent partway through an answer
+  stall_timeout: Duration = 60s,  // how long a school may be silent in an answer or an order
 } where stall_timeout > 0s, "--stall-timeout has to be more than 0s"
 
 // Nothing else changes what's saved.

@@ -584,6 +584,80 @@ test "whatever fails as schools confirm together, no acknowledged answer is lost
   })
 }
 
+// ## Standing orders
+
+const north_first_notice = "ROUND 1 2 2\nNEW ann\nNEW di\n"
+const north_second_notice = "ROUND 2 2 3\nHELD ann\nNEW bo\nHELD di\n"
+
+// North has two seats and south has one. Both have signed in.
+fn with_four_pupils(scene: fn()) {
+  with_district(autostart: false, () => {
+    write_file("schools.csv", "school,capacity\nnorth,2\nsouth,1\n")
+    write_file("pupils.csv", "pupil,ranking\nann,north\nbo,south north\ncy,south\ndi,north south\n")
+    start([])
+    expect sign_in("north") == "WELCOME north\n{north_first_notice}"
+    _ = sign_in("south")
+    scene()
+  })
+}
+
+test "an order takes any well-formed id once, and a refusal drops it" {
+  with_four_pupils(() => {
+    (lines, replies) = each(
+      ("RANK cy nobody\nBAR ann\nBAR cy", "RANKED 2\nBARRED 1\nREFUSED repeated"),
+      ("RANK nobody nobody", "REFUSED repeated"),
+      ("RANK cy\nBAR cy", "RANKED 1\nREFUSED repeated"),
+      ("RANK cy\nBEGIN 2", "RANKED 1\nREFUSED wrong_round"),
+    )
+    expect send("north", "ORDER\n{lines}\nRANK bo\n") == "ORDERING\n{replies}\nREFUSED not_begun\n"
+  })
+}
+
+test "a connection has one unfinished answer or order at most" {
+  with_four_pupils(() => {
+    expect send("north", "BEGIN 1\nORDER\n{each("KEEP ann", "DECLINE ann", "CONFIRM 0")}\nBAR bo\n")
+      == "BEGUN 1\nORDERING\nREFUSED not_begun\nREFUSED not_begun\n"
+    expect send("north", "ORDER\nBEGIN 1\n{each("RANK ann", "BAR ann")}\nKEEP ann\n")
+      == "ORDERING\nBEGUN 1\nREFUSED not_begun\nREFUSED not_begun\n"
+    expect send("north", "ORDER\nRANK ann\nBAR bo\nORDER\nRANK bo\nBAR ann\n")
+      == "ORDERING\nRANKED 1\nBARRED 1\nORDERING\nRANKED 1\nBARRED 1\n"
+  })
+}
+
+test "a malformed id, or none, is a bad command" {
+  with_four_pupils(() => {
+    line = each("RANK -x", "BAR ann ann é", "RANK {"a".repeat(65)}"[..], "RANK", "BAR", "ORDER 1")
+    reply = write_bytes("north", "ORDER\n{line}\nRANK ann\n", 1s)
+    expect reply.bytes() == "ORDERING\nBYE bad_command\n"
+    expect reply.is_closed()
+  })
+}
+
+test "after 100,000 ids, another is too many" {
+  with_four_pupils(() => {
+    _ = send("north", "ORDER\n")
+    for at, ids in List.filled_by(100_000, id => "{id}").chunks(500) {
+      expect send("north", "RANK {ids.join(" ")}\n") == "RANKED {(at + 1) * 500}\n"
+    }
+
+    expect send("north", "BAR ann\n") == "REFUSED too_many\n"
+  })
+}
+
+test "a round's closing neither drops an unfinished order nor gives it longer" {
+  with_four_pupils(() => {
+    _ = send("north", "{answer(1, ["ann", "di"])}ORDER\nRANK bo\n")
+    wait(40s)
+    _ = send("south", answer(1, ["cy"]))
+    expect receive("north") == north_second_notice
+    goes_on = each(true, false)
+    if goes_on { expect send("north", "RANK ann di\n") == "RANKED 3\n" }
+
+    wait(20s)
+    expect receive("north") == if goes_on { "" } else { "BYE timeout\n" }
+  })
+}
+
 // ## The report
 
 const final_report = "pupil,school,choice\nann,north,1\nbo,south,2\ncy,south,1\ndi,,\ned,,\n"

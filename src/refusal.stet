@@ -8,7 +8,7 @@ pub type Refusal =
   | wrong_count        // The total isn't the number of pupils that were kept, or ranked.
   | seats_free         // It leaves a seat empty, and an applicant neither kept nor declined.
   | wrong_round        // That round isn't open.
-  | not_begun          // No answer is under way on this connection.
+  | not_begun          // This connection has no answer, or no order, under way for the command.
   | already_confirmed  // The school has answered this round, perhaps on another connection.
 
 // Why a KEEP is refused, if it is: the first thing that's wrong with the ids that it names, from

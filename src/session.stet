@@ -1,8 +1,9 @@
 // Carries out the commands of a school that has signed in.
 import server/saved_state
 import ./answers { State, database }
-import ./district { SchoolIndex }
+import ./district { SchoolIndex, is_id }
 import ./drafts { Draft }
+import ./order_drafts { OrderDraft }
 import ./refusal { Refusal }
 import ./rounds { Round }
 
@@ -11,6 +12,9 @@ pub type Command =
   | keep(pupils: List<Text>)
   | decline(pupils: List<Text>)
   | confirm(kept_count: Int)
+  | order
+  | rank(ids: List<Text>)
+  | bar(ids: List<Text>)
 
 pub fn parse_command(line: [u8]) -> Command? {
   // A KEEP or a DECLINE names every word after its first, and no other line is taken for a
@@ -27,40 +31,68 @@ pub fn parse_command(line: [u8]) -> Command? {
     line.word_list() is ["CONFIRM", digits] and digits.parse_digits(10) == count
   }
 
+  // So does a RANK or a BAR.
+  claim if result is some(:rank(ids)) {
+    line.word_list() == ["RANK".bytes] + ids.map(id => id.bytes)
+  }
+
+  claim if result is some(:bar(ids)) { line.word_list() == ["BAR".bytes] + ids.map(id => id.bytes) }
+
   words = (try line.utf8()).words().list()
   match words {
     ["BEGIN", round] => :begin(try round.parse_digits(10))
     ["KEEP", _, ..] => :keep(words[1..].map(word => copy word))
     ["DECLINE", _, ..] => :decline(words[1..].map(word => copy word))
     ["CONFIRM", count] => :confirm(try count.parse_digits(10))
+    ["ORDER"] => :order
+    ["RANK", _, ..] if words[1..].all(is_id) => :rank(words[1..].map(word => copy word))
+    ["BAR", _, ..] if words[1..].all(is_id) => :bar(words[1..].map(word => copy word))
     else => none
   }
 }
 
-// One connection's part in one round, which isn't the final one.
+type Unfinished = answer(Draft) | order(OrderDraft)
+
+// One connection's part in the rounds. It's given no commands in the final one.
 pub type Session {
   pub readonly round: Frozen<Round>,
   pub readonly school: SchoolIndex,
-  draft: Draft? = none,
+  unfinished: Unfinished? = none,
 }
   claim @school < @round.applicants.size
 
   // It answers only for its own school, in its own round.
-  claim if @draft is some(draft) { identical(draft.round, @round) and draft.school == @school }
+  claim if @unfinished is some(:answer(draft)) {
+    identical(draft.round, @round) and draft.school == @school
+  }
+  claim if @unfinished is some(:order(draft)) { draft.school == @school }
 
 pub fn Session.new(take round: Frozen<Round>, school: SchoolIndex) -> Session {
   require school < round.applicants.size
-  claim identical(result.round, round) and result.school == school and result.draft is none
+  claim identical(result.round, round) and result.school == school and result.unfinished is none
 
   Session { round, school }
 }
 
-pub fn Session.is_answering(self) -> Bool { @draft is not none }
+// An unfinished answer was for an earlier round, but an unfinished order carries on.
+pub fn Session.enter(edit self, take round: Frozen<Round>) {
+  require @school < round.applicants.size
+  claim identical(@round, round) and @school == old @school
+  claim identical(
+    @unfinished,
+    if old @unfinished is some(:order(_)) { old @unfinished } else { none },
+  )
+
+  if @unfinished is some(:answer(_)) { @unfinished = none }
+  @round = round
+}
+
+pub fn Session.is_partway(self) -> Bool { @unfinished is not none }
 
 // Returns the reply.
 pub fn Session.run(edit self, command: Command) -> Text {
-  // A refusal drops the whole answer, so a CONFIRM that was sent behind it can't confirm a part.
-  claim if fails { @draft is none }
+  // A refusal drops the whole answer or order, so what was sent behind it can't save a part.
+  claim if fails { @unfinished is none }
   claim identical(@round, old @round) and @school == old @school
 
   // BEGIN starts an empty answer, whatever came before it, until the school has confirmed the
@@ -74,26 +106,34 @@ pub fn Session.run(edit self, command: Command) -> Text {
     } else {
       succeeds
         and result == "BEGUN {number}"
-        and @draft is some(draft)
+        and @unfinished is some(:answer(draft))
         and draft.kept.is_empty()
         and draft.declined.is_empty()
     }
   }
 
-  claim if command is not :begin(_) and old @draft is none { fails Refusal.not_begun }
+  // An answer's commands need an unfinished answer, and an order's need an unfinished order.
+  claim if command is :keep(_) | :decline(_) | :confirm(_)
+      and old @unfinished is not some(:answer(_)) {
+    fails Refusal.not_begun
+  }
+
+  claim if command is :rank(_) | :bar(_) and old @unfinished is not some(:order(_)) {
+    fails Refusal.not_begun
+  }
 
   // Whether a KEEP or a DECLINE is refused, and why, depends only on what the school already knows.
-  claim if command is :keep(ids) and old @draft is some(earlier) {
+  claim if command is :keep(ids) and old @unfinished is some(:answer(earlier)) {
     if earlier.refusal_to_keep(ids) is some(reason) { fails Refusal(reason) } else { succeeds }
   }
 
-  claim if command is :decline(ids) and old @draft is some(earlier) {
+  claim if command is :decline(ids) and old @unfinished is some(:answer(earlier)) {
     if earlier.refusal_to_decline(ids) is some(reason) { fails Refusal(reason) } else { succeeds }
   }
 
   // KEEP keeps just the pupils whom it names, and declines nobody.
-  claim if succeeds and command is :keep(ids) and old @draft is some(earlier) {
-    @draft is some(draft)
+  claim if succeeds and command is :keep(ids) and old @unfinished is some(:answer(earlier)) {
+    @unfinished is some(:answer(draft))
       and draft.kept.size == earlier.kept.size + ids.size
       and result == "KEPT {draft.kept.size}"
       and identical(draft.declined, earlier.declined)
@@ -103,8 +143,8 @@ pub fn Session.run(edit self, command: Command) -> Text {
   }
 
   // DECLINE declines just the pupils whom it names, and takes no seat.
-  claim if succeeds and command is :decline(ids) and old @draft is some(earlier) {
-    @draft is some(draft)
+  claim if succeeds and command is :decline(ids) and old @unfinished is some(:answer(earlier)) {
+    @unfinished is some(:answer(draft))
       and draft.declined.size == earlier.declined.size + ids.size
       and result == "DECLINED {draft.declined.size}"
       and identical(draft.kept, earlier.kept)
@@ -116,42 +156,72 @@ pub fn Session.run(edit self, command: Command) -> Text {
   // Only CONFIRM saves anything, and what it saves is the answer as it stood.
   claim never uses saved_state.Database.change except [answers.confirm]
   claim before answers.confirm(draft, kept_count) {
-    command == :confirm(kept_count) and old @draft is some(earlier) and identical(draft, earlier)
+    command == :confirm(kept_count)
+      and old @unfinished is some(:answer(earlier))
+      and identical(draft, earlier)
   }
 
   // It's acknowledged exactly when that has succeeded.
-  claim if command is :confirm(_) and old @draft is not none {
+  claim if command is :confirm(_) and old @unfinished is some(:answer(_)) {
     answers.confirm called
       and succeeds == answers.confirm returned _
-      and @draft is none
+      and @unfinished is none
       and if succeeds { result == "CONFIRMED {@round.number}" }
   }
 
-  unfinished = @draft.take()
+  unfinished = @unfinished.take()
   match command {
     :begin(number) => {
       if number != @round.number { fail Refusal.wrong_round }
       if database.state().has_confirmed(number, @school) { fail Refusal.already_confirmed }
-      @draft = Draft.new(@round, @school)
+      @unfinished = :answer(Draft.new(@round, @school))
       "BEGUN {number}"
     }
     :keep(ids) => {
-      var draft = unfinished else fail Refusal.not_begun
+      var draft = answer_in(unfinished)
       draft.keep_named(ids)
       reply = "KEPT {draft.kept.size}"
-      @draft = draft
+      @unfinished = :answer(draft)
       reply
     }
     :decline(ids) => {
-      var draft = unfinished else fail Refusal.not_begun
+      var draft = answer_in(unfinished)
       draft.decline_named(ids)
       reply = "DECLINED {draft.declined.size}"
-      @draft = draft
+      @unfinished = :answer(draft)
       reply
     }
     :confirm(kept_count) => {
-      answers.confirm(unfinished else fail Refusal.not_begun, kept_count)
+      answers.confirm(answer_in(unfinished), kept_count)
       "CONFIRMED {@round.number}"
     }
+    :order => {
+      @unfinished = :order(OrderDraft.new(@round.district, @school))
+      "ORDERING"
+    }
+    :rank(ids) => {
+      var draft = order_in(unfinished)
+      draft.rank_named(ids)
+      reply = "RANKED {draft.ranked_count}"
+      @unfinished = :order(draft)
+      reply
+    }
+    :bar(ids) => {
+      var draft = order_in(unfinished)
+      draft.bar_named(ids)
+      reply = "BARRED {draft.barred_count}"
+      @unfinished = :order(draft)
+      reply
+    }
   }
+}
+
+fn answer_in(take unfinished: Unfinished?) -> Draft {
+  some(:answer(draft)) = take unfinished else fail Refusal.not_begun
+  draft
+}
+
+fn order_in(take unfinished: Unfinished?) -> OrderDraft {
+  some(:order(draft)) = take unfinished else fail Refusal.not_begun
+  draft
 }

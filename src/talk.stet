@@ -53,7 +53,7 @@ pub fn handle_connection(
   }
 
   claim before announce(_, round, school) { is_served(round, school) }
-  claim before serve_round(_, round, school, _) { is_served(round, school) }
+  claim before serve_round(_, session, _) { is_served(session.round, session.school) }
 
   school = sign_in(edit connection, district, tokens) else return connection.send("BYE denied\n")
   answers.fix_district() catch e {
@@ -63,11 +63,13 @@ pub fn handle_connection(
 
   connection.send("WELCOME {district.schools[school].id}\n")
 
+  var session = Session.new(coordinator.current_round(), school)
   loop {
     round = coordinator.current_round()
     announce(edit connection, round, school)
     if round.is_final() { return }
-    if serve_round(edit connection, round, school, stall_timeout) is :hang_up(reason) {
+    session.enter(round)
+    if serve_round(edit connection, edit session, stall_timeout) is :hang_up(reason) {
       return connection.send("BYE {reason}\n")
     }
   }
@@ -85,8 +87,7 @@ type RoundEnd = closed | hang_up(reason: Text)
 // Replies to the school's commands until the round closes.
 fn serve_round(
   edit connection: listener.Connection,
-  round: Frozen<Round>,
-  school: SchoolIndex,
+  edit session: Session,
   stall_timeout: Duration,
 ) -> RoundEnd {
   // It sends only the session's replies and refusals, one for each command.
@@ -99,22 +100,25 @@ fn serve_round(
       }
   }
 
-  claim before Session.run(session, _) {
-    identical(session.round, round) and session.school == school
+  claim before Session.run(running, _) {
+    identical(running.round, (old session).round) and running.school == (old session).school
   }
+
+  claim session.school == (old session).school
 
   // Each command is one that this connection has just sent.
   claim before Session.run(_, command) {
     last listener.Connection.read_line_or returned some(line) and parse_command(line) == command
   }
 
-  var session = Session.new(round, school)
+  round = session.round
+  school = session.school
   while not coordinator.has_closed(round) {
     // Between answers, a school may take days to decide or wait. TCP keepalive drops a dead one.
-    connection.idle_timeout = if session.is_answering() { stall_timeout } else { forever }
+    connection.idle_timeout = if session.is_partway() { stall_timeout } else { forever }
 
     // But if the server is full, it gives way to a new caller, whom the round may be waiting for.
-    connection.evict_when_full = if session.is_answering() { :unused } else { :any_idle }
+    connection.evict_when_full = if session.is_partway() { :unused } else { :any_idle }
     connection.mark_idle()
     line = connection.read_line_or(
       max_line_size,
