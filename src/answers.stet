@@ -1,13 +1,16 @@
-// What the server saves: the confirmed answers, and which district they're for. Each round is
-// worked out from them.
+// What the server saves: the confirmed answers, the standing orders, and which district they're
+// for. Each round is worked out from the answers.
 import server/config
 import server/rules
 import server/saved_state
 import server/store
 import ./district { District, PupilIndex, SchoolIndex }
 import ./drafts { Draft }
+import ./order_drafts { OrderDraft }
+import ./orders { Order }
 import ./refusal { Refusal }
-import ./rounds { Rejections }
+import ./replay
+import ./rounds { Rejections, Round }
 
 data Answer { rejected: List<PupilIndex> }
 
@@ -15,6 +18,7 @@ pub type State {
   district_fingerprint: Text = "",
   has_sign_in: Bool = false,
   answers: store.Table<(Int, Int), Answer> = store.Table(),  // by round number and school
+  orders: store.Table<Int, Frozen<Order>> = store.Table(),   // by school
 }
 
 pub State is store.Tables
@@ -31,6 +35,10 @@ pub State is saved_state.Stored {
     if not tx.skips_proof {
       proved require after.keeps_answers_of(before)
     }
+
+    are_kept = after.orders.all_changes(before.orders, (_, _, order) => order is not none)
+    kept_are_kept = tx.keeps_rule("an order may be replaced, but is never removed", are_kept)
+    proved require kept_are_kept
 
     is_same_district =
       after.is_district_fixed() and after.district_fingerprint == before.district_fingerprint
@@ -197,5 +205,38 @@ pub fn confirm(draft: Draft, kept_count: Int) {
 
     state.add_answer(round, draft.school, rejected)
     tx.log_after_commit("{id} confirmed round {round}: kept {kept_count}, rejected {rejected.size}")
+  })
+}
+
+// If the school hasn't confirmed the round and its order covers it, adds that order's answer.
+fn State.answer_by_order(edit self, round: Round, school: SchoolIndex, edit tx: saved_state.Tx) {
+  require school < round.applicants.size
+  proved require not round.is_final()
+
+  if @has_confirmed(round.number, school) { return }
+  order = @orders.get(school) else return
+  if not order.covers(round, school) { return }
+
+  rejected = order.answer(round, school).keys()
+  @answers.insert((round.number, school), Answer { rejected })
+  id = round.district.schools[school].id
+  kept_count = round.applicants[school].size - rejected.size
+  tx.log_after_commit(
+    "{id} confirmed round {round.number} by its order: kept {kept_count}, rejected {rejected.size}"
+  )
+}
+
+// Makes the draft its school's order, which answers the open round if it can. Returns once both are
+// on disk, and fails as `confirm` does. `seen` is any round that has been open.
+pub fn lodge(draft: OrderDraft, ranked_count: Int, seen: Round) {
+  order = Frozen.of(draft.finish(ranked_count))
+  school = draft.school
+  id = draft.district.schools[school].id
+  database.change(rules.no_caller(), (state, tx) => {
+    // An answer may have closed that round since, even one that's still on its way to the disk.
+    round = replay.catch_up(seen, state)
+    state.orders.put(school, order)
+    tx.log_after_commit("{id} lodged an order: ranked {ranked_count}, barred {draft.barred_count}")
+    if not round.is_final() { state.answer_by_order(round, school, edit tx) }
   })
 }

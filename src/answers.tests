@@ -20,6 +20,13 @@ test "a saved answer can't be changed or removed, though others can be added" {
   expect not is_allowed(with_answer(), state => state.answers.remove((1, 0)))
 }
 
+test "an order can be replaced, but not removed" {
+  var before = with_answer()
+  before.orders.put(0, Frozen.of(Order { barred: Set.of([3]) }))
+  expect is_allowed(before, state => state.orders.put(each(0, 1), Frozen.of(Order {})))
+  expect not is_allowed(before, state => state.orders.remove(0))
+}
+
 test "once there's a sign-in or an answer, the district can't be replaced or set free" {
   var before = State { district_fingerprint: "first" }
   expect is_allowed(before, state => state.district_fingerprint = "second")

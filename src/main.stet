@@ -22,7 +22,7 @@ data Options is cli.Cli {
   pupils: cli.File,               // a CSV file with the columns pupil and ranking
   tokens: cli.File,               // a file with a line "SCHOOL 0 TOKEN" for each school
   report: cli.File,               // where to write the final places, as CSV
-  data: cli.File?,                // the folder for confirmed answers (data by default)
+  data: cli.File?,                // the folder for answers and orders (data by default)
   stall_timeout: Duration = 60s,  // how long a school may be silent in an answer or an order
 } where stall_timeout > 0s, "--stall-timeout has to be more than 0s"
 
@@ -30,10 +30,12 @@ data Options is cli.Cli {
 claim never uses saved_state.Database.change except [
   answers.confirm,
   answers.fix_district,
+  answers.lodge,
   answers.tie_to_district,
 ]
 
 claim never uses answers.confirm except [session.Session.run]
+claim never uses answers.lodge except [session.Session.run]
 claim never uses answers.fix_district except [talk.handle_connection]
 
 // Saved answers are only replayed for the district that they were checked against.

@@ -601,12 +601,25 @@ fn with_four_pupils(scene: fn()) {
   })
 }
 
+// The lines of a whole order, which ranks these pupils.
+fn order(ranked: [Str]) -> Text {
+  "ORDER\n{ranked.map(pupil => "RANK {pupil}\n").join("")}LODGE {ranked.size}\n"
+}
+
+// Returns what the school is sent after its order is acknowledged.
+fn lodge(school: Str, ranked: [Str]) -> Text {
+  (_, news) = send(school, order(ranked)).cut_text("LODGED {ranked.size}\n")
+  news else panic("the order wasn't lodged")
+}
+
 test "an order takes any well-formed id once, and a refusal drops it" {
   with_four_pupils(() => {
     (lines, replies) = each(
       ("RANK cy nobody\nBAR ann\nBAR cy", "RANKED 2\nBARRED 1\nREFUSED repeated"),
       ("RANK nobody nobody", "REFUSED repeated"),
       ("RANK cy\nBAR cy", "RANKED 1\nREFUSED repeated"),
+      ("RANK ann\nLODGE 2\nLODGE 1", "RANKED 1\nREFUSED wrong_count\nREFUSED not_begun"),
+      ("RANK ann\nBAR di\nLODGE 2", "RANKED 1\nBARRED 1\nREFUSED wrong_count"),
       ("RANK cy\nBEGIN 2", "RANKED 1\nREFUSED wrong_round"),
     )
     expect send("north", "ORDER\n{lines}\nRANK bo\n") == "ORDERING\n{replies}\nREFUSED not_begun\n"
@@ -617,7 +630,7 @@ test "a connection has one unfinished answer or order at most" {
   with_four_pupils(() => {
     expect send("north", "BEGIN 1\nORDER\n{each("KEEP ann", "DECLINE ann", "CONFIRM 0")}\nBAR bo\n")
       == "BEGUN 1\nORDERING\nREFUSED not_begun\nREFUSED not_begun\n"
-    expect send("north", "ORDER\nBEGIN 1\n{each("RANK ann", "BAR ann")}\nKEEP ann\n")
+    expect send("north", "ORDER\nBEGIN 1\n{each("RANK ann", "BAR ann", "LODGE 0")}\nKEEP ann\n")
       == "ORDERING\nBEGUN 1\nREFUSED not_begun\nREFUSED not_begun\n"
     expect send("north", "ORDER\nRANK ann\nBAR bo\nORDER\nRANK bo\nBAR ann\n")
       == "ORDERING\nRANKED 1\nBARRED 1\nORDERING\nRANKED 1\nBARRED 1\n"
@@ -626,7 +639,16 @@ test "a connection has one unfinished answer or order at most" {
 
 test "a malformed id, or none, is a bad command" {
   with_four_pupils(() => {
-    line = each("RANK -x", "BAR ann ann é", "RANK {"a".repeat(65)}"[..], "RANK", "BAR", "ORDER 1")
+    line = each(
+      "RANK -x",
+      "BAR ann ann é",
+      "RANK {"a".repeat(65)}"[..],
+      "RANK",
+      "BAR",
+      "ORDER 1",
+      "LODGE",
+      "LODGE -1",
+    )
     reply = write_bytes("north", "ORDER\n{line}\nRANK ann\n", 1s)
     expect reply.bytes() == "ORDERING\nBYE bad_command\n"
     expect reply.is_closed()
@@ -655,6 +677,38 @@ test "a round's closing neither drops an unfinished order nor gives it longer" {
 
     wait(20s)
     expect receive("north") == if goes_on { "" } else { "BYE timeout\n" }
+  })
+}
+
+test "an order that's lodged answers the open round if it covers it, and a notice follows" {
+  with_four_pupils(() => {
+    since = checkpoint()
+    expect lodge("north", ["ann"]) == north_first_notice
+    expect since.was_logged(`"north" lodged an order: ranked 1, barred 0`)
+    expect not since.was_logged("confirmed")
+
+    expect send("north", "ORDER\nBAR di bo\nRANK ann\nLODGE 1\nBEGIN 1\n")
+      == "ORDERING\nBARRED 2\nRANKED 1\nLODGED 1\nWAITING 1\nREFUSED already_confirmed\n"
+    expect since.was_logged(`"north" lodged an order: ranked 1, barred 2`)
+    expect since.was_logged(`"north" confirmed round 1 by its order: kept 1, rejected 1`)
+
+    expect send("south", answer(1, ["bo"])).ends_with("ROUND 2 1 2\nHELD bo\nNEW di\n")
+    expect since.was_logged(`"south" confirmed round 1: kept 1, rejected 1`)
+  })
+}
+
+test "an order that answers the round gets in ahead of another connection's answer" {
+  with_four_pupils(() => {
+    _ = send("late", "{hello("north")}BEGIN 1\nDECLINE ann di\n")
+    expect lodge("north", ["ann", "di"]) == "WAITING 1\n"
+    expect send("late", "CONFIRM 0\n") == "REFUSED already_confirmed\n"
+  })
+}
+
+test "an order that can't be saved isn't acknowledged" {
+  with_four_pupils(() => {
+    set_disk_fault(each(:error, :full))
+    expect send("north", order(["ann"])) == "ORDERING\nRANKED 1\nBYE unavailable\n"
   })
 }
 

@@ -39,7 +39,16 @@ pub fn latest_round(take district: Frozen<District>, saved: State) -> Round {
   claim identical(result.district, district)
   claim follows_from(result, saved) and not can_close(result, saved)
 
-  var round = Round.first(district)
+  catch_up(Round.first(district), saved)
+}
+
+// The same, from a round that has been reached already.
+pub fn catch_up(take from: Round, saved: State) -> Round {
+  claim identical(result.district, from.district) and not can_close(result, saved)
+  claim if follows_from(from, saved) { follows_from(result, saved) }
+  claim if not can_close(from, saved) { identical(result, from) }
+
+  var round = from
   while next_round(round, saved) is some(next) { round = next }
 
   round

@@ -15,6 +15,7 @@ pub type Command =
   | order
   | rank(ids: List<Text>)
   | bar(ids: List<Text>)
+  | lodge(ranked_count: Int)
 
 pub fn parse_command(line: [u8]) -> Command? {
   // A KEEP or a DECLINE names every word after its first, and no other line is taken for a
@@ -31,12 +32,16 @@ pub fn parse_command(line: [u8]) -> Command? {
     line.word_list() is ["CONFIRM", digits] and digits.parse_digits(10) == count
   }
 
-  // So does a RANK or a BAR.
+  // The same goes for a RANK, a BAR and a LODGE.
   claim if result is some(:rank(ids)) {
     line.word_list() == ["RANK".bytes] + ids.map(id => id.bytes)
   }
 
   claim if result is some(:bar(ids)) { line.word_list() == ["BAR".bytes] + ids.map(id => id.bytes) }
+
+  claim if result is some(:lodge(count)) {
+    line.word_list() is ["LODGE", digits] and digits.parse_digits(10) == count
+  }
 
   words = (try line.utf8()).words().list()
   match words {
@@ -47,6 +52,7 @@ pub fn parse_command(line: [u8]) -> Command? {
     ["ORDER"] => :order
     ["RANK", _, ..] if words[1..].all(is_id) => :rank(words[1..].map(word => copy word))
     ["BAR", _, ..] if words[1..].all(is_id) => :bar(words[1..].map(word => copy word))
+    ["LODGE", count] => :lodge(try count.parse_digits(10))
     else => none
   }
 }
@@ -118,7 +124,7 @@ pub fn Session.run(edit self, command: Command) -> Text {
     fails Refusal.not_begun
   }
 
-  claim if command is :rank(_) | :bar(_) and old @unfinished is not some(:order(_)) {
+  claim if command is :rank(_) | :bar(_) | :lodge(_) and old @unfinished is not some(:order(_)) {
     fails Refusal.not_begun
   }
 
@@ -153,15 +159,29 @@ pub fn Session.run(edit self, command: Command) -> Text {
       }
   }
 
-  // Only CONFIRM saves anything, and what it saves is the answer as it stood.
-  claim never uses saved_state.Database.change except [answers.confirm]
+  // Only CONFIRM and LODGE save anything, and what they save is the answer or order as it stood.
+  claim never uses saved_state.Database.change except [answers.confirm, answers.lodge]
+  claim before answers.lodge(draft, ranked_count, round) {
+    command == :lodge(ranked_count)
+      and old @unfinished is some(:order(earlier))
+      and identical(draft, earlier)
+      and identical(round, (old @round).value)
+  }
+
   claim before answers.confirm(draft, kept_count) {
     command == :confirm(kept_count)
       and old @unfinished is some(:answer(earlier))
       and identical(draft, earlier)
   }
 
-  // It's acknowledged exactly when that has succeeded.
+  // Each is acknowledged exactly when that has succeeded.
+  claim if command is :lodge(count) and old @unfinished is some(:order(_)) {
+    answers.lodge called
+      and succeeds == answers.lodge returned _
+      and @unfinished is none
+      and if succeeds { result == "LODGED {count}" }
+  }
+
   claim if command is :confirm(_) and old @unfinished is some(:answer(_)) {
     answers.confirm called
       and succeeds == answers.confirm returned _
@@ -212,6 +232,10 @@ pub fn Session.run(edit self, command: Command) -> Text {
       reply = "BARRED {draft.barred_count}"
       @unfinished = :order(draft)
       reply
+    }
+    :lodge(ranked_count) => {
+      answers.lodge(order_in(unfinished), ranked_count, @round)
+      "LODGED {ranked_count}"
     }
   }
 }

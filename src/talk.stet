@@ -82,14 +82,14 @@ spec fn is_served(round: Round, school: SchoolIndex) -> Bool {
     and identical(current.value, round)
 }
 
-type RoundEnd = closed | hang_up(reason: Text)
+type Next = notice | hang_up(reason: Text)
 
-// Replies to the school's commands until the round closes.
+// Replies to the school's commands until the round closes, or it lodges an order.
 fn serve_round(
   edit connection: listener.Connection,
   edit session: Session,
   stall_timeout: Duration,
-) -> RoundEnd {
+) -> Next {
   // It sends only the session's replies and refusals, one for each command.
   claim before listener.Connection.send(_, bytes) {
     listener.Connection.send.calls.size + 1 == Session.run.calls.size
@@ -128,18 +128,23 @@ fn serve_round(
     command = parse_command(line) else return :hang_up("bad_command")
     reply = session.run(command) catch e {
       match e {
-        Refusal(reason) => "REFUSED {reason.name}"
+        Refusal(reason) => {
+          connection.send("REFUSED {reason.name}\n")
+          continue
+        }
         error.Error(failure) => {
-          Log.line("can't save the answer of {round.district.schools[school].id}: {failure}")
+          what = if command is :lodge(_) { "order" } else { "answer" }
+          Log.line("can't save the {what} of {round.district.schools[school].id}: {failure}")
           return :hang_up("unavailable")
         }
       }
     }
 
     connection.send("{reply}\n")
+    if command is :lodge(_) { break }
   }
 
-  :closed
+  :notice
 }
 
 // Tells a school where things stand.
