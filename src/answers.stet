@@ -111,6 +111,20 @@ pub fn State.has_confirmed(self, round: Int, school: SchoolIndex) -> Bool {
   @answers.has((round, school))
 }
 
+pub fn State.order_covers(self, round: Round, school: SchoolIndex) -> Bool {
+  require school < round.applicants.size
+
+  @orders.get(school) is some(order) and order.covers(round, school)
+}
+
+// Whether the school has nothing to answer by hand, in a round that has opened. That's so as soon
+// as its order covers the round, since `lodge` doesn't replace an order without saving its answer.
+pub fn State.is_settled(self, round: Round, school: SchoolIndex) -> Bool {
+  require school < round.applicants.size
+
+  @has_confirmed(round.number, school) or (@order_covers(round, school) and not round.is_final())
+}
+
 // Whether the school has a saved answer for that round, which rejects the pupil.
 pub spec fn State.has_rejected(self, round: Int, school: SchoolIndex, pupil: PupilIndex) -> Bool {
   @answers.row((round, school)) is some(answer) and answer.rejected.has(pupil)
@@ -203,6 +217,7 @@ pub fn confirm(draft: Draft, kept_count: Int) {
         and state.answers.differs_only_at(old state.answers, (round, draft.school))
     }
 
+    if state.is_settled(draft.round, draft.school) { fail Refusal.already_confirmed }
     state.add_answer(round, draft.school, rejected)
     tx.log_after_commit("{id} confirmed round {round}: kept {kept_count}, rejected {rejected.size}")
   })
@@ -226,6 +241,24 @@ fn State.answer_by_order(edit self, round: Round, school: SchoolIndex, edit tx: 
   )
 }
 
+// Returns once the answer of each order that covers the round is on disk.
+pub fn answer_by_orders(round: Round) {
+  proved require not round.is_final()
+
+  if not database.state().awaits_an_order(round) { return }
+  database.change(rules.no_caller(), (state, tx) => {
+    for school in 0..round.applicants.size { state.answer_by_order(round, school, edit tx) }
+  })
+}
+
+fn State.awaits_an_order(self, round: Round) -> Bool {
+  for school in 0..round.applicants.size {
+    if not @has_confirmed(round.number, school) and @order_covers(round, school) { return true }
+  }
+
+  false
+}
+
 // Makes the draft its school's order, which answers the open round if it can. Returns once both are
 // on disk, and fails as `confirm` does. `seen` is any round that has been open.
 pub fn lodge(draft: OrderDraft, ranked_count: Int, seen: Round) {
@@ -235,6 +268,10 @@ pub fn lodge(draft: OrderDraft, ranked_count: Int, seen: Round) {
   database.change(rules.no_caller(), (state, tx) => {
     // An answer may have closed that round since, even one that's still on its way to the disk.
     round = replay.catch_up(seen, state)
+
+    // The earlier order has had that round since it opened, and WAITING may have been sent.
+    if not round.is_final() { state.answer_by_order(round, school, edit tx) }
+
     state.orders.put(school, order)
     tx.log_after_commit("{id} lodged an order: ranked {ranked_count}, barred {draft.barred_count}")
     if not round.is_final() { state.answer_by_order(round, school, edit tx) }

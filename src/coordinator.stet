@@ -1,5 +1,6 @@
-// Keeps the round that's open, and closes it once every school has confirmed. The round is only
-// ever worked out from answers that are already on disk, so a restart arrives at the same one.
+// Keeps the round that's open, has the standing orders answer it, and closes it once every school
+// has confirmed. The round is only ever worked out from answers that are already on disk, so a
+// restart arrives at the same one.
 import shared_state { SharedState }
 import tasks
 import server/saved_state
@@ -10,6 +11,7 @@ import ./report
 import ./rounds { Round }
 
 const reminder_interval = 10m
+const retry_interval = 1s
 
 pub const round_changed = tasks.Notify.new()
 
@@ -69,12 +71,31 @@ fn open_round(round: Frozen<Round>) {
 
 // If the answers take long, this tells the district whom to chase, and returns.
 fn wait_for_answers(round: Round) {
-  if tasks.within(reminder_interval, () => wait_until_answered(round)) is :whole(_) { return }
-  if tasks.is_canceled() { return }
+  proved require not round.is_final()
+
+  outcome = tasks.within(reminder_interval, () => {
+    save_answers_of_orders(round)
+    wait_until_answered(round)
+  })
+
+  if outcome is :whole(_) or tasks.is_canceled() { return }
   saved = database.state()
   for at, school in round.district.schools {
     if not saved.has_confirmed(round.number, at) {
       Log.line("round {round.number} is waiting for {school.id}")
+    }
+  }
+}
+
+// Keeps trying until they're saved. An order that's lodged after this saves its own answer.
+fn save_answers_of_orders(round: Round) {
+  proved require not round.is_final()
+
+  loop {
+    return answers.answer_by_orders(round) catch e {
+      Log.line("can't save the orders' answers to round {round.number}, and will try again: {e}")
+      if tasks.sleep(retry_interval) is :woke { continue }
+      return
     }
   }
 }

@@ -28,12 +28,14 @@ data Options is cli.Cli {
 
 // Nothing else changes what's saved.
 claim never uses saved_state.Database.change except [
+  answers.answer_by_orders,
   answers.confirm,
   answers.fix_district,
   answers.lodge,
   answers.tie_to_district,
 ]
 
+claim never uses answers.answer_by_orders except [coordinator.run_rounds]
 claim never uses answers.confirm except [session.Session.run]
 claim never uses answers.lodge except [session.Session.run]
 claim never uses answers.fix_district except [talk.handle_connection]

@@ -712,6 +712,132 @@ test "an order that can't be saved isn't acknowledged" {
   })
 }
 
+const usual_rows = "ann,north,1\nbo,north,2\ncy,,\ndi,south,2\n"
+
+fn south_lodges() -> Text { lodge("south", ["di", "cy", "bo"]) }
+
+// A school may miss the WAITING of a round that has already closed.
+fn without_waiting(news: Str) -> Text {
+  news.lines().filter(line => not line.starts_with("WAITING ")).map(line => "{line}\n").join("")
+}
+
+test "orders answer every round, whether or not their schools are connected" {
+  with_four_pupils(() => {
+    since = checkpoint()
+    expect send("north", "ORDER\nRANK bo ann\nRANK di\nLODGE 3\n")
+      == "ORDERING\nRANKED 2\nRANKED 3\nLODGED 3\nWAITING 1\n"
+    close("north")
+    expect without_waiting(south_lodges()) == "FINAL 1\nPLACED di\n"
+    expect report_rows() == usual_rows
+    expect since.was_logged(`"north" confirmed round 2 by its order: kept 2, rejected 1`)
+    expect not since.was_logged("confirmed round 4")
+    expect sign_in("north") == "WELCOME north\nFINAL 2\nPLACED ann\nPLACED bo\n"
+  })
+}
+
+test "orders go on answering after a restart, with nobody reconnecting" {
+  with_four_pupils(() => {
+    expect lodge("north", ["bo", "ann", "di"]) == "WAITING 1\n"
+    if each(true, false) {
+      kill()
+      start([])
+      _ = reconnect("south")
+      _ = south_lodges()
+    } else {
+      set_disk_fault(:slow(500ms))  // So it's killed before the later rounds are saved.
+      _ = send("south", "ORDER\nRANK di cy bo\n")
+      expect write_bytes("south", "LODGE 3\n", 5s).bytes().starts_with("LODGED 3\n")
+      kill()
+      expect read_file("report.csv") is none
+      set_disk_fault(:ok)
+      start([])
+    }
+
+    expect report_rows() == usual_rows
+  })
+}
+
+test "a round that an order doesn't cover is answered by hand, or by a fuller order" {
+  with_four_pupils(() => {
+    expect lodge("north", ["ann"]) == north_first_notice
+    expect lodge("north", ["ann", "di"]) == "WAITING 1\n"
+    _ = south_lodges()
+    expect receive("north") == north_second_notice
+    expect send("north", answer(2, ["ann", "bo"]))
+      == "BEGUN 2\nKEPT 1\nKEPT 2\nCONFIRMED 2\nROUND 3 2 2\nHELD ann\nHELD bo\n"
+    expect without_waiting(lodge("north", ["bo", "ann"])) == "FINAL 2\nPLACED ann\nPLACED bo\n"
+    expect report_rows() == usual_rows
+  })
+}
+
+test "an order stays for the rounds after one that it didn't cover" {
+  with_four_pupils(() => {
+    _ = lodge("north", ["ann", "di"])
+    _ = send("south", answer(1, ["cy"]))
+    expect receive("north") == north_second_notice
+    _ = send("north", answer(2, ["ann"], ["bo", "di"]))
+    _ = send("south", answer(2, ["cy"]))
+    expect send("north", "BEGIN 3\n") == "WAITING 3\nREFUSED already_confirmed\n"
+  })
+}
+
+test "an order turns away those that it bars, and leaves the seat empty" {
+  with_four_pupils(() => {
+    expect send("north", "ORDER\nBAR di bo\nRANK ann\nLODGE 1\n")
+      == "ORDERING\nBARRED 2\nRANKED 1\nLODGED 1\nWAITING 1\n"
+    _ = south_lodges()
+    expect report_rows() == "ann,north,1\nbo,,\ncy,,\ndi,south,2\n"
+  })
+}
+
+test "an empty order goes back to answering by hand, and the earlier one's answer stands" {
+  with_four_pupils(() => {
+    _ = lodge("north", ["bo", "ann", "di"])
+    expect send("north", "ORDER\nLODGE 0\n") == "ORDERING\nLODGED 0\nWAITING 1\n"
+    expect send("north", "BEGIN 1\n") == "REFUSED already_confirmed\n"
+    _ = south_lodges()
+    expect receive("north") == north_second_notice
+  })
+}
+
+test "an order doesn't call back a pupil who was rejected by hand" {
+  with_four_pupils(() => {
+    expect send("north", answer(1, ["ann"], ["di"])).ends_with("CONFIRMED 1\n")
+    expect lodge("north", ["di", "bo", "ann"]) == "WAITING 1\n"
+    _ = south_lodges()
+    expect report_rows() == usual_rows
+  })
+}
+
+test "an order that's left unfinished counts for nothing, and the earlier one stands" {
+  with_four_pupils(() => {
+    _ = lodge("north", ["bo", "ann", "di"])
+    expect send("north", "ORDER\nRANK di ann bo\n") == "ORDERING\nRANKED 3\n"
+    match each("stalls", "hangs up", "is refused", "is still at it") {
+      "stalls" => {
+        wait(60s)
+        expect receive("north") == "BYE timeout\n"
+      }
+      "hangs up" => close("north")
+      "is refused" => expect send("north", "LODGE 2\n") == "REFUSED wrong_count\n"
+      else => {}
+    }
+
+    _ = south_lodges()
+    expect report_rows() == usual_rows
+  })
+}
+
+test "an order that was begun in one round can be lodged in the next" {
+  with_four_pupils(() => {
+    _ = send("north", "{answer(1, ["ann", "di"])}ORDER\nRANK bo\n")
+    _ = south_lodges()
+    expect receive("north") == north_second_notice
+    expect send("north", "RANK ann di\nLODGE 3\n").starts_with("RANKED 3\nLODGED 3\n")
+    expect report_rows() == usual_rows
+  })
+}
+
 // ## The report
 
 const final_report = "pupil,school,choice\nann,north,1\nbo,south,2\ncy,south,1\ndi,,\ned,,\n"

@@ -101,13 +101,13 @@ pub fn Session.run(edit self, command: Command) -> Text {
   claim if fails { @unfinished is none }
   claim identical(@round, old @round) and @school == old @school
 
-  // BEGIN starts an empty answer, whatever came before it, until the school has confirmed the
-  // round.
+  // BEGIN starts an empty answer, whatever came before it, unless the school has confirmed the
+  // round or its order covers it.
   claim if command is :begin(number) {
     if number != @round.number {
       fails Refusal.wrong_round
     } else if last saved_state.Database<State>.state returned saved
-        and saved.has_confirmed(number, @school) {
+        and saved.is_settled(@round, @school) {
       fails Refusal.already_confirmed
     } else {
       succeeds
@@ -193,7 +193,7 @@ pub fn Session.run(edit self, command: Command) -> Text {
   match command {
     :begin(number) => {
       if number != @round.number { fail Refusal.wrong_round }
-      if database.state().has_confirmed(number, @school) { fail Refusal.already_confirmed }
+      if database.state().is_settled(@round, @school) { fail Refusal.already_confirmed }
       @unfinished = :answer(Draft.new(@round, @school))
       "BEGUN {number}"
     }

@@ -151,10 +151,11 @@ fn serve_round(
 fn announce(edit connection: listener.Connection, round: Round, school: SchoolIndex) {
   require school < round.applicants.size
 
-  // Unless it has confirmed, the school is sent each part of its own notice in turn, and no more.
+  // Unless it has confirmed or its order covers the round, the school is sent each part of its own
+  // notice in turn, and no more.
   claim before listener.Connection.send(_, bytes) {
     last saved_state.Database<State>.state returned saved
-      and if saved.has_confirmed(round.number, school) {
+      and if saved.is_settled(round, school) {
         bytes == "WAITING {round.number}\n"
       } else {
         bytes == notices.view_of(round, school).part(listener.Connection.send.calls.size)
@@ -164,14 +165,10 @@ fn announce(edit connection: listener.Connection, round: Round, school: SchoolIn
   claim if succeeds {
     last saved_state.Database<State>.state returned saved
       and listener.Connection.send.calls.size
-        == if saved.has_confirmed(round.number, school) {
-          1
-        } else {
-          notices.part_count(round, school)
-        }
+        == if saved.is_settled(round, school) { 1 } else { notices.part_count(round, school) }
   }
 
-  if database.state().has_confirmed(round.number, school) {
+  if database.state().is_settled(round, school) {
     return connection.send("WAITING {round.number}\n")
   }
 
