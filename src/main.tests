@@ -838,6 +838,137 @@ test "an order that was begun in one round can be lodged in the next" {
   })
 }
 
+// North's order covers round 2, but the disk goes bad just as south's answer closes round 1.
+fn with_unsaved_answer(scene: fn()) {
+  with_four_pupils(() => {
+    _ = lodge("north", ["bo", "ann", "di"])
+    _ = send("south", "BEGIN 1\nKEEP cy\n")
+    set_disk_fault(:slow(2s))
+    expect send("south", "CONFIRM 1\n") == ""
+
+    // A full disk fails the next write, and an error fails the sync that's under way.
+    is_full = each(true, false)
+    if is_full { set_disk_fault(:full) }
+    wait(2s)
+    if not is_full { set_disk_fault(:error) }
+    wait(2s)
+    expect receive("south") == "CONFIRMED 1\nROUND 2 1 1\nHELD cy\n"
+    expect receive("north") == "WAITING 2\n"
+    scene()
+  })
+}
+
+test "while an order's answer can't be saved, the round waits and the server tries again" {
+  with_unsaved_answer(() => {
+    since = checkpoint()
+    expect send("north", "BEGIN 2\n") == "REFUSED already_confirmed\n"
+    expect reconnect("north") == "WAITING 2\n"
+    wait(10m)
+    expect since.was_logged("will try again") and since.was_logged("round 2 is waiting for north")
+    expect not since.was_logged("by its order")
+
+    set_disk_fault(:ok)
+    wait(1m)
+    expect since.was_logged(`"north" confirmed round 2 by its order`)
+    expect send("south", answer(2, ["cy"])).ends_with("ROUND 3 1 2\nHELD cy\nNEW di\n")
+  })
+}
+
+test "an order that's replaced before its answer is saved still gives that answer" {
+  with_unsaved_answer(() => {
+    set_disk_fault(:ok)
+    expect lodge("north", each([], ["di", "ann", "bo"])) == "WAITING 2\n"
+    power_loss()
+    start([])
+    _ = reconnect("south")
+    expect send("south", answer(2, ["cy"])).ends_with("ROUND 3 1 2\nHELD cy\nNEW di\n")
+  })
+}
+
+test "an order that's lodged as a round closes answers the next one" {
+  with_four_pupils(() => {
+    _ = send("north", "{answer(1, ["ann", "di"])}ORDER\nRANK bo ann di\n")
+    _ = send("south", "BEGIN 1\nKEEP cy\n")
+    set_disk_fault(:slow(2s))
+    expect send("south", "CONFIRM 1\n") == ""
+    expect write_bytes("north", "LODGE 3\n", 20s).bytes() == "LODGED 3\nWAITING 2\n"
+    set_disk_fault(:ok)
+    wait(5s)
+    expect send("south", answer(2, ["cy"])).ends_with("ROUND 3 1 2\nHELD cy\nNEW di\n")
+  })
+}
+
+test "when an order is withdrawn as a round opens, all of a school's connections hear the truth" {
+  with_four_pupils(() => {
+    _ = lodge("north", ["bo", "ann", "di"])
+    _ = send("other", "{hello("north")}ORDER\n")
+    _ = send("south", "BEGIN 1\nKEEP cy\n")
+    since = checkpoint()
+    turns = [("other", "LODGE 0\n"), ("south", "CONFIRM 1\n")]
+    _ = simulate(only: [], () => tasks.map(turns, ((name, line)) => send(name, line)))
+    wait(5s)
+    has_answered = since.was_logged(`"north" confirmed round 2 by its order`)
+    expect receive("north") == if has_answered { "WAITING 2\n" } else { north_second_notice }
+    expect reconnect("north") == if has_answered { "WAITING 2\n" } else { north_second_notice }
+  })
+}
+
+// This runs many times, with a crash, a power loss or a bad disk at each step in turn.
+test "whatever fails as schools lodge together and their orders answer, none acknowledged is lost" {
+  with_four_pupils(() => {
+    turns = [("north", "bo ann di"), ("south", "di cy bo")]
+    for (school, ids) in turns { _ = send(school, "ORDER\nRANK {ids}\n") }
+    replies = simulate(() => {
+      heard = tasks.map(turns, ((school, _)) => send(school, "LODGE 3\n"))
+      wait(1s)
+      heard
+    })
+
+    wait(10s)
+    if each(false, true) {
+      power_loss()
+      start([])
+    }
+
+    for at, (school, ids) in turns {
+      if replies[at].contains("LODGED") { continue }
+      if reconnect(school).starts_with("ROUND 1") { _ = lodge(school, ids.words().list()) }
+    }
+
+    wait(11s)
+    expect report_rows() == usual_rows
+  })
+}
+
+// All that north is sent in round 1 as it lodges orders that name everyone.
+fn pry_by_orders() -> Text {
+  var heard = sign_in("north")
+  for id in ["ann", "bo", "cy", "di", "ed", "flo", "south"] {
+    heard.add(send("north", "ORDER\nRANK {id}\nBAR {id}\nORDER\nBAR {id}\nLODGE 0\n{order([id])}"))
+  }
+
+  heard.add(send("north", order(["flo", "ed", "di", "cy", "bo", "ann"])))
+  close("north")
+  heard
+}
+
+test "an order's replies are the same, whatever the rankings and whoever else exists" {
+  with_district(() => {
+    heard = pry_by_orders()
+    expect heard.ends_with("RANKED 6\nLODGED 6\nWAITING 1\n")
+
+    write_file(
+      "pupils.csv",
+      each(
+        "pupil,ranking\nann,north\nbo,north\n",
+        "pupil,ranking\nflo,south north\nann,north\ned,south north\nbo,north south\ncy,\n",
+      ),
+    )
+    start("{arguments} --data other".words().map(word => copy word))
+    expect pry_by_orders() == heard
+  })
+}
+
 // ## The report
 
 const final_report = "pupil,school,choice\nann,north,1\nbo,south,2\ncy,south,1\ndi,,\ned,,\n"
@@ -1142,6 +1273,17 @@ test "an old answer that left a seat free stands, and has fixed the files" {
     expect sign_in("south") == "WELCOME south\nWAITING 1\n"
     _ = send("north", "{hello("north")}{answer(1, ["ann"])}")
     expect receive("south") == "ROUND 2 2 2\nNEW bo\nHELD cy\n"
+  })
+}
+
+test "an order can be lodged on old data, and the old answers stand" {
+  with_old_data(old_answered, () => {
+    start(["DATA_THERE=1"])
+    sign_in_both()
+    expect lodge("south", ["di", "cy", "bo"]) == "WAITING 1\n"
+    _ = lodge("north", ["ann", "bo"])
+    wait(1s)
+    expect read_file("report.csv") == final_report
   })
 }
 
