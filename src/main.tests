@@ -1336,13 +1336,31 @@ fn random_answer(edit rng: random.Rng, model: Model, school: Str) -> List<Text> 
   ["BEGIN {model.round}"] + lines + ["CONFIRM {kept.size}"]
 }
 
+// The lines of an order. It may leave pupils out, and name someone who isn't one.
+fn random_order(edit rng: random.Rng) -> List<Text> {
+  var ranked = pupil_ids + ["nobody"]
+  rng.shuffle(edit ranked)
+  if rng.below(2) == 0 { ranked.truncate(rng.below(ranked.size)) }
+  barred = ranked.split_off(ranked.size - min(ranked.size, rng.below(3)))
+  var lines = ranked.chunks(2 + rng.below(3)).map(ids => "RANK {ids.join(" ")}")
+  if not barred.is_empty() {
+    lines.insert(rng.below(lines.size + 1), "BAR {barred.join(" ")}")
+  }
+
+  ["ORDER"] + lines + ["LODGE {ranked.size}"]
+}
+
 fn stray_command(edit rng: random.Rng, model: Model) -> Text {
   pupil = pupil_ids.get(rng.below(pupil_ids.size + 1)) else "nobody"
-  match rng.below(6) {
+  match rng.below(10) {
     0 => "BEGIN {model.round - 1 + rng.below(3)}"
     1 => "CONFIRM {rng.below(3)}"
     2 | 3 => "KEEP {pupil}"
-    else => "DECLINE {pupil}"
+    4 | 5 => "DECLINE {pupil}"
+    6 => "ORDER"
+    7 => "RANK {pupil}"
+    8 => "BAR {pupil}"
+    else => "LODGE {rng.below(3)}"
   }
 }
 
@@ -1357,23 +1375,46 @@ fn send_to_both(edit model: Model, connection: Str, school: Str, lines: [Text]) 
   for line in lines {
     if model.is_final() { return }
     reply = model.run(connection, line)
-    has_closed = model.close_round()
-    news = if has_closed { model.notice(school) } else { "" }
-    expect send(connection, "{line}\n") == "{reply}\n{news}"
-    for other, caller in model.callers {
-      if has_closed and other != connection { expect receive(other) == model.notice(caller.school) }
+    var due = Map<Text, List<Text>>()  // each connection's notices
+    due[connection] = if reply.starts_with("LODGED") { [model.notice(school)] } else { [] }
+    while model.close_round() {
+      for name, caller in model.callers {
+        due.get_or_insert(name, []).push(model.notice(caller.school))
+      }
+    }
+
+    heard = send(connection, "{line}\n")
+    expect heard.starts_with("{reply}\n")
+    for name, notices in due {
+      expect_notices(
+        if name == connection { heard.trim_prefix("{reply}\n") } else { receive(name) },
+        notices,
+      )
     }
   }
+}
+
+// A school may miss the WAITING of a round that has already closed, and nothing else.
+fn expect_notices(heard: Str, notices: [Text]) {
+  var rest = heard
+  for at, notice in notices {
+    may_miss = at < notices.size - 1 and notice.starts_with("WAITING")
+    expect may_miss or rest.starts_with(notice)
+    rest = rest.trim_prefix(notice)
+  }
+
+  expect rest == ""
 }
 
 fn hang_up(edit model: Model, connection: Str) {
   if model.callers.swap_remove(connection) is not none { close(connection) }
 }
 
-fn take_random_step(edit rng: random.Rng, edit model: Model) {
+fn take_random_step(edit rng: random.Rng, edit model: Model, order_percent: Int) {
   school = school_ids[rng.below(school_ids.size)]
   connection = "{school} {rng.below(2)}"
-  var lines = random_answer(edit rng, model, school)
+  is_order = rng.below(100) < order_percent
+  var lines = if is_order { random_order(edit rng) } else { random_answer(edit rng, model, school) }
   match rng.below(20) {
     0 => {
       power_loss()
@@ -1383,7 +1424,7 @@ fn take_random_step(edit rng: random.Rng, edit model: Model) {
     1 => {
       wait(61s)
       for name, caller in copy model.callers {
-        if caller.unfinished is none { continue }
+        if caller.unfinished is none and caller.ordering is none { continue }
         expect receive(name) == "BYE timeout\n"
         hang_up(edit model, name)
       }
@@ -1407,8 +1448,14 @@ test "through mistakes, stalls and power cuts, the server says just what a plain
     var rng = random.new(seed)
     var model = write_random_district(edit rng)
     start([])
+    order_percent = [0, 25, 70][rng.below(3)]
     for _ in 0..80 {
-      if not model.is_final() { take_random_step(edit rng, edit model) }
+      if not model.is_final() { take_random_step(edit rng, edit model, order_percent) }
+    }
+
+    // No round's closing ends these, so they could time out at any point in what follows.
+    for name, caller in copy model.callers {
+      if caller.ordering is not none { hang_up(edit model, name) }
     }
 
     while not model.is_final() {

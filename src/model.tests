@@ -13,7 +13,11 @@ pub data Unfinished { kept: List<Text> = [], declined: List<Text> = [] }
 
 fn Unfinished.names(self, id: Str) -> Bool { @kept.has(id) or @declined.has(id) }
 
-pub data Caller { school: Text, unfinished: Unfinished? = none }
+pub data ModelOrder { ranked: List<Text> = [], barred: List<Text> = [] }
+
+fn ModelOrder.names(self, id: Str) -> Bool { @ranked.has(id) or @barred.has(id) }
+
+pub data Caller { school: Text, unfinished: Unfinished? = none, ordering: ModelOrder? = none }
 
 pub data Model {
   capacities: Map<Text, Size>,
@@ -21,6 +25,7 @@ pub data Model {
   round: Int = 1,
   kept: Map<Text, List<Text>> = Map(),  // for each school that has confirmed this round
   callers: Map<Text, Caller> = Map(),   // by the connection's name
+  orders: Map<Text, ModelOrder> = Map(),
 }
 
 pub fn Model.applicants(self, school: Str) -> List<ModelPupil> {
@@ -46,7 +51,17 @@ pub fn Model.notice(self, school: Str) -> Text {
 pub fn Model.run(edit self, connection: Str, line: Str) -> Text {
   school = @callers[connection].school
   unfinished = @callers[connection].unfinished.take()
+  ordering = @callers[connection].ordering.take()
   words = line.words().list()
+  if words[0] == "ORDER" {
+    @callers[connection].ordering = ModelOrder {}
+    return "ORDERING"
+  }
+
+  if words[0] is "RANK" | "BAR" | "LODGE" {
+    return @run_in_order(connection, ordering else return "REFUSED not_begun", words)
+  }
+
   if words[0] == "BEGIN" {
     if words[1] != "{@round}" { return "REFUSED wrong_round" }
     if @kept.has(school) { return "REFUSED already_confirmed" }
@@ -75,6 +90,33 @@ pub fn Model.run(edit self, connection: Str, line: Str) -> Text {
   if words[0] == "KEEP" { "KEPT {answer.kept.size}" } else { "DECLINED {answer.declined.size}" }
 }
 
+fn Model.run_in_order(edit self, connection: Str, take order: ModelOrder, words: [Str]) -> Text {
+  if words[0] == "LODGE" {
+    if words[1] != "{order.ranked.size}" { return "REFUSED wrong_count" }
+    @orders[@callers[connection].school] = order
+    @let_orders_answer()
+    return "LODGED {words[1]}"
+  }
+
+  for id in words[1..] {
+    if order.names(id) { return "REFUSED repeated" }
+    if words[0] == "RANK" { order.ranked.push(id) } else { order.barred.push(id) }
+    if order.ranked.size + order.barred.size > 100_000 { return "REFUSED too_many" }
+  }
+
+  @callers[connection].ordering = order
+  if words[0] == "RANK" { "RANKED {order.ranked.size}" } else { "BARRED {order.barred.size}" }
+}
+
+fn Model.let_orders_answer(edit self) {
+  if @is_final() { return }
+  for school, order in copy @orders {
+    ids = @applicants(school).map(pupil => pupil.id)
+    if @kept.has(school) or not ids.all(id => order.names(id)) { continue }
+    @kept[school] = order.ranked.filter(id => ids.has(id)).first_items(@capacities[school])
+  }
+}
+
 // Returns false if a school has yet to confirm.
 pub fn Model.close_round(edit self) -> Bool {
   if @kept.size < @capacities.size { return false }
@@ -87,6 +129,7 @@ pub fn Model.close_round(edit self) -> Bool {
   for name in @callers.keys() { @callers[name].unfinished = none }
   @kept.clear()
   @round += 1
+  @let_orders_answer()
   true
 }
 
