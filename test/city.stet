@@ -1,6 +1,7 @@
 // Runs a large city's admissions through the built server, with every school connected at once.
 // Schools sometimes hang up partway through a wrong answer, and half of them decline by name the
-// pupils that they don't keep. The report has to be a stable matching.
+// pupils that they don't keep. The report has to be a stable matching. Then it's run again, with
+// every school lodging an order of all the city's pupils at once, and has to end the same way.
 import csv
 import exec
 import io
@@ -64,9 +65,15 @@ fn read_pupils(edit connection: listener.Connection, count: Str) -> List<Int> {
   List.filled_by(number(count), _ => number(next_line(edit connection).cut(' ').1 else ""))
 }
 
-fn name_pupils(edit connection: listener.Connection, command: Str, reply: Str, pupils: [Int]) {
+fn name_pupils(
+  edit connection: listener.Connection,
+  command: Str,
+  reply: Str,
+  pupils: [Int],
+  batch_size: Int = 100,
+) {
   var total = 0
-  for batch in pupils.chunks(100) {
+  for batch in pupils.chunks(batch_size) {
     total += batch.size
     ask(edit connection, "{command} {batch.map(pupil => "{pupil}").join(" ")}", "{reply} {total}")
   }
@@ -111,6 +118,34 @@ fn play_school(port: net.Port, school: Int) -> List<Int> {
   loop { return play_connection(port, school, edit rng) else continue }
 }
 
+fn all_pupils_in_order(school: Int) -> List<Int> {
+  scores = List.filled_by(pupil_count, pupil => score(school, pupil).0)
+  var ranked = List.filled_by(pupil_count, pupil => pupil)
+  ranked.sort_by_int(pupil => scores[pupil])
+  ranked
+}
+
+// Returns the school's final pupils.
+fn play_by_order(port: net.Port, school: Int, ranked: [Int]) -> List<Int> {
+  socket = net.connect("127.0.0.1", port)
+  var connection = listener.wrap_outgoing(socket.id(), 300s)
+  ask(edit connection, "HELLO {school} {token(school)}", "WELCOME {school}")
+  ["ROUND", "1", _, count] = next_line(edit connection).words().list() else panic("no first round")
+  _ = read_pupils(edit connection, count)
+
+  ask(edit connection, "ORDER", "ORDERING")
+  name_pupils(edit connection, "RANK", "RANKED", ranked, batch_size: 600)
+  ask(edit connection, "LODGE {pupil_count}", "LODGED {pupil_count}")
+  loop {
+    heading = next_line(edit connection)
+    match heading.words().list() {
+      ["FINAL", placed] => return read_pupils(edit connection, placed)
+      ["WAITING", _] => {}
+      else => panic("got {heading}")
+    }
+  }
+}
+
 data Row { pupil: Int, school: Int?, choice: Int? }
 Row is csv.Csv
 
@@ -145,25 +180,45 @@ fn check_report(rows: [Row], rankings: [List<Int>], admitted: [List<Int>]) {
   }
 }
 
-fn main() {
+// Has each school play against a new server, and returns the report once it has been checked.
+fn run_city<E>(
+  name: Str,
+  port: net.Port,
+  rankings: [List<Int>],
+  play: concurrent fn(Int) -> List<Int> fails E,
+) -> Text {
   program = Env.get("PROGRAM") else panic("PROGRAM isn't set")
-  port = settings.port("PORT") else panic("PORT isn't set")
-  var rng = random.new(1)
-  rankings = List.filled_by(pupil_count, _ => random_ranking(edit rng))
-  write_files(rankings)
-
-  files = "--schools schools.csv --pupils pupils.csv --tokens tokens.txt --report report.csv"
+  report: Path = "./{name}.csv"
+  files =
+    "--schools schools.csv --pupils pupils.csv --tokens tokens.txt --report {report} --data {name}"
   command =
     exec.any_program(program, "--listen 127.0.0.1:{port} {files}".words().map(word => copy word))
   :started(server) = exec.start(command, exec.Start { output: :pipe, error: :inherit })
     else panic("the server didn't start")
   if Exec.stream(server, :output)?.next() is none { panic("the server didn't start") }
 
-  admitted = tasks.map_index(school_count, school => play_school(port, school))
+  admitted = tasks.map_index(school_count, school => play(school))
   for _ in 0..300 {
-    if not io.exists("report.csv") { _ = tasks.sleep(100ms) }
+    if not io.exists(report) { _ = tasks.sleep(100ms) }
   }
 
-  check_report(csv.decode<Row>(io.read_text("report.csv"), ','), rankings, admitted)
+  text = io.read_text(report)
+  check_report(csv.decode<Row>(text, ','), rankings, admitted)
   if exec.stop(server, :term, 10s) is not :exited(0) { panic("the server didn't stop cleanly") }
+  text
+}
+
+fn main() {
+  port = settings.port("PORT") else panic("PORT isn't set")
+  var rng = random.new(1)
+  rankings = List.filled_by(pupil_count, _ => random_ranking(edit rng))
+  write_files(rankings)
+
+  by_hand = run_city("by_hand", port, rankings, school => play_school(port, school))
+  orders = List.filled_by(school_count, all_pupils_in_order)
+  by_order =
+    run_city("by_order", port, rankings, school => play_by_order(port, school, orders[school]))
+  if by_order != by_hand {
+    panic("the orders gave other places than the same answers by hand")
+  }
 }
