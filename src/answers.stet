@@ -113,6 +113,7 @@ pub fn State.has_confirmed(self, round: Int, school: SchoolIndex) -> Bool {
 
 pub fn State.order_covers(self, round: Round, school: SchoolIndex) -> Bool {
   require school < round.applicants.size
+  claim result == (@orders.row(school) is some(order) and order.covers(round, school))
 
   @orders.get(school) is some(order) and order.covers(round, school)
 }
@@ -121,6 +122,13 @@ pub fn State.order_covers(self, round: Round, school: SchoolIndex) -> Bool {
 // as its order covers the round, since `lodge` doesn't replace an order without saving its answer.
 pub fn State.is_settled(self, round: Round, school: SchoolIndex) -> Bool {
   require school < round.applicants.size
+  claim if @has_confirmed(round.number, school) {
+    result
+  } else if round.is_final() {
+    not result
+  } else {
+    result == (@orders.row(school) is some(order) and order.covers(round, school))
+  }
 
   @has_confirmed(round.number, school) or (@order_covers(round, school) and not round.is_final())
 }
@@ -217,16 +225,35 @@ pub fn confirm(draft: Draft, kept_count: Int) {
         and state.answers.differs_only_at(old state.answers, (round, draft.school))
     }
 
+    // A school can't answer by hand for a round that its order covers.
+    claim if succeeds { not (old state).is_settled(draft.round, draft.school) }
+    claim identical(state.orders, old state.orders)
+
     if state.is_settled(draft.round, draft.school) { fail Refusal.already_confirmed }
     state.add_answer(round, draft.school, rejected)
     tx.log_after_commit("{id} confirmed round {round}: kept {kept_count}, rejected {rejected.size}")
   })
 }
 
+// Whether the school has a saved answer for that round, which rejects just these pupils.
+spec fn State.has_answer(self, round: Int, school: SchoolIndex, rejected: Rejections) -> Bool {
+  @has_confirmed(round, school)
+    and every pupil: PupilIndex { @has_rejected(round, school, pupil) == rejected.has(pupil) }
+}
+
 // If the school hasn't confirmed the round and its order covers it, adds that order's answer.
 fn State.answer_by_order(edit self, round: Round, school: SchoolIndex, edit tx: saved_state.Tx) {
   require school < round.applicants.size
   proved require not round.is_final()
+  claim identical(self, State { ..old self, answers: @answers })
+  claim if not (old self).has_confirmed(round.number, school)
+      and @orders.row(school) is some(order)
+      and order.covers(round, school) {
+    @has_answer(round.number, school, order.answer(round, school))
+      and @answers.differs_only_at(old @answers, (round.number, school))
+  } else {
+    identical(self, old self)
+  }
 
   if @has_confirmed(round.number, school) { return }
   order = @orders.get(school) else return
@@ -241,17 +268,53 @@ fn State.answer_by_order(edit self, round: Round, school: SchoolIndex, edit tx: 
   )
 }
 
+// Whether any answer that the school has gained in that round is the one that its order gives.
+spec fn State.follows_order(self, before: State, round: Round, school: SchoolIndex) -> Bool {
+  require school < round.applicants.size
+
+  if @has_confirmed(round.number, school) and not before.has_confirmed(round.number, school) {
+    before.orders.row(school) is some(order)
+      and order.covers(round, school)
+      and @has_answer(round.number, school, order.answer(round, school))
+  }
+}
+
 // Returns once the answer of each order that covers the round is on disk.
 pub fn answer_by_orders(round: Round) {
-  proved require not round.is_final()
+  claim before State.answer_by_order(_, answered, _, _) { identical(answered, round) }
+  claim if succeeds {
+    last saved_state.Database<State>.state returned found
+      and (not found.awaits_an_order(round) or saved_state.Database.change returned _)
+  }
 
   if not database.state().awaits_an_order(round) { return }
   database.change(rules.no_caller(), (state, tx) => {
-    for school in 0..round.applicants.size { state.answer_by_order(round, school, edit tx) }
+    claim identical(state, State { ..old state, answers: state.answers })
+    claim round.is_final() or not state.awaits_an_order(round)
+    claim every school in 0..round.applicants.size { state.follows_order(old state, round, school) }
+
+    if round.is_final() { return }
+    for school in 0..round.applicants.size {
+      invariant identical(state, State { ..old state, answers: state.answers })
+      invariant state.keeps_answers_of(old state)
+      invariant every other in 0..round.applicants.size {
+        state.follows_order(old state, round, other)
+      }
+
+      invariant every earlier in 0..school {
+        state.has_confirmed(round.number, earlier) or not state.order_covers(round, earlier)
+      }
+
+      state.answer_by_order(round, school, edit tx)
+    }
   })
 }
 
 fn State.awaits_an_order(self, round: Round) -> Bool {
+  claim result == any school in 0..round.applicants.size {
+    not @has_confirmed(round.number, school) and @order_covers(round, school)
+  }
+
   for school in 0..round.applicants.size {
     if not @has_confirmed(round.number, school) and @order_covers(round, school) { return true }
   }
@@ -262,18 +325,44 @@ fn State.awaits_an_order(self, round: Round) -> Bool {
 // Makes the draft its school's order, which answers the open round if it can. Returns once both are
 // on disk, and fails as `confirm` does. `seen` is any round that has been open.
 pub fn lodge(draft: OrderDraft, ranked_count: Int, seen: Round) {
-  order = Frozen.of(draft.finish(ranked_count))
-  school = draft.school
-  id = draft.district.schools[school].id
+  // It succeeds exactly when the store has taken the order, and only a wrong count stops it trying.
+  claim succeeds == saved_state.Database.change returned _
+  claim saved_state.Database.change.calls.size
+    == if ranked_count == draft.ranked.size { 1 } else { 0 }
+
+  draft.check_count(ranked_count)
+  id = draft.district.schools[draft.school].id
   database.change(rules.no_caller(), (state, tx) => {
+    // The change replaces this school's order with the whole of the new one, and no other school's.
+    claim state.orders.row(draft.school) is some(saved) and identical(saved.value, draft.order)
+    claim state.orders.differs_only_at(old state.orders, draft.school)
+    claim identical(state, State { ..old state, orders: state.orders, answers: state.answers })
+
+    // It answers the open round if the school hadn't, by the first of the two orders that covers
+    // it.
+    claim last replay.catch_up(from, saved) returned open
+      and identical(from, seen)
+      and identical(saved, old state)
+      and state.answers.differs_only_at(old state.answers, (open.number, draft.school))
+      and if open.is_final() or saved.has_confirmed(open.number, draft.school) {
+        identical(state.answers, saved.answers)
+      } else if saved.orders.row(draft.school) is some(earlier)
+          and earlier.covers(open, draft.school) {
+            state.has_answer(open.number, draft.school, earlier.answer(open, draft.school))
+          } else if draft.order.covers(open, draft.school) {
+            state.has_answer(open.number, draft.school, draft.order.answer(open, draft.school))
+          } else {
+            identical(state.answers, saved.answers)
+          }
+
     // An answer may have closed that round since, even one that's still on its way to the disk.
     round = replay.catch_up(seen, state)
 
     // The earlier order has had that round since it opened, and WAITING may have been sent.
-    if not round.is_final() { state.answer_by_order(round, school, edit tx) }
+    if not round.is_final() { state.answer_by_order(round, draft.school, edit tx) }
 
-    state.orders.put(school, order)
+    state.orders.put(draft.school, Frozen.of(draft.order))
     tx.log_after_commit("{id} lodged an order: ranked {ranked_count}, barred {draft.barred_count}")
-    if not round.is_final() { state.answer_by_order(round, school, edit tx) }
+    if not round.is_final() { state.answer_by_order(round, draft.school, edit tx) }
   })
 }

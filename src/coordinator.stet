@@ -43,6 +43,11 @@ pub fn run_rounds(report_file: Path) {
       and identical(next, opened.value)
   }
 
+  // Orders answer only the round that's open.
+  claim before answers.answer_by_orders(answered) {
+    last current_round returned current and identical(answered, current.value)
+  }
+
   claim before report.save_report(_, reported) {
     last current_round returned current and identical(reported, current.value)
   }
@@ -71,8 +76,6 @@ fn open_round(round: Frozen<Round>) {
 
 // If the answers take long, this tells the district whom to chase, and returns.
 fn wait_for_answers(round: Round) {
-  proved require not round.is_final()
-
   outcome = tasks.within(reminder_interval, () => {
     save_answers_of_orders(round)
     wait_until_answered(round)
@@ -89,8 +92,6 @@ fn wait_for_answers(round: Round) {
 
 // Keeps trying until they're saved. An order that's lodged after this saves its own answer.
 fn save_answers_of_orders(round: Round) {
-  proved require not round.is_final()
-
   loop {
     return answers.answer_by_orders(round) catch e {
       Log.line("can't save the orders' answers to round {round.number}, and will try again: {e}")

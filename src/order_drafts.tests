@@ -11,8 +11,9 @@ test "every id counts, but only those who may apply are kept in the order" {
   draft.bar_named(["p1", "stranger"])
   draft.rank_named(["p3", "p0"])
   expect draft.ranked_count == 4 and draft.barred_count == 2
-  expect draft.finish(4) == Order { ranks: Map.of_pairs([(2, 0), (0, 3)]), barred: Set.of([1]) }
-  expect draft.finish(each(2, 3, 5, 6)) fails :wrong_count
+  expect draft.order == Order { ranks: Map.of_pairs([(2, 0), (0, 3)]), barred: Set.of([1]) }
+  draft.check_count(4)
+  expect draft.check_count(each(2, 3, 5, 6)) fails :wrong_count
 }
 
 test "an id can't be named twice, whoever's it is" {

@@ -46,3 +46,14 @@ pub spec fn decline_refusal(
   if kept.has(id) or declined.has(id) or named[..at].has(id) { return :repeated }
   decline_refusal(named, at + 1, applicants, kept, declined)
 }
+
+// The same for a RANK or a BAR. This is given only the ids that the school has sent, so a refusal
+// that agrees with it can't reveal whether one is a pupil's, or how anyone ranked the school.
+pub spec fn order_refusal(named: [Text], at: Int, ranked: [Text], barred: [Text]) -> Refusal? {
+  decreases named.size - at
+
+  id = try named.get(at)
+  if ranked.has(id) or barred.has(id) or named[..at].has(id) { return :repeated }
+  if ranked.size + barred.size + at + 1 > 100_000 { return :too_many }
+  order_refusal(named, at + 1, ranked, barred)
+}

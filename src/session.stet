@@ -159,6 +159,43 @@ pub fn Session.run(edit self, command: Command) -> Text {
       }
   }
 
+  // ORDER starts an empty order, whatever came before it.
+  claim if command is :order {
+    succeeds
+      and result == "ORDERING"
+      and @unfinished is some(:order(draft))
+      and identical(draft.district, @round.district)
+      and draft.ranked.is_empty()
+      and draft.barred.is_empty()
+  }
+
+  // RANK and BAR add just the ids that they name, and the reply depends only on the ids sent.
+  claim if command is :rank(ids) and old @unfinished is some(:order(earlier)) {
+    if earlier.refusal_to_name(ids) is some(reason) {
+      fails Refusal(reason)
+    } else {
+      succeeds
+        and @unfinished is some(:order(draft))
+        and identical(draft.district, earlier.district)
+        and draft.ranked == earlier.ranked + ids
+        and draft.barred == earlier.barred
+        and result == "RANKED {draft.ranked.size}"
+    }
+  }
+
+  claim if command is :bar(ids) and old @unfinished is some(:order(earlier)) {
+    if earlier.refusal_to_name(ids) is some(reason) {
+      fails Refusal(reason)
+    } else {
+      succeeds
+        and @unfinished is some(:order(draft))
+        and identical(draft.district, earlier.district)
+        and draft.barred == earlier.barred + ids
+        and draft.ranked == earlier.ranked
+        and result == "BARRED {draft.barred.size}"
+    }
+  }
+
   // Only CONFIRM and LODGE save anything, and what they save is the answer or order as it stood.
   claim never uses saved_state.Database.change except [answers.confirm, answers.lodge]
   claim before answers.lodge(draft, ranked_count, round) {
