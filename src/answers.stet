@@ -295,12 +295,6 @@ pub fn answer_by_orders(round: Round) {
 
     if round.is_final() { return }
     for school in 0..round.applicants.size {
-      invariant identical(state, State { ..old state, answers: state.answers })
-      invariant state.keeps_answers_of(old state)
-      invariant every other in 0..round.applicants.size {
-        state.follows_order(old state, round, other)
-      }
-
       invariant every earlier in 0..school {
         state.has_confirmed(round.number, earlier) or not state.order_covers(round, earlier)
       }

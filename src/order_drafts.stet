@@ -62,7 +62,6 @@ pub fn OrderDraft.rank_named(edit self, ids: [Text]) fails Refusal {
   claim identical(@district, old @district) and @school == old @school
 
   for at, id in ids {
-    invariant identical(@district, old @district) and @school == old @school
     invariant @ranked == old @ranked + ids[..at] and @barred == old @barred
     invariant (old self).refusal_to_name(ids) == order_refusal(ids, at, old @ranked, old @barred)
 
@@ -77,7 +76,6 @@ pub fn OrderDraft.bar_named(edit self, ids: [Text]) fails Refusal {
   claim identical(@district, old @district) and @school == old @school
 
   for at, id in ids {
-    invariant identical(@district, old @district) and @school == old @school
     invariant @barred == old @barred + ids[..at] and @ranked == old @ranked
     invariant (old self).refusal_to_name(ids) == order_refusal(ids, at, old @ranked, old @barred)
 
