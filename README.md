@@ -1,5 +1,5 @@
 # Admission offer round coordinator
-A TCP server that places a district's pupils by deferred acceptance. In each round, every unplaced pupil applies to their favorite school that hasn't rejected them, and every school says whom it keeps. When nobody has an application left to make, the holds become final and the server writes a report. Confirmed answers are saved, so it can be restarted at any point.
+A TCP server that places a district's pupils by deferred acceptance. In each round, every unplaced pupil applies to their favorite school that hasn't rejected them, and every school says whom it keeps, by hand or by a standing order. When nobody has an application left to make, the holds become final and the server writes a report. Confirmed answers and orders are saved, so it can be restarted at any point.
 
 ## Running it
 Build it with `stet build`, which writes tmp/main. Then:
@@ -15,10 +15,10 @@ Build it with `stet build`, which writes tmp/main. Then:
 - An id is 1 to 64 ASCII letters, digits, dots, dashes or underscores, and begins with a letter or digit.
 - Each school needs a token, which should be at least 16 random bytes in hex. The 0 isn't used. Nothing is encrypted, so on a network that you don't trust, put a TLS tunnel in front.
 - The schools, capacities, pupils and rankings are fixed when any school first signs in, so check the files before you hand out tokens. After that, changed or reordered files stop the start with exit code 2. Put them back, or start over with a new data folder and tell every school to discard its list. Tokens can be changed at any restart.
-- `--data` is the folder for saved answers (data by default), and `--stall-timeout` is how long a school may be silent partway through an answer (60s).
+- `--data` is the folder for saved answers and orders (data by default), and `--stall-timeout` is how long a school may be silent partway through an answer or an order (60s).
 - If the data folder is missing or empty, the server starts at round 1. So after the first start, set `DATA_THERE=1`, and it will refuse to start without its saved answers.
 
-The log shows each confirmation, and every ten minutes it names the schools that a round is waiting for. Once places are final, the server keeps telling schools their pupils until you stop it. The report has a row for each pupil, whose last two cells are empty if they have no place:
+The log shows each lodging and each confirmation, and says `by its order` of those that an order gave. Every ten minutes it names the schools that a round is waiting for. Once places are final, the server keeps telling schools their pupils until you stop it. The report has a row for each pupil, whose last two cells are empty if they have no place:
 
     pupil,school,choice
     ann,north,1
@@ -57,17 +57,45 @@ Each message is a line of words, of at most 4,096 bytes. Here `>` marks what nor
 | `DECLINE pupil…` | `DECLINED total` | Turns applicants away by name, whether they're new or held. It takes no seat, and may come before or after any `KEEP`. |
 | `CONFIRM total` | `CONFIRMED round` | Ends the answer, and rejects every applicant that it didn't keep. The total counts only those kept. If that leaves a seat empty, each of the others has to have been declined. A full school needn't decline anyone. |
 
-After the welcome, and whenever a round opens, the server sends one of these:
+A rejection is for good. A school may decline or bar a pupil whom it held, but the seat that this frees calls nobody back. So a school can end with an empty seat that a pupil whom it rejected earlier would have liked.
+
+After the welcome, after `LODGED`, and whenever a round opens, the server sends one of these:
 
 | Notice | Meaning |
 |-|-|
 | `ROUND round capacity count` | A line `NEW pupil` or `HELD pupil` follows for each applicant. The school may take as long as it needs to begin, connected or not. |
-| `WAITING round` | The school has already confirmed this round. |
+| `WAITING round` | The school has already confirmed this round, or its order answers it. It may miss this for a round that has already closed. |
 | `FINAL count` | A line `PLACED pupil` follows for each admitted pupil, and the connection closes. |
 
-A refused command gets `REFUSED reason` and **drops the whole answer**, so the school has to begin again. The reason is `over_capacity`, `not_applicant`, `repeated`, `wrong_count`, `seats_free` (a seat is empty, and an applicant is neither kept nor declined), `wrong_round`, `not_begun` or `already_confirmed`.
+A refused command gets `REFUSED reason` and **drops the whole answer or order**, so the school has to begin again. The reason is `over_capacity`, `not_applicant`, `repeated`, `too_many`, `wrong_count`, `seats_free` (a seat is empty, and an applicant is neither kept nor declined), `wrong_round`, `not_begun` or `already_confirmed`.
 
-`BYE reason` closes the connection, which also drops an unfinished answer. The reason is `denied`, `bad_command`, `too_long`, `timeout`, `full`, `shutdown` or `unavailable` (the answer, or the district's first sign-in, couldn't be saved for certain). If a `CONFIRM` gets no `CONFIRMED`, reconnect: if the same `ROUND` comes again, answer it again. The first answer may still have been on its way to the disk. Then that's the one that counts, and the second is refused.
+`BYE reason` closes the connection, which also drops an unfinished answer or order. The reason is `denied`, `bad_command`, `too_long`, `timeout`, `full`, `shutdown` or `unavailable` (the answer, the order or the district's first sign-in, couldn't be saved for certain). If a `CONFIRM` gets no `CONFIRMED`, reconnect: if the same `ROUND` comes again, answer it again. The first answer may still have been on its way to the disk. Then that's the one that counts, and the second is refused.
+
+## Standing orders
+A school that knows its priorities can give them once, in any round, whether or not it has confirmed. In the example above, north could send this and hang up:
+
+    > ORDER
+    ORDERING
+    > RANK ann bo
+    RANKED 2
+    > LODGE 2
+    LODGED 2
+    WAITING 1
+
+| The school sends | The reply | Meaning |
+|-|-|-|
+| `ORDER` | `ORDERING` | Starts an empty order. |
+| `RANK pupil…` | `RANKED total` | Adds pupils to its end, best first. |
+| `BAR pupil…` | `BARRED total` | Names pupils whom the school won't admit. |
+| `LODGE total` | `LODGED total` | Saves it, in place of any earlier order. The total counts only those ranked. |
+
+- Any well-formed id is accepted, even one that's no pupil's. A malformed one is a bad command. An id can't be named twice (`repeated`), and an order names 100,000 at most, ranked and barred together (`too_many`).
+- A connection has one unfinished answer or order at most. `BEGIN` and `ORDER` each drop either, and the other one's commands get `not_begun`. A round's closing doesn't drop an unfinished order. If one is dropped, the earlier order stands.
+- An order **covers** a round if it ranks or bars each of the school's applicants, new and held. It then keeps the best ranked, up to the capacity, and rejects the rest. That's the school's confirmation, and those it bars count as declined by name.
+- It answers as soon as such a round opens, whether the school is connected or not, and when it's lodged if the school hasn't confirmed. The school gets `WAITING`, and can't answer that round by hand. If the answer can't be saved, the round waits and the server tries again.
+- For a round that isn't covered, the school gets `ROUND`, and answers by hand or lodges a fuller order. Its order stays for later rounds.
+- Once `LODGED` is sent, the earlier order gives no more answers, and those that it gave stand. To go back to answering by hand, lodge an empty order, which covers only rounds with no applicants.
+- If a `LODGE` gets no `LODGED`, either order may be in force, so reconnect and lodge it again.
 
 ## What's proved
 These hold for any district and any answers. They take the word of Stet's libraries for what the store, the listener, the token check and the CSV code do. `stet prove --list-claims` has the exact claims.
@@ -76,29 +104,38 @@ These hold for any district and any answers. They take the word of Stet's librar
 - Each row that the CSV reader returns becomes one school or pupil. A ranking is kept whole and in order, and is refused exactly when it repeats a school or names an unknown one. Nobody is listed twice.
 - A school is sent no welcome or notice until the store says that it has a sign-in or an answer. From then on, the server only starts if the files have the fingerprint that was saved before that. A `HELLO` that's denied saves nothing.
 
-**An answer**
+**An answer by hand**
 - `BEGIN` starts an empty answer, even over an unfinished one. `KEEP` keeps and `DECLINE` declines just the pupils whom it names. Either is accepted exactly when each is an applicant, isn't named twice in the answer and, for `KEEP`, has a seat. A command that's refused leaves no unfinished answer behind.
-- Only a `CONFIRM` with the right total saves an answer. It saves just the applicants that weren't kept, under that round and school. `CONFIRMED` is sent only once the store says that they're saved.
+- Only a `CONFIRM` with the right total saves an answer by hand. It saves just the applicants that weren't kept, under that round and school. `CONFIRMED` is sent only once the store says that they're saved.
 - An answer that leaves a seat empty is saved only if it has declined by name each pupil that it rejects. With the right total, no other answer is refused for free seats. This doesn't cover answers that were saved before there was a `DECLINE`.
-- A school's first answer to a round is the only one that's saved, and it's never changed or removed.
+- A school's first answer to a round, by hand or by its order, is the only one that's saved, and it's never changed or removed.
+
+**An order**
+- `ORDER` starts an empty order. `RANK` and `BAR` add just the ids that they name, in that order. Either is accepted exactly when no id is named twice and there are no more than 100,000. A refusal leaves no unfinished order behind, and a round's closing leaves one as it was.
+- Only a `LODGE` with the right total saves an order. For each pupil who could apply to the school, it saves just what the school said. `LODGED` is sent only once the store says that it's saved. An order is only ever replaced by its own school's, and never removed.
+- An order covers a round exactly when the school named each applicant, and answers no other. It never keeps a pupil whom it bars. It rejects anyone else only if it fills every seat with pupils who were listed before them.
+- A lodging also saves the school's answer to the open round, if it has none and the earlier order or else the new one covers it. When the orders are asked to answer a round, each that covers it gives its answer, unless its school has confirmed. That they're asked as each round opens, and again after a failure, is only tested.
+- For a round that its saved order covers, a school's notice is `WAITING`, its `BEGIN` is refused, and no answer by hand is saved.
 
 **The rounds**
 - A pupil starts at their first choice, and moves only to the very next one, exactly when their school's saved answer for that round rejects them. Otherwise they're held where they are. So every school that they've moved past has confirmed that it rejects them.
 - In each round, a pupil is on at most one school's list, so nobody holds two places.
-- No school holds more pupils than its capacity. That relies on each saved answer fitting its school, which is proved when it's confirmed, and checked again at run time when its round closes.
+- No school holds more pupils than its capacity. That relies on each saved answer fitting its school, which is proved when it's confirmed or an order gives it, and checked again at run time when its round closes.
 - The server starts in a round that its saved answers lead to, and that's final or lacks an answer. After that it only opens the round that follows the current one, and only when every school has a saved answer. That it does so promptly, and that each connection then hears of it, is only tested.
 - Places are final exactly when each pupil is held or has no choice left. The report isn't written before that, and its text has one row for each pupil, with the place that they hold and which choice it was. A `FINAL` notice lists just the pupils that its school holds.
 
 **Who sees what**
 - A connection is taken for a school only if its `HELLO` names that school, and the token check says that its token is that school's. Until then it's sent nothing but a `BYE`. After that it gets only that school's notices, and answers only for that school.
-- A notice is made only from the round's number, whether it's final, whether the school has confirmed, its capacity, and its own applicants: their ids, in the file's order, and whether they're held.
+- A notice is made only from the round's number, whether it's final, whether the school has confirmed or its order covers the round, its capacity, and its own applicants: their ids, in the file's order, and whether they're held.
 - The reply that's worked out for a `KEEP` or a `DECLINE` depends only on the school's own applicants, capacity and answer so far. So it can't reveal a ranking, or whether someone who didn't apply exists.
+- The reply that's worked out for an `ORDER`, a `RANK` or a `BAR` depends only on the ids that the connection has sent, and for a `LODGE` also on whether the store took it. So it can't reveal whether an id is a pupil's, or how anyone ranked the school.
 - These say nothing about how long a reply takes, or what a school can infer from the round in which a pupil applies (see NOTES.md). The `WELCOME` line and the other `BYE` lines are only tested, and so is that a `REFUSED` line has the latest command's reason, and not an earlier one's.
 
 ## What's only tested
 - Reading the files as CSV, loading the tokens, and which lines count as commands.
 - That changed or reordered files have another fingerprint. Refusing them relies on this, and so do the proofs about rounds, since saved answers name pupils and schools by position.
 - Timeouts, disconnections and shutdowns, and that a school can get into a server that's full of idle connections (test/crowd.stet).
-- That the first sign-in and each acknowledged answer survive a crash, a power loss or a bad disk, and that the report does get written, over nothing that the server needs.
+- What the log says, and that a notice follows `LODGED`.
+- That the first sign-in and each acknowledged answer or order survive a crash, a power loss or a bad disk, and that the report does get written, over nothing that the server needs.
 
-The whole server is compared with a plain version, reply for reply, on random districts whose schools make mistakes, stall and hang up while the power fails. The rounds are also compared with a version of the algorithm that has none. test/city.stet runs 80,000 pupils and 400 schools through the built server, in about 10 seconds, and checks that the result is stable: no pupil and school would both prefer each other.
+The whole server is compared with a plain version, reply for reply, on random districts whose schools lodge orders, make mistakes, stall and hang up while the power fails. The rounds are also compared with a version of the algorithm that has none. test/city.stet runs 80,000 pupils and 400 schools through the built server, and checks that the result is stable: no pupil and school would both prefer each other. It does that once by hand, and once with every school lodging an order of all 80,000, in about 45 seconds together.
