@@ -83,7 +83,7 @@ pub fn tie_to_district(district: District) {
 
   database.change(rules.no_caller(), (state, _) => {
     claim identical(state.answers, old state.answers) and state.district_fingerprint == fingerprint
-    claim state.has_sign_in == old state.has_sign_in
+    claim state.has_sign_in == old state.has_sign_in and identical(state.orders, old state.orders)
 
     state.district_fingerprint = fingerprint
   })
@@ -323,6 +323,8 @@ pub fn lodge(draft: OrderDraft, ranked_count: Int, seen: Round) {
   claim succeeds == saved_state.Database.change returned _
   claim saved_state.Database.change.calls.size
     == if ranked_count == draft.ranked.size { 1 } else { 0 }
+  claim (fails Refusal(_)) == (ranked_count != draft.ranked.size)
+  claim if ranked_count != draft.ranked.size { fails Refusal.wrong_count }
 
   draft.check_count(ranked_count)
   id = draft.district.schools[draft.school].id

@@ -196,6 +196,11 @@ pub fn Session.run(edit self, command: Command) -> Text {
     }
   }
 
+  // A LODGE is refused for a wrong total, and for nothing else.
+  claim if command is :lodge(count) and old @unfinished is some(:order(earlier)) {
+    if count == earlier.ranked.size { never (fails Refusal(_)) } else { fails Refusal.wrong_count }
+  }
+
   // Only CONFIRM and LODGE save anything, and what they save is the answer or order as it stood.
   claim never uses saved_state.Database.change except [answers.confirm, answers.lodge]
   claim before answers.lodge(draft, ranked_count, round) {
