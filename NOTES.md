@@ -15,12 +15,16 @@ None.
 9. Once any school has been sent a notice, the server never runs on that data with different schools or pupils.
 10. An order rejects a pupil only if it bars them, or fills every seat with pupils whom it ranks higher.
 11. An acknowledged order is never lost, and an unfinished one counts for nothing.
-12. No reply to `ORDER`, `RANK`, `BAR` or `LODGE` reveals whether an id is a pupil's, or how anyone ranked the school.
+12. No reply to `ORDER`, `EXTEND`, `RANK`, `BAR` or `LODGE` reveals whether an id is a pupil's, or how anyone ranked the school.
+13. An extension only adds: whoever was ranked keeps their position, and whoever was barred stays barred.
+14. An extended order answers just as it would if the school had sent it whole.
 
 ## Other rules
 - Every school confirms every round, by hand or by its order, even with no newcomers or no applicants. So one absent school holds up the whole district, unless its order covers the round.
 - A school may have several connections, each with its own unfinished answer. The first to confirm counts, and the others are refused, or dropped when the round closes. There's no limit on one school's connections, apart from the server's own.
 - Of the orders that a school lodges on several connections, the last to be saved stands. Only the connection that lodged it is sent a notice. If the order answers the round, an unfinished answer on another connection is refused at its `CONFIRM`, as after any other confirmation.
+- An extension can only replace the order that it began from, or it could undo what another connection had ranked or barred (rule 13). So if the school has lodged anything since the `EXTEND`, even the same ids again, the `LODGE` gets `cannot_extend`. That's checked after `wrong_count`.
+- An order that was saved before there was an `EXTEND` gets `cannot_extend`, even if it's empty. Only the pupils who could apply were saved of it, so its totals and repeats can't be known, and any made from those pupils would break rule 12.
 - A round belongs to the order that covers it from the moment that it opens. The school gets `WAITING`, and `BEGIN` gets `already_confirmed`, even while that answer is still to be saved. If the school lodges another order meanwhile, the earlier one's answer is saved with it, before `LODGED`.
 - If an order's answer can't be saved, the server tries again every second.
 - An order that's unfinished when places become final is dropped, since `FINAL` closes the connection.
