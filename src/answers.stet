@@ -40,6 +40,13 @@ pub State is saved_state.Stored {
     kept_are_kept = tx.keeps_rule("an order may be replaced, but is never removed", are_kept)
     proved require kept_are_kept
 
+    are_newer = after.orders.all_changes(before.orders, (_, earlier, order) => {
+      (order?.edition else 0) > (earlier?.edition else 0)
+    })
+
+    kept_are_newer = tx.keeps_rule("an order is only replaced by a later edition", are_newer)
+    proved require kept_are_newer
+
     is_same_district =
       after.is_district_fixed() and after.district_fingerprint == before.district_fingerprint
     tx.guard_rule(
@@ -330,7 +337,9 @@ pub fn lodge(draft: OrderDraft, ranked_count: Int, seen: Round) {
   id = draft.district.schools[draft.school].id
   database.change(rules.no_caller(), (state, tx) => {
     // The change replaces this school's order with the whole of the new one, and no other school's.
-    claim state.orders.row(draft.school) is some(saved) and identical(saved.value, draft.order)
+    claim state.orders.row(draft.school) is some(saved)
+      and saved.edition is not none
+      and identical(saved.value, Order { ..draft.order, edition: saved.edition })
     claim state.orders.differs_only_at(old state.orders, draft.school)
     claim identical(state, State { ..old state, orders: state.orders, answers: state.answers })
 
@@ -357,8 +366,10 @@ pub fn lodge(draft: OrderDraft, ranked_count: Int, seen: Round) {
     // The earlier order has had that round since it opened, and WAITING may have been sent.
     if not round.is_final() { state.answer_by_order(round, draft.school, edit tx) }
 
-    state.orders.put(draft.school, Frozen.of(draft.order))
-    tx.log_after_commit("{id} lodged an order: ranked {ranked_count}, barred {draft.barred_count}")
+    edition = (state.orders.get(draft.school)?.edition else 0) + 1
+    state.orders.put(draft.school, Frozen.of(Order { ..draft.order, edition }))
+    barred_count = draft.order.barred_count
+    tx.log_after_commit("{id} lodged an order: ranked {ranked_count}, barred {barred_count}")
     if not round.is_final() { state.answer_by_order(round, draft.school, edit tx) }
   })
 }

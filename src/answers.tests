@@ -20,10 +20,12 @@ test "a saved answer can't be changed or removed, though others can be added" {
   expect not is_allowed(with_answer(), state => state.answers.remove((1, 0)))
 }
 
-test "an order can be replaced, but not removed" {
+test "an order can be replaced by a later edition, but not otherwise, and not removed" {
   var before = with_answer()
-  before.orders.put(0, Frozen.of(Order { barred: Set.of([3]) }))
-  expect is_allowed(before, state => state.orders.put(each(0, 1), Frozen.of(Order {})))
+  edition = each(none, some(1))
+  before.orders.put(0, Frozen.of(Order { barred: Set.of([3]), edition }))
+  expect is_allowed(before, state => state.orders.put(each(0, 1), Frozen.of(Order { edition: 2 })))
+  expect not is_allowed(before, state => state.orders.put(0, Frozen.of(Order { edition })))
   expect not is_allowed(before, state => state.orders.remove(0))
 }
 

@@ -589,11 +589,15 @@ test "whatever fails as schools confirm together, no acknowledged answer is lost
 const north_first_notice = "ROUND 1 2 2\nNEW ann\nNEW di\n"
 const north_second_notice = "ROUND 2 2 3\nHELD ann\nNEW bo\nHELD di\n"
 
+fn write_four_pupils() {
+  write_file("schools.csv", "school,capacity\nnorth,2\nsouth,1\n")
+  write_file("pupils.csv", "pupil,ranking\nann,north\nbo,south north\ncy,south\ndi,north south\n")
+}
+
 // North has two seats and south has one. Both have signed in.
 fn with_four_pupils(scene: fn()) {
   with_district(autostart: false, () => {
-    write_file("schools.csv", "school,capacity\nnorth,2\nsouth,1\n")
-    write_file("pupils.csv", "pupil,ranking\nann,north\nbo,south north\ncy,south\ndi,north south\n")
+    write_four_pupils()
     start([])
     expect sign_in("north") == "WELCOME north\n{north_first_notice}"
     _ = sign_in("south")
@@ -1296,6 +1300,27 @@ test "old data with no answer is fixed at the next sign-in" {
     kill()
     write_file("pupils.csv", pupils)
     expect run_command(arguments).exit_code == 2
+  })
+}
+
+// The build from before EXTEND wrote this one, for the district of four pupils. North had ranked
+// bo, nobody, ann, di and cy, and barred stranger. South had lodged an empty order.
+const old_ordered: [u8] = embed "old_data/ordered.journal"
+
+fn with_old_orders(scene: fn()) {
+  with_old_data(old_ordered, () => {
+    write_four_pupils()
+    start(["DATA_THERE=1"])
+    expect sign_in("north") == "WELCOME north\nWAITING 1\n"
+    expect sign_in("south") == "WELCOME south\nROUND 1 1 2\nNEW bo\nNEW cy\n"
+    scene()
+  })
+}
+
+test "an old order answers as it did, and can be replaced" {
+  with_old_orders(() => {
+    _ = south_lodges()
+    expect report_rows() == usual_rows
   })
 }
 

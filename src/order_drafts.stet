@@ -1,37 +1,25 @@
 // A school's order, while it's still arriving. An OrderDraft belongs to one connection and changes
 // nothing else, so dropping it leaves the earlier order standing.
 import ./district { District, PupilIndex, SchoolIndex }
-import ./orders { Order }
+import ./orders { Order, who_is }
 import ./refusal { Refusal, order_refusal }
 import ./rounds { Round }
 
 const max_ids = 100_000
 
-// Every school in a city may be listing every pupil at once, so a pupil's id isn't kept as text.
 pub type OrderDraft {
   pub readonly district: Frozen<District>,
   pub readonly school: SchoolIndex,
-  pub readonly ranked_count: Size = 0,
-  pub readonly barred_count: Size = 0,
-  is_named: List<Bool>,                  // for each pupil
-  unknown_ids: Set<Text> = Set(),        // those that were named and are no pupil's
-  pub readonly order: Order = Order {},  // It leaves out anyone who can never apply to the school.
+  pub readonly order: Order = Order {},
 
   // The ids as the school sent them.
   pub readonly ranked: ProofOnly<List<Text>> = proof_only([]),
   pub readonly barred: ProofOnly<List<Text>> = proof_only([]),
 }
-  claim @ranked_count == @ranked.size and @barred_count == @barred.size
+  claim @order.ranked_count == @ranked.size and @order.barred_count == @barred.size
   claim every id in @barred { not @ranked.has(id) }
-
-  claim @is_named.size == @district.pupils.size
-  claim every at, pupil in @district.pupils {
-    @is_named[at] == (@ranked.has(pupil.id) or @barred.has(pupil.id))
-  }
   claim every id: Text {
-    if @district.find_pupil(id) is none {
-      @unknown_ids.has(id) == (@ranked.has(id) or @barred.has(id))
-    }
+    @order.names(who_is(id, @district, @school)) == (@ranked.has(id) or @barred.has(id))
   }
 
   // For anyone who may apply, the order says just what the school did.
@@ -46,8 +34,7 @@ pub fn OrderDraft.new(take district: Frozen<District>, school: SchoolIndex) -> O
   claim identical(result.district, district) and result.school == school
   claim result.ranked.is_empty() and result.barred.is_empty()
 
-  is_named = List.filled(district.pupils.size, false)
-  OrderDraft { district, school, is_named }
+  OrderDraft { district, school }
 }
 
 // Why a RANK or a BAR of these ids would be refused, if it would.
@@ -83,12 +70,6 @@ pub fn OrderDraft.bar_named(edit self, ids: [Text]) fails Refusal {
   }
 }
 
-fn OrderDraft.has_named(self, id: Text) -> Bool {
-  claim result == (@ranked.has(id) or @barred.has(id))
-
-  if @district.find_pupil(id) is some(pupil) { @is_named[pupil] } else { @unknown_ids.has(id) }
-}
-
 fn OrderDraft.add(edit self, id: Text, is_barred: Bool) fails Refusal {
   claim if (old @ranked).has(id) or (old @barred).has(id) {
     fails Refusal.repeated
@@ -102,23 +83,22 @@ fn OrderDraft.add(edit self, id: Text, is_barred: Bool) fails Refusal {
 
   claim identical(@district, old @district) and @school == old @school
 
-  if @has_named(id) { fail Refusal.repeated }
-  if @ranked_count + @barred_count >= max_ids { fail Refusal.too_many }
+  who = who_is(id, @district, @school)
+  if @order.names(who) { fail Refusal.repeated }
+  if @order.ranked_count + @order.barred_count >= max_ids { fail Refusal.too_many }
 
-  if @district.find_pupil(id) is some(pupil) {
-    @is_named[pupil] = true
-    if @district.pupils[pupil].ranking.has(@school) {
-      if is_barred { @order.barred.add(pupil) } else { @order.ranks[pupil] = @ranked_count }
-    }
-  } else {
-    @unknown_ids.add(id)
+  match who {
+    :may_apply(pupil) if is_barred => @order.barred.add(pupil)
+    :may_apply(pupil) => @order.ranks[pupil] = @order.ranked_count
+    :other_pupil(pupil) => @order.other_pupils.add(pupil)
+    :unknown(_) => @order.unknown_ids.add(id)
   }
 
   if is_barred {
-    @barred_count += 1
+    @order.barred_count += 1
     @barred = proof_only(@barred + [id])
   } else {
-    @ranked_count += 1
+    @order.ranked_count += 1
     @ranked = proof_only(@ranked + [id])
   }
 }
@@ -127,7 +107,7 @@ fn OrderDraft.add(edit self, id: Text, is_barred: Bool) fails Refusal {
 pub fn OrderDraft.check_count(self, ranked_count: Int) fails Refusal {
   claim if ranked_count == @ranked.size { succeeds } else { fails Refusal.wrong_count }
 
-  if ranked_count != @ranked_count { fail Refusal.wrong_count }
+  if ranked_count != @order.ranked_count { fail Refusal.wrong_count }
 }
 
 // This follows an applicant from the ids that the school sent to the answer that its order gives.

@@ -1,10 +1,40 @@
 // A school's standing order, and the answers that it gives.
-import ./district { PupilIndex, SchoolIndex }
+import bitset { BitSet }
+import ./district { District, PupilIndex, SchoolIndex }
 import ./rounds { Rejections, Round }
 
+// Every school in a city may list every pupil, so a pupil's id isn't kept as text.
 pub data Order {
+  // Its answers come from these two, which leave out anyone who can never apply to the school.
   ranks: Map<PupilIndex, Size> = Map(),  // The school's favorite has the lowest.
   barred: Set<PupilIndex> = Set(),
+
+  // The rest of what it names, and its totals, are only needed to add to it.
+  other_pupils: BitSet = BitSet.new(),
+  unknown_ids: Set<Text> = Set(),  // those that are no pupil's
+  ranked_count: Size = 0,
+  barred_count: Size = 0,
+
+  // Each lodging gives the school's order the next number. One that was saved before there was an
+  // EXTEND has none, and lacks the four fields above.
+  edition: Int? = none,
+}
+
+// Who an id is to a school, which decides where its order keeps it.
+pub type Who = may_apply(PupilIndex) | other_pupil(PupilIndex) | unknown(Str)
+
+pub fn who_is(id: Str, district: District, school: SchoolIndex) -> Who {
+  pupil = district.find_pupil(id) else return :unknown(id)
+  if district.pupils[pupil].ranking.has(school) { :may_apply(pupil) } else { :other_pupil(pupil) }
+}
+
+// Whether the order ranks or bars them.
+pub fn Order.names(self, who: Who) -> Bool {
+  match who {
+    :may_apply(pupil) => @ranks.has(pupil) or @barred.has(pupil)
+    :other_pupil(pupil) => @other_pupils.has(pupil)
+    :unknown(id) => @unknown_ids.has(id)
+  }
 }
 
 pub fn Order.covers(self, round: Round, school: SchoolIndex) -> Bool {

@@ -264,14 +264,14 @@ pub fn Session.run(edit self, command: Command) -> Text {
     :rank(ids) => {
       var draft = order_in(unfinished)
       draft.rank_named(ids)
-      reply = "RANKED {draft.ranked_count}"
+      reply = "RANKED {draft.order.ranked_count}"
       @unfinished = :order(draft)
       reply
     }
     :bar(ids) => {
       var draft = order_in(unfinished)
       draft.bar_named(ids)
-      reply = "BARRED {draft.barred_count}"
+      reply = "BARRED {draft.order.barred_count}"
       @unfinished = :order(draft)
       reply
     }
