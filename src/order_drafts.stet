@@ -10,9 +10,10 @@ const max_ids = 100_000
 pub type OrderDraft {
   pub readonly district: Frozen<District>,
   pub readonly school: SchoolIndex,
-  pub readonly order: Order = Order {},
+  pub readonly base: Frozen<Order>,  // what it began from: the lodged order, or an empty one
+  pub readonly order: Order,
 
-  // The ids as the school sent them.
+  // The ids as the school has sent them, since it began.
   pub readonly ranked: ProofOnly<List<Text>> = proof_only([]),
   pub readonly barred: ProofOnly<List<Text>> = proof_only([]),
 }
@@ -34,7 +35,24 @@ pub fn OrderDraft.new(take district: Frozen<District>, school: SchoolIndex) -> O
   claim identical(result.district, district) and result.school == school
   claim result.ranked.is_empty() and result.barred.is_empty()
 
-  OrderDraft { district, school }
+  OrderDraft { district, school, base: Frozen.of(Order {}), order: Order {} }
+}
+
+// Begins from the school's lodged order, if all of that was saved.
+pub fn OrderDraft.extend(
+  take district: Frozen<District>,
+  school: SchoolIndex,
+  take lodged: Frozen<Order>?,
+) -> OrderDraft fails Refusal {
+  base = lodged else fail Refusal.cannot_extend
+  if base.edition is none { fail Refusal.cannot_extend }
+  OrderDraft { district, school, base, order: base.value }
+}
+
+// An extension may only replace the order that it began from. Otherwise it could undo a rank or a
+// bar that another connection has lodged since.
+pub fn OrderDraft.may_replace(self, lodged: Frozen<Order>?) -> Bool {
+  @base.edition is none or lodged == @base
 }
 
 // Why a RANK or a BAR of these ids would be refused, if it would.

@@ -40,3 +40,56 @@ test "an order names 100,000 ids at most, and each is checked in turn, for a rep
   expect draft.order.ranked_count == 99_999
   expect draft.bar_named(["p0", "p1"]) fails :repeated
 }
+
+fn as_lodged(draft: OrderDraft, edition: Int? = 1) -> Frozen<Order> {
+  Frozen.of(Order { ..draft.order, edition })
+}
+
+fn extension_of(draft: OrderDraft) -> OrderDraft {
+  OrderDraft.extend(draft.district, 0, as_lodged(draft)) catch e { panic("{e}") }
+}
+
+test "an extension ends as the order would have, had it been sent whole" {
+  ids: List<Text> = ["p2", "nobody", "p3", "p0", "stranger", "p1"]
+  split = each(0..=6)
+  barred_at = each(0..6)
+  var whole = new_draft(), extended = new_draft()
+  for at, id in ids {
+    if at == split { extended = extension_of(extended) }
+    if at == barred_at { whole.bar_named([id]) } else { whole.rank_named([id]) }
+    if at == barred_at { extended.bar_named([id]) } else { extended.rank_named([id]) }
+  }
+
+  expect as_lodged(extended) == as_lodged(whole)
+}
+
+test "an extension can't name an id of the old part, whoever's it is" {
+  ids: List<Text> = [each("p0", "p3", "nobody")]
+  var draft = new_draft()
+  if each(true, false) { draft.rank_named(ids) } else { draft.bar_named(ids) }
+  draft = extension_of(draft)
+  expect draft.rank_named(ids) fails :repeated
+  expect draft.bar_named(ids) fails :repeated
+}
+
+test "the old part counts toward the 100,000" {
+  var draft = new_draft()
+  draft.rank_named(List.filled_by(99_998, at => "id{at}"))
+  draft.bar_named(["p3"])
+  draft = extension_of(draft)
+  draft.rank_named(["p0"])
+  expect draft.bar_named(["p1"]) fails :too_many
+}
+
+test "only an order with an edition can be extended" {
+  draft = new_draft()
+  lodged = each(none, some(as_lodged(draft, none)))
+  expect OrderDraft.extend(draft.district, 0, lodged) fails :cannot_extend
+}
+
+test "an extension may replace only the edition that it began from, and a whole order any" {
+  whole = new_draft()
+  expect extension_of(whole).may_replace(as_lodged(whole, 1))
+  expect not extension_of(whole).may_replace(as_lodged(whole, 2))
+  expect whole.may_replace(each(none, some(as_lodged(whole, none)), some(as_lodged(whole, 2))))
+}

@@ -10,6 +10,7 @@ pub type Refusal =
   | wrong_round        // That round isn't open.
   | not_begun          // This connection has no answer, or no order, under way for the command.
   | already_confirmed  // The school has answered this round, perhaps on another connection.
+  | cannot_extend      // No order is saved in full, or another has been lodged since the EXTEND.
 
 // Why a KEEP is refused, if it is: the first thing that's wrong with the ids that it names, from
 // position `at` on. This is given only what the school already knows, so a refusal that agrees with
