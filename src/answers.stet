@@ -118,6 +118,12 @@ pub fn State.has_confirmed(self, round: Int, school: SchoolIndex) -> Bool {
   @answers.has((round, school))
 }
 
+pub fn State.order_of(self, school: SchoolIndex) -> Frozen<Order>? {
+  claim identical(result, @orders.row(school))
+
+  @orders.get(school)
+}
+
 pub fn State.order_covers(self, round: Round, school: SchoolIndex) -> Bool {
   require school < round.applicants.size
   claim result == (@orders.row(school) is some(order) and order.covers(round, school))
@@ -360,13 +366,16 @@ pub fn lodge(draft: OrderDraft, ranked_count: Int, seen: Round) {
             identical(state.answers, saved.answers)
           }
 
+    lodged = state.order_of(draft.school)
+    if not draft.may_replace(lodged) { fail Refusal.cannot_extend }
+
     // An answer may have closed that round since, even one that's still on its way to the disk.
     round = replay.catch_up(seen, state)
 
     // The earlier order has had that round since it opened, and WAITING may have been sent.
     if not round.is_final() { state.answer_by_order(round, draft.school, edit tx) }
 
-    edition = (state.orders.get(draft.school)?.edition else 0) + 1
+    edition = (lodged?.edition else 0) + 1
     state.orders.put(draft.school, Frozen.of(Order { ..draft.order, edition }))
     barred_count = draft.order.barred_count
     tx.log_after_commit("{id} lodged an order: ranked {ranked_count}, barred {barred_count}")

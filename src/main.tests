@@ -973,6 +973,120 @@ test "an order's replies are the same, whatever the rankings and whoever else ex
   })
 }
 
+// ## Extending an order
+
+fn restart(schools_back: [Str]) {
+  kill()
+  start([])
+  for school in schools_back { _ = reconnect(school) }
+}
+
+fn north_ranks_ann_and_bars_bo() {
+  expect send("north", "ORDER\nRANK ann\nBAR bo\nLODGE 1\n")
+    == "ORDERING\nRANKED 1\nBARRED 1\nLODGED 1\n{north_first_notice}"
+}
+
+test "an extension adds pupils at the end, and can be extended in its turn, even after a restart" {
+  with_four_pupils(() => {
+    is_restarted = each(false, true)
+    _ = lodge("north", ["ann"])
+    if is_restarted { restart(["north", "south"]) }
+    expect send("north", "EXTEND\nRANK di\nLODGE 2\n")
+      == "EXTENDING 1 0\nRANKED 2\nLODGED 2\nWAITING 1\n"
+    _ = south_lodges()
+    expect receive("north") == north_second_notice
+
+    if is_restarted { restart(["north"]) }
+    expect without_waiting(send("north", "EXTEND\nRANK bo\nLODGE 3\n"))
+      == "EXTENDING 2 0\nRANKED 3\nLODGED 3\nFINAL 2\nPLACED ann\nPLACED di\n"
+    expect report_rows() == "ann,north,1\nbo,,\ncy,south,1\ndi,north,1\n"
+  })
+}
+
+test "an extension bars more pupils, and is logged with the whole order's totals" {
+  with_four_pupils(() => {
+    north_ranks_ann_and_bars_bo()
+    since = checkpoint()
+    expect send("north", "EXTEND\nBAR di\nLODGE 1\n")
+      == "EXTENDING 1 1\nBARRED 2\nLODGED 1\nWAITING 1\n"
+    expect since.was_logged(`"north" lodged an order: ranked 1, barred 2`)
+    _ = south_lodges()
+    expect report_rows() == "ann,north,1\nbo,,\ncy,,\ndi,south,2\n"
+  })
+}
+
+test "an extension is refused by the whole order, and a refusal drops it" {
+  with_four_pupils(() => {
+    north_ranks_ann_and_bars_bo()
+    for (lines, replies) in [
+      ("RANK ann", "REFUSED repeated"),
+      ("RANK bo", "REFUSED repeated"),
+      ("BAR ann", "REFUSED repeated"),
+      ("RANK di\nLODGE 1", "RANKED 2\nREFUSED wrong_count"),
+      ("KEEP ann", "REFUSED not_begun"),
+    ] {
+      expect send("north", "EXTEND\n{lines}\nLODGE 1\n")
+        == "EXTENDING 1 1\n{replies}\nREFUSED not_begun\n"
+    }
+  })
+}
+
+test "a school with no order can't extend, but one with an empty order can" {
+  with_four_pupils(() => {
+    _ = lodge("south", ["cy"])  // Another school's order is no help.
+    expect send("north", "BEGIN 1\nEXTEND\nKEEP ann\n")
+      == "BEGUN 1\nREFUSED cannot_extend\nREFUSED not_begun\n"
+    expect send("north", "ORDER\nEXTEND\nRANK ann\n")
+      == "ORDERING\nREFUSED cannot_extend\nREFUSED not_begun\n"
+    _ = lodge("north", [])
+    expect send("north", "EXTEND\n") == "EXTENDING 0 0\n"
+
+    reply = write_bytes("north", "EXTEND 1\n", 1s)
+    expect reply.bytes() == "BYE bad_command\n"
+    expect reply.is_closed()
+  })
+}
+
+test "a stall or a disconnection drops an extension, and the lodged order stands" {
+  with_four_pupils(() => {
+    _ = lodge("north", ["ann"])
+    expect send("north", "EXTEND\nRANK di\n") == "EXTENDING 1 0\nRANKED 2\n"
+    stalls = each(true, false)
+    if stalls {
+      wait(60s)
+      expect receive("north") == "BYE timeout\n"
+    }
+
+    expect reconnect("north") == north_first_notice
+    expect send("north", "EXTEND\n") == "EXTENDING 1 0\n"
+  })
+}
+
+test "ORDER drops an extension and starts from nothing, and EXTEND drops what's unfinished" {
+  with_four_pupils(() => {
+    _ = lodge("north", ["ann"])
+    expect send("north", "EXTEND\nORDER\nRANK di\nLODGE 1\n")
+      == "EXTENDING 1 0\nORDERING\nRANKED 1\nLODGED 1\n{north_first_notice}"
+    expect send("north", "EXTEND\nRANK ann\n") == "EXTENDING 1 0\nRANKED 2\n"
+
+    expect send("north", "EXTEND\nRANK ann\n") == "EXTENDING 1 0\nRANKED 2\n"
+    expect send("north", "BEGIN 1\nEXTEND\nKEEP ann\n")
+      == "BEGUN 1\nEXTENDING 1 0\nREFUSED not_begun\n"
+  })
+}
+
+test "a school that has confirmed can extend, and a round's closing doesn't drop that" {
+  with_four_pupils(() => {
+    _ = lodge("north", ["bo"])
+    expect send("north", answer(1, ["ann", "di"])).ends_with("CONFIRMED 1\n")
+    expect send("north", "EXTEND\nRANK ann\n") == "EXTENDING 1 0\nRANKED 2\n"
+    _ = south_lodges()
+    expect receive("north") == north_second_notice
+    expect send("north", "RANK di\nLODGE 3\n").starts_with("RANKED 3\nLODGED 3\n")
+    expect report_rows() == usual_rows
+  })
+}
+
 // ## The report
 
 const final_report = "pupil,school,choice\nann,north,1\nbo,south,2\ncy,south,1\ndi,,\ned,,\n"

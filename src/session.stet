@@ -13,6 +13,7 @@ pub type Command =
   | decline(pupils: List<Text>)
   | confirm(kept_count: Int)
   | order
+  | extend
   | rank(ids: List<Text>)
   | bar(ids: List<Text>)
   | lodge(ranked_count: Int)
@@ -50,6 +51,7 @@ pub fn parse_command(line: [u8]) -> Command? {
     ["DECLINE", _, ..] => :decline(words[1..].map(word => copy word))
     ["CONFIRM", count] => :confirm(try count.parse_digits(10))
     ["ORDER"] => :order
+    ["EXTEND"] => :extend
     ["RANK", _, ..] if words[1..].all(is_id) => :rank(words[1..].map(word => copy word))
     ["BAR", _, ..] if words[1..].all(is_id) => :bar(words[1..].map(word => copy word))
     ["LODGE", count] => :lodge(try count.parse_digits(10))
@@ -260,6 +262,12 @@ pub fn Session.run(edit self, command: Command) -> Text {
     :order => {
       @unfinished = :order(OrderDraft.new(@round.district, @school))
       "ORDERING"
+    }
+    :extend => {
+      draft = OrderDraft.extend(@round.district, @school, database.state().order_of(@school))
+      reply = "EXTENDING {draft.order.ranked_count} {draft.order.barred_count}"
+      @unfinished = :order(draft)
+      reply
     }
     :rank(ids) => {
       var draft = order_in(unfinished)
