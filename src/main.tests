@@ -956,8 +956,24 @@ fn pry_by_orders() -> Text {
   heard
 }
 
+// The same as it extends them, once while another connection swaps two ids that may never apply.
+fn pry_by_extensions() -> Text {
+  var heard = sign_in("north")
+  for id in ["ann", "bo", "cy", "di", "ed", "flo", "south"] {
+    heard.add(send("north", "{order([id])}EXTEND\nBAR {id}\nEXTEND\nBAR other\nLODGE 1\nEXTEND\n"))
+  }
+
+  heard.add(send("north", "{order(["cy", "ed"])}EXTEND\n"))
+  heard.add(send("other", "{hello("north")}{order(["ed", "cy"])}"))
+  heard.add(send("north", "LODGE 2\n"))
+  for name in ["north", "other"] { close(name) }
+  heard
+}
+
 test "an order's replies are the same, whatever the rankings and whoever else exists" {
   with_district(() => {
+    heard_extending = pry_by_extensions()
+    expect heard_extending.ends_with("REFUSED cannot_extend\n")
     heard = pry_by_orders()
     expect heard.ends_with("RANKED 6\nLODGED 6\nWAITING 1\n")
 
@@ -969,6 +985,7 @@ test "an order's replies are the same, whatever the rankings and whoever else ex
       ),
     )
     start("{arguments} --data other".words().map(word => copy word))
+    expect pry_by_extensions() == heard_extending
     expect pry_by_orders() == heard
   })
 }
@@ -1083,6 +1100,101 @@ test "a school that has confirmed can extend, and a round's closing doesn't drop
     _ = south_lodges()
     expect receive("north") == north_second_notice
     expect send("north", "RANK di\nLODGE 3\n").starts_with("RANKED 3\nLODGED 3\n")
+    expect report_rows() == usual_rows
+  })
+}
+
+test "an extension's totals and repeats go by every id, even those that can never apply" {
+  with_four_pupils(() => {
+    _ = send("north", "ORDER\nRANK ann cy nobody\nBAR stranger\nLODGE 3\n")
+    power_loss()
+    start([])
+    _ = reconnect("north")
+    for id in ["cy", "nobody", "stranger"] {
+      expect send("north", "EXTEND\nRANK {id}\nEXTEND\nBAR {id}\n")
+        == "EXTENDING 3 1\nREFUSED repeated\n".repeat(2)
+    }
+  })
+}
+
+test "an extension can't undo what another connection has lodged since it began" {
+  with_four_pupils(() => {
+    _ = lodge("north", ["ann"])
+    expect send("late", "{hello("north")}EXTEND\nRANK di\n").ends_with("RANKED 2\n")
+    (lines, totals) = each(
+      ("EXTEND\nBAR bo\nLODGE 1", "1 1"),
+      ("EXTEND\nRANK bo\nLODGE 2", "2 0"),
+      ("ORDER\nRANK bo\nLODGE 1", "1 0"),
+      ("ORDER\nRANK ann\nLODGE 1", "1 0"),
+      ("ORDER\nLODGE 0", "0 0"),
+    )
+    expect send("north", "{lines}\n").contains("LODGED")
+
+    since = checkpoint()
+    (total, reason) = each((2, "cannot_extend"), (3, "wrong_count"))
+    expect send("late", "LODGE {total}\nRANK cy\n") == "REFUSED {reason}\nREFUSED not_begun\n"
+    expect not since.was_logged("north")
+    expect reconnect("north") == north_first_notice
+    expect send("late", "EXTEND\n") == "EXTENDING {totals}\n"
+  })
+}
+
+test "a whole order replaces an extension that was lodged meanwhile" {
+  with_four_pupils(() => {
+    _ = lodge("north", ["ann"])
+    _ = send("late", "{hello("north")}ORDER\nBAR ann\n")
+    expect send("north", "EXTEND\nRANK bo\nLODGE 2\n").contains("LODGED 2\n")
+    expect send("late", "LODGE 0\nEXTEND\n") == "LODGED 0\n{north_first_notice}EXTENDING 0 1\n"
+  })
+}
+
+test "when a school extends on two connections at once, one is refused and can start again" {
+  with_four_pupils(() => {
+    _ = lodge("north", ["ann"])
+    for id in ["bo", "cy"] { _ = send(id, "{hello("north")}EXTEND\nBAR {id}\n") }
+    replies = simulate(only: [], () => tasks.map(["bo", "cy"], id => send(id, "LODGE 1\n")))
+    expect replies.sorted() == ["LODGED 1\n{north_first_notice}", "REFUSED cannot_extend\n"]
+
+    refused = if replies[0].starts_with("LODGED") { "cy" } else { "bo" }
+    expect send(refused, "EXTEND\nBAR {refused}\nLODGE 1\n")
+      == "EXTENDING 1 1\nBARRED 2\nLODGED 1\n{north_first_notice}"
+  })
+}
+
+test "an extension can't undo a lodging that was still on its way to the disk" {
+  with_four_pupils(() => {
+    _ = lodge("north", ["ann"])
+    _ = send("north", "EXTEND\nBAR bo\n")
+    set_disk_fault(:slow(4s))
+    expect send("north", "LODGE 1\n") == ""
+    _ = reconnect("north")
+    expect send("north", "EXTEND\nRANK bo\n") == "EXTENDING 1 0\nRANKED 2\n"
+    expect write_bytes("north", "LODGE 2\n", 20s).bytes() == "REFUSED cannot_extend\n"
+    expect send("north", "EXTEND\n") == "EXTENDING 1 1\n"
+  })
+}
+
+// This runs many times, with a crash, a power loss or a bad disk at each step in turn.
+test "whatever fails as an extension is lodged, all of it is saved or none, and the rest stands" {
+  with_four_pupils(() => {
+    _ = lodge("north", ["bo", "nobody"])
+    _ = send("north", "EXTEND\nRANK ann di\nBAR cy\n")
+    reply = simulate(() => send("north", "LODGE 4\n"))
+
+    wait(10s)
+    power_loss()
+    start([])
+    is_saved = reconnect("north") == "WAITING 1\n"
+    expect is_saved or not reply.contains("LODGED")
+    if is_saved {
+      expect send("north", "EXTEND\n") == "EXTENDING 4 1\n"
+    } else {
+      expect send("north", "EXTEND\nRANK ann di\nLODGE 4\n")
+        == "EXTENDING 2 0\nRANKED 4\nLODGED 4\nWAITING 1\n"
+    }
+
+    _ = reconnect("south")
+    _ = south_lodges()
     expect report_rows() == usual_rows
   })
 }
@@ -1434,6 +1546,19 @@ fn with_old_orders(scene: fn()) {
 test "an old order answers as it did, and can be replaced" {
   with_old_orders(() => {
     _ = south_lodges()
+    expect report_rows() == usual_rows
+  })
+}
+
+test "an old order can't be extended, even an empty one, until it has been sent again" {
+  with_old_orders(() => {
+    for school in ["north", "south"] {
+      expect send(school, "EXTEND\n") == "REFUSED cannot_extend\n"
+    }
+
+    _ = lodge("south", ["di"])
+    expect send("south", "EXTEND\nRANK cy bo\nLODGE 3\n")
+      .starts_with("EXTENDING 1 0\nRANKED 3\nLODGED 3\n")
     expect report_rows() == usual_rows
   })
 }
