@@ -5,7 +5,7 @@ import server/scenarios {
   checkpoint, close, day, kill, main_host, power_loss, read_file, read_file_bytes, remove_file,
   run_command, send_sigterm, set_disk_fault, start, start_command, wait, write_bytes, write_file,
 }
-import ./model { Caller, Model, ModelPupil }
+import ./model { Caller, Model, ModelOrder, ModelPupil }
 
 with scenarios
 
@@ -1600,23 +1600,27 @@ fn random_answer(edit rng: random.Rng, model: Model, school: Str) -> List<Text> 
   ["BEGIN {model.round}"] + lines + ["CONFIRM {kept.size}"]
 }
 
-// The lines of an order. It may leave pupils out, and name someone who isn't one.
-fn random_order(edit rng: random.Rng) -> List<Text> {
-  var ranked = pupil_ids + ["nobody"]
+// The lines of an order, or of an extension of the school's. It may leave pupils out, and name
+// someone who isn't one.
+fn random_order(edit rng: random.Rng, model: Model, school: Str) -> List<Text> {
+  extends = rng.below(if model.orders.has(school) { 2 } else { 10 }) == 0
+  base = if extends and model.orders.get(school) is some(lodged) { lodged } else { ModelOrder {} }
+  var ranked = (pupil_ids + ["nobody"]).filter(id => not base.names(id))
   rng.shuffle(edit ranked)
-  if rng.below(2) == 0 { ranked.truncate(rng.below(ranked.size)) }
+  if rng.below(2) == 0 and not ranked.is_empty() { ranked.truncate(rng.below(ranked.size)) }
   barred = ranked.split_off(ranked.size - min(ranked.size, rng.below(3)))
   var lines = ranked.chunks(2 + rng.below(3)).map(ids => "RANK {ids.join(" ")}")
   if not barred.is_empty() {
     lines.insert(rng.below(lines.size + 1), "BAR {barred.join(" ")}")
   }
 
-  ["ORDER"] + lines + ["LODGE {ranked.size}"]
+  first: Text = if extends { "EXTEND" } else { "ORDER" }
+  [first] + lines + ["LODGE {base.ranked.size + ranked.size}"]
 }
 
 fn stray_command(edit rng: random.Rng, model: Model) -> Text {
   pupil = pupil_ids.get(rng.below(pupil_ids.size + 1)) else "nobody"
-  match rng.below(10) {
+  match rng.below(11) {
     0 => "BEGIN {model.round - 1 + rng.below(3)}"
     1 => "CONFIRM {rng.below(3)}"
     2 | 3 => "KEEP {pupil}"
@@ -1624,6 +1628,7 @@ fn stray_command(edit rng: random.Rng, model: Model) -> Text {
     6 => "ORDER"
     7 => "RANK {pupil}"
     8 => "BAR {pupil}"
+    9 => "EXTEND"
     else => "LODGE {rng.below(3)}"
   }
 }
@@ -1678,7 +1683,12 @@ fn take_random_step(edit rng: random.Rng, edit model: Model, order_percent: Int)
   school = school_ids[rng.below(school_ids.size)]
   connection = "{school} {rng.below(2)}"
   is_order = rng.below(100) < order_percent
-  var lines = if is_order { random_order(edit rng) } else { random_answer(edit rng, model, school) }
+  var lines = if is_order {
+    random_order(edit rng, model, school)
+  } else {
+    random_answer(edit rng, model, school)
+  }
+
   match rng.below(20) {
     0 => {
       power_loss()
@@ -1699,6 +1709,14 @@ fn take_random_step(edit rng: random.Rng, edit model: Model, order_percent: Int)
     4..=7 => lines.truncate(lines.size - 1)
     8..=11 => lines = [stray_command(edit rng, model)]
     12..=15 => lines.insert(1 + rng.below(lines.size - 1), stray_command(edit rng, model))
+    16 | 17 if is_order => {
+      // Another of the school's connections lodges an order partway through this one.
+      rest = lines.split_off(1 + rng.below(lines.size - 1))
+      send_to_both(edit model, connection, school, lines)
+      if model.is_final() { return }
+      send_to_both(edit model, "{school} 2", school, random_order(edit rng, model, school))
+      lines = rest
+    }
     else => {}
   }
 

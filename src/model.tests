@@ -13,9 +13,14 @@ pub data Unfinished { kept: List<Text> = [], declined: List<Text> = [] }
 
 fn Unfinished.names(self, id: Str) -> Bool { @kept.has(id) or @declined.has(id) }
 
-pub data ModelOrder { ranked: List<Text> = [], barred: List<Text> = [] }
+pub data ModelOrder {
+  ranked: List<Text> = [],
+  barred: List<Text> = [],
+  is_extension: Bool = false,
+  is_overtaken: Bool = false,  // The school has lodged another since this one began.
+}
 
-fn ModelOrder.names(self, id: Str) -> Bool { @ranked.has(id) or @barred.has(id) }
+pub fn ModelOrder.names(self, id: Str) -> Bool { @ranked.has(id) or @barred.has(id) }
 
 pub data Caller { school: Text, unfinished: Unfinished? = none, ordering: ModelOrder? = none }
 
@@ -58,6 +63,12 @@ pub fn Model.run(edit self, connection: Str, line: Str) -> Text {
     return "ORDERING"
   }
 
+  if words[0] == "EXTEND" {
+    lodged = @orders.get(school) else return "REFUSED cannot_extend"
+    @callers[connection].ordering = ModelOrder { ..lodged, is_extension: true, is_overtaken: false }
+    return "EXTENDING {lodged.ranked.size} {lodged.barred.size}"
+  }
+
   if words[0] is "RANK" | "BAR" | "LODGE" {
     return @run_in_order(connection, ordering else return "REFUSED not_begun", words)
   }
@@ -93,7 +104,15 @@ pub fn Model.run(edit self, connection: Str, line: Str) -> Text {
 fn Model.run_in_order(edit self, connection: Str, take order: ModelOrder, words: [Str]) -> Text {
   if words[0] == "LODGE" {
     if words[1] != "{order.ranked.size}" { return "REFUSED wrong_count" }
-    @orders[@callers[connection].school] = order
+    if order.is_extension and order.is_overtaken { return "REFUSED cannot_extend" }
+    school = @callers[connection].school
+    @orders[school] = order
+    for name in @callers.keys() {
+      if @callers[name].school == school and edit @callers[name].ordering is some(other) {
+        other.is_overtaken = true
+      }
+    }
+
     @let_orders_answer()
     return "LODGED {words[1]}"
   }
