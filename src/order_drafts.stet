@@ -17,23 +17,37 @@ pub type OrderDraft {
   pub readonly ranked: ProofOnly<List<Text>> = proof_only([]),
   pub readonly barred: ProofOnly<List<Text>> = proof_only([]),
 }
-  claim @order.ranked_count == @ranked.size and @order.barred_count == @barred.size
+  claim @base.edition is not none or @base.stands_for([], [], @district, @school)
+  claim @order.only_adds_to(@base)
+
+  // The order names what its base does and the ids that were sent, and none of them twice.
+  claim @order.ranked_count == @base.ranked_count + @ranked.size
+  claim @order.barred_count == @base.barred_count + @barred.size
   claim every id in @barred { not @ranked.has(id) }
   claim every id: Text {
-    @order.names(who_is(id, @district, @school)) == (@ranked.has(id) or @barred.has(id))
+    who = who_is(id, @district, @school)
+    if @ranked.has(id) or @barred.has(id) {
+      @order.names(who) and not @base.names(who)
+    } else {
+      @order.names(who) == @base.names(who)
+    }
   }
 
-  // For anyone who may apply, the order says just what the school did.
+  // For anyone who may apply, it says just what the school did, with new ranks after the base's.
   claim every at, pupil in @district.pupils {
     if pupil.ranking.has(@school) {
-      @order.ranks.get(at) == @ranked.find(pupil.id)
-        and @order.barred.has(at) == @barred.has(pupil.id)
+      @order.barred.has(at) == (@base.barred.has(at) or @barred.has(pupil.id))
+        and if @ranked.find(pupil.id) is some(position) {
+          @order.ranks.get(at) is some(rank) and rank == @base.ranked_count + position
+        } else {
+          @order.ranks.get(at) == @base.ranks.get(at)
+        }
     }
   }
 
 pub fn OrderDraft.new(take district: Frozen<District>, school: SchoolIndex) -> OrderDraft {
   claim identical(result.district, district) and result.school == school
-  claim result.ranked.is_empty() and result.barred.is_empty()
+  claim result.ranked.is_empty() and result.barred.is_empty() and not result.is_extension()
 
   OrderDraft { district, school, base: Frozen.of(Order {}), order: Order {} }
 }
@@ -44,31 +58,65 @@ pub fn OrderDraft.extend(
   school: SchoolIndex,
   take lodged: Frozen<Order>?,
 ) -> OrderDraft fails Refusal {
+  claim if lodged is some(order) and order.edition is not none {
+    succeeds
+      and identical(result.base, order)
+      and identical(result.district, district)
+      and result.school == school
+      and result.ranked.is_empty()
+      and result.barred.is_empty()
+  } else {
+    fails Refusal.cannot_extend
+  }
+
   base = lodged else fail Refusal.cannot_extend
   if base.edition is none { fail Refusal.cannot_extend }
   OrderDraft { district, school, base, order: base.value }
 }
 
+pub fn OrderDraft.is_extension(self) -> Bool { @base.edition is not none }
+
 // An extension may only replace the order that it began from. Otherwise it could undo a rank or a
 // bar that another connection has lodged since.
 pub fn OrderDraft.may_replace(self, lodged: Frozen<Order>?) -> Bool {
-  @base.edition is none or lodged == @base
+  not @is_extension() or lodged == @base
 }
 
-// Why a RANK or a BAR of these ids would be refused, if it would.
-pub spec fn OrderDraft.refusal_to_name(self, ids: [Text]) -> Refusal? {
-  order_refusal(ids, 0, @ranked, @barred)
+// Why a RANK or a BAR of these ids would be refused, if it would, from position `at` on.
+pub spec fn OrderDraft.refusal_to_name(self, ids: [Text], at: Int) -> Refusal? {
+  decreases ids.size - at
+
+  id = try ids.get(at)
+  if @order.names(who_is(id, @district, @school)) or ids[..at].has(id) { return :repeated }
+  if @order.ranked_count + @order.barred_count + at >= max_ids { return :too_many }
+  @refusal_to_name(ids, at + 1)
+}
+
+// That goes by the whole order, and by nothing but the ids that the school has sent.
+pub proof fn refusals_go_by_the_ids(
+  draft: OrderDraft,
+  ranked: [Text],
+  barred: [Text],
+  ids: [Text],
+  at: Int,
+) {
+  require draft.order.stands_for(ranked, barred, draft.district, draft.school)
+  decreases ids.size - at
+  claim draft.refusal_to_name(ids, at) == order_refusal(ids, at, ranked, barred)
+
+  if 0 <= at < ids.size { refusals_go_by_the_ids(draft, ranked, barred, ids, at + 1) }
 }
 
 // Adds each id to the end of the order in turn, and stops at the first that it can't.
 pub fn OrderDraft.rank_named(edit self, ids: [Text]) fails Refusal {
-  claim if (old self).refusal_to_name(ids) is some(reason) { fails reason } else { succeeds }
+  claim if (old self).refusal_to_name(ids, 0) is some(reason) { fails reason } else { succeeds }
   claim if succeeds { @ranked == old @ranked + ids and @barred == old @barred }
   claim identical(@district, old @district) and @school == old @school
+  claim identical(@base, old @base)
 
   for at, id in ids {
     invariant @ranked == old @ranked + ids[..at] and @barred == old @barred
-    invariant (old self).refusal_to_name(ids) == order_refusal(ids, at, old @ranked, old @barred)
+    invariant (old self).refusal_to_name(ids, 0) == (old self).refusal_to_name(ids, at)
 
     @add(id, is_barred: false)
   }
@@ -76,22 +124,23 @@ pub fn OrderDraft.rank_named(edit self, ids: [Text]) fails Refusal {
 
 // Bars each id in turn, and stops at the first that it can't.
 pub fn OrderDraft.bar_named(edit self, ids: [Text]) fails Refusal {
-  claim if (old self).refusal_to_name(ids) is some(reason) { fails reason } else { succeeds }
+  claim if (old self).refusal_to_name(ids, 0) is some(reason) { fails reason } else { succeeds }
   claim if succeeds { @barred == old @barred + ids and @ranked == old @ranked }
   claim identical(@district, old @district) and @school == old @school
+  claim identical(@base, old @base)
 
   for at, id in ids {
     invariant @barred == old @barred + ids[..at] and @ranked == old @ranked
-    invariant (old self).refusal_to_name(ids) == order_refusal(ids, at, old @ranked, old @barred)
+    invariant (old self).refusal_to_name(ids, 0) == (old self).refusal_to_name(ids, at)
 
     @add(id, is_barred: true)
   }
 }
 
 fn OrderDraft.add(edit self, id: Text, is_barred: Bool) fails Refusal {
-  claim if (old @ranked).has(id) or (old @barred).has(id) {
+  claim if (old @order).names(who_is(id, @district, @school)) {
     fails Refusal.repeated
-  } else if (old @ranked).size + (old @barred).size >= max_ids {
+  } else if (old @order).ranked_count + (old @order).barred_count >= max_ids {
     fails Refusal.too_many
   } else if is_barred {
     succeeds and @barred == old @barred + [id] and @ranked == old @ranked
@@ -100,6 +149,7 @@ fn OrderDraft.add(edit self, id: Text, is_barred: Bool) fails Refusal {
   }
 
   claim identical(@district, old @district) and @school == old @school
+  claim identical(@base, old @base)
 
   who = who_is(id, @district, @school)
   if @order.names(who) { fail Refusal.repeated }
@@ -123,47 +173,24 @@ fn OrderDraft.add(edit self, id: Text, is_barred: Bool) fails Refusal {
 
 // The school says how many it meant to rank, so that a message it forgot to send is noticed.
 pub fn OrderDraft.check_count(self, ranked_count: Int) fails Refusal {
-  claim if ranked_count == @ranked.size { succeeds } else { fails Refusal.wrong_count }
+  claim if ranked_count == @order.ranked_count { succeeds } else { fails Refusal.wrong_count }
 
   if ranked_count != @order.ranked_count { fail Refusal.wrong_count }
 }
 
-// This follows an applicant from the ids that the school sent to the answer that its order gives.
-pub proof fn nobody_is_rejected_unfairly(draft: OrderDraft, round: Round, pupil: PupilIndex) {
-  require identical(draft.district, round.district), draft.school < round.applicants.size
-  require round.applicants[draft.school].has(pupil)
-
-  spec school = draft.school
-  spec pupils = round.district.pupils
-  spec id = pupils[pupil].id
-
-  // An order doesn't answer for a pupil whom the school didn't name, or keep one whom it barred.
-  claim if draft.order.covers(round, school) { draft.ranked.has(id) or draft.barred.has(id) }
-  claim if draft.order.answer(round, school) returns rejected {
-    if draft.barred.has(id) { rejected.has(pupil) }
-  }
-
-  // Anyone else is rejected only if every seat goes to a pupil who was listed before them.
-  claim if draft.order.answer(round, school) returns rejected {
-    if draft.ranked.find(id) is some(rank) and rejected.has(pupil) {
-      round.applicants[school].count(other => not rejected.has(other))
-          == round.district.schools[school].capacity
-        and every other in round.applicants[school] {
-          if not rejected.has(other) {
-            draft.ranked.find(pupils[other].id) is some(better) and better < rank
-          }
-        }
-    }
-  }
+// An order that began with ORDER stands for the ids that were sent.
+pub proof fn a_whole_order_is_as_sent(draft: OrderDraft) {
+  require not draft.is_extension()
+  claim draft.order.stands_for(draft.ranked, draft.barred, draft.district, draft.school)
 }
 
-// An order covers any round in which the school has named each applicant.
-pub proof fn a_full_order_covers(draft: OrderDraft, round: Round) {
-  require identical(draft.district, round.district), draft.school < round.applicants.size
-  require every pupil in round.applicants[draft.school] {
-    id = round.district.pupils[pupil].id
-    draft.ranked.has(id) or draft.barred.has(id)
-  }
-
-  claim draft.order.covers(round, draft.school)
+// An extension stands for its base's ids and then its own, so the same goes for an extension of it.
+pub proof fn an_extension_is_as_if_sent_whole(draft: OrderDraft, ranked: [Text], barred: [Text]) {
+  require draft.base.stands_for(ranked, barred, draft.district, draft.school)
+  claim draft.order.stands_for(
+    ranked + draft.ranked,
+    barred + draft.barred,
+    draft.district,
+    draft.school,
+  )
 }

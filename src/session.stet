@@ -167,40 +167,63 @@ pub fn Session.run(edit self, command: Command) -> Text {
       and result == "ORDERING"
       and @unfinished is some(:order(draft))
       and identical(draft.district, @round.district)
+      and not draft.is_extension()
       and draft.ranked.is_empty()
       and draft.barred.is_empty()
   }
 
+  // EXTEND starts from the school's own saved order, and is refused only if none is saved in full.
+  claim if command is :extend {
+    last saved_state.Database<State>.state returned saved
+      and if saved.order_of(@school) is some(lodged) and lodged.edition is not none {
+        succeeds
+          and result == "EXTENDING {lodged.ranked_count} {lodged.barred_count}"
+          and @unfinished is some(:order(draft))
+          and identical(draft.district, @round.district)
+          and identical(draft.base, lodged)
+          and draft.ranked.is_empty()
+          and draft.barred.is_empty()
+      } else {
+        fails Refusal.cannot_extend
+      }
+  }
+
   // RANK and BAR add just the ids that they name, and the reply depends only on the ids sent.
   claim if command is :rank(ids) and old @unfinished is some(:order(earlier)) {
-    if earlier.refusal_to_name(ids) is some(reason) {
+    if earlier.refusal_to_name(ids, 0) is some(reason) {
       fails Refusal(reason)
     } else {
       succeeds
         and @unfinished is some(:order(draft))
         and identical(draft.district, earlier.district)
+        and identical(draft.base, earlier.base)
         and draft.ranked == earlier.ranked + ids
         and draft.barred == earlier.barred
-        and result == "RANKED {draft.ranked.size}"
+        and result == "RANKED {draft.order.ranked_count}"
     }
   }
 
   claim if command is :bar(ids) and old @unfinished is some(:order(earlier)) {
-    if earlier.refusal_to_name(ids) is some(reason) {
+    if earlier.refusal_to_name(ids, 0) is some(reason) {
       fails Refusal(reason)
     } else {
       succeeds
         and @unfinished is some(:order(draft))
         and identical(draft.district, earlier.district)
+        and identical(draft.base, earlier.base)
         and draft.barred == earlier.barred + ids
         and draft.ranked == earlier.ranked
-        and result == "BARRED {draft.barred.size}"
+        and result == "BARRED {draft.order.barred_count}"
     }
   }
 
-  // A LODGE is refused for a wrong total, and for nothing else.
+  // A LODGE is refused for a wrong total. Otherwise only an extension can be (see answers.lodge).
   claim if command is :lodge(count) and old @unfinished is some(:order(earlier)) {
-    if count == earlier.ranked.size { never (fails Refusal(_)) } else { fails Refusal.wrong_count }
+    if count != earlier.order.ranked_count {
+      fails Refusal.wrong_count
+    } else if fails Refusal(reason) {
+      reason is :cannot_extend and earlier.is_extension()
+    }
   }
 
   // Only CONFIRM and LODGE save anything, and what they save is the answer or order as it stood.
