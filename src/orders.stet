@@ -256,10 +256,8 @@ proof fn rejected_by_both(
         if not by_a.has(other) { not by_b.has(other) }
       }
 
-      prove every other in kept_by_a { kept_by_b.has(other) }
       pigeonhole(kept_by_a, other => other, kept_by_b)
       prove kept_by_b.has(pupil)
-      prove kept_by_a.has(pupil)
     }
   }
 }
