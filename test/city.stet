@@ -1,7 +1,8 @@
 // Runs a large city's admissions through the built server, with every school connected at once.
 // Schools sometimes hang up partway through a wrong answer, and half of them decline by name the
 // pupils that they don't keep. The report has to be a stable matching. Then it's run again, with
-// every school lodging an order of all the city's pupils at once, and has to end the same way.
+// every school lodging an order of all the city's pupils at once, and has to end the same way. Half
+// of them send it in two parts, by EXTEND, and a few of those fill it up to the limit.
 import csv
 import exec
 import io
@@ -14,6 +15,7 @@ import server/listener
 const school_count = 400
 const pupil_count = 80_000
 const choice_count = 12
+const max_ids = 100_000
 const capacity = 180  // So there are fewer seats than pupils.
 
 // A school prefers pupils with a lower score.
@@ -71,8 +73,9 @@ fn name_pupils(
   reply: Str,
   pupils: [Int],
   batch_size: Int = 100,
+  earlier: Int = 0,
 ) {
-  var total = 0
+  var total = earlier
   for batch in pupils.chunks(batch_size) {
     total += batch.size
     ask(edit connection, "{command} {batch.map(pupil => "{pupil}").join(" ")}", "{reply} {total}")
@@ -125,16 +128,33 @@ fn all_pupils_in_order(school: Int) -> List<Int> {
   ranked
 }
 
+fn skip_first_notice(edit connection: listener.Connection) {
+  ["ROUND", "1", _, count] = next_line(edit connection).words().list() else panic("no first round")
+  _ = read_pupils(edit connection, count)
+}
+
 // Returns the school's final pupils.
 fn play_by_order(port: net.Port, school: Int, ranked: [Int]) -> List<Int> {
   socket = net.connect("127.0.0.1", port)
   var connection = listener.wrap_outgoing(socket.id(), 300s)
   ask(edit connection, "HELLO {school} {token(school)}", "WELCOME {school}")
-  ["ROUND", "1", _, count] = next_line(edit connection).words().list() else panic("no first round")
-  _ = read_pupils(edit connection, count)
+  skip_first_notice(edit connection)
 
+  // The popular schools have too many applicants for half of an order to cover the first round.
+  split = if school < school_count / 2 { pupil_count / 2 } else { pupil_count }
   ask(edit connection, "ORDER", "ORDERING")
-  name_pupils(edit connection, "RANK", "RANKED", ranked, batch_size: 600)
+  name_pupils(edit connection, "RANK", "RANKED", ranked[..split], batch_size: 600)
+  if split < pupil_count {
+    stranger_count = if school % 50 == 0 { max_ids - pupil_count } else { 0 }
+    strangers = List.filled_by(stranger_count, at => pupil_count + at)
+    name_pupils(edit connection, "BAR", "BARRED", strangers, batch_size: 600)
+    ask(edit connection, "LODGE {split}", "LODGED {split}")
+    skip_first_notice(edit connection)
+
+    ask(edit connection, "EXTEND", "EXTENDING {split} {stranger_count}")
+    name_pupils(edit connection, "RANK", "RANKED", ranked[split..], batch_size: 600, earlier: split)
+  }
+
   ask(edit connection, "LODGE {pupil_count}", "LODGED {pupil_count}")
   loop {
     heading = next_line(edit connection)
