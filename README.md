@@ -67,7 +67,7 @@ After the welcome, after `LODGED`, and whenever a round opens, the server sends 
 | `WAITING round` | The school has already confirmed this round, or its order answers it. It may miss this for a round that has already closed. |
 | `FINAL count` | A line `PLACED pupil` follows for each admitted pupil, and the connection closes. |
 
-A refused command gets `REFUSED reason` and **drops the whole answer or order**, so the school has to begin again. The reason is `over_capacity`, `not_applicant`, `repeated`, `too_many`, `wrong_count`, `seats_free` (a seat is empty, and an applicant is neither kept nor declined), `wrong_round`, `not_begun` or `already_confirmed`.
+A refused command gets `REFUSED reason` and **drops the whole answer or order**, so the school has to begin again. The reason is `over_capacity`, `not_applicant`, `repeated`, `too_many`, `wrong_count`, `seats_free` (a seat is empty, and an applicant is neither kept nor declined), `wrong_round`, `not_begun`, `already_confirmed` or `cannot_extend`.
 
 `BYE reason` closes the connection, which also drops an unfinished answer or order. The reason is `denied`, `bad_command`, `too_long`, `timeout`, `full`, `shutdown` or `unavailable` (the answer, the order or the district's first sign-in, couldn't be saved for certain). If a `CONFIRM` gets no `CONFIRMED`, reconnect: if the same `ROUND` comes again, answer it again. The first answer may still have been on its way to the disk. Then that's the one that counts, and the second is refused.
 
@@ -85,17 +85,36 @@ A school that knows its priorities can give them once, in any round, whether or 
 | The school sends | The reply | Meaning |
 |-|-|-|
 | `ORDER` | `ORDERING` | Starts an empty order. |
+| `EXTEND` | `EXTENDING ranked barred` | Starts from the school's lodged order instead, and gives its two totals. |
 | `RANK pupil…` | `RANKED total` | Adds pupils to its end, best first. |
 | `BAR pupil…` | `BARRED total` | Names pupils whom the school won't admit. |
 | `LODGE total` | `LODGED total` | Saves it, in place of any earlier order. The total counts only those ranked. |
 
 - Any well-formed id is accepted, even one that's no pupil's. A malformed one is a bad command. An id can't be named twice (`repeated`), and an order names 100,000 at most, ranked and barred together (`too_many`).
-- A connection has one unfinished answer or order at most. `BEGIN` and `ORDER` each drop either, and the other one's commands get `not_begun`. A round's closing doesn't drop an unfinished order. If one is dropped, the earlier order stands.
+- A connection has one unfinished answer or order at most. `BEGIN`, `ORDER` and `EXTEND` each drop either, even if they're refused, and the other kind's commands get `not_begun`. A round's closing doesn't drop an unfinished order. If one is dropped, the earlier order stands.
 - An order **covers** a round if it ranks or bars each of the school's applicants, new and held. It then keeps the best ranked, up to the capacity, and rejects the rest. That's the school's confirmation, and those it bars count as declined by name.
 - It answers as soon as such a round opens, whether the school is connected or not, and when it's lodged if the school hasn't confirmed. The school gets `WAITING`, and can't answer that round by hand. If the answer can't be saved, the round waits and the server tries again.
-- For a round that isn't covered, the school gets `ROUND`, and answers by hand or lodges a fuller order. Its order stays for later rounds.
+- For a round that isn't covered, the school gets `ROUND`, and answers by hand, extends its order or lodges a fuller one. Its order stays for later rounds.
 - Once `LODGED` is sent, the earlier order gives no more answers, and those that it gave stand. To go back to answering by hand, lodge an empty order, which covers only rounds with no applicants.
 - If a `LODGE` gets no `LODGED`, either order may be in force, so reconnect and lodge it again.
+- Ids that are no pupil's are saved in full, and kept in memory. At worst that's about 7 MB on disk and 12 MB in memory for each school. A pupil who can't apply to the school takes one bit.
+
+### Adding to an order
+If a round brings cy, whom north's order doesn't name, north needn't send it all again:
+
+    > EXTEND
+    EXTENDING 2 0
+    > RANK cy
+    RANKED 3
+    > LODGE 3
+    LODGED 3
+
+- `RANK` adds pupils after those already ranked, and `BAR` bars more. The result is an order like any other, and can be extended in its turn. To move a pupil or lift a bar, use `ORDER`.
+- The totals, `repeated` and `too_many` go by the whole order, and so does the log.
+- A school may extend in any round, on any connection and after a restart, even if its order is empty.
+- `EXTEND` gets `cannot_extend` if the school has no order, or has one that was saved by a build from before this command. That one still answers as it did. Send it once more with `ORDER`, and it can be extended from then on.
+- `LODGE` gets `cannot_extend` if the school has lodged an order on another connection since the `EXTEND`. That order stands, so start again from it.
+- If an extension's `LODGE` gets no reply, reconnect, and the totals in `EXTENDING` show whether it has been saved.
 
 ## What's proved
 These hold for any district and any answers. They take the word of Stet's libraries for what the store, the listener, the token check and the CSV code do. `stet prove --list-claims` has the exact claims.
@@ -111,8 +130,10 @@ These hold for any district and any answers. They take the word of Stet's librar
 - A school's first answer to a round, by hand or by its order, is the only one that's saved, and it's never changed or removed.
 
 **An order**
-- `ORDER` starts an empty order. `RANK` and `BAR` add just the ids that they name, in that order. Either is accepted exactly when no id is named twice and there are no more than 100,000. A refusal leaves no unfinished order behind, and a round's closing leaves one as it was.
+- `ORDER` starts an empty order. `EXTEND` starts from the school's own saved one and gives its totals, unless there's none or it's from an earlier build. `RANK` and `BAR` add just the ids that they name, in that order. Either is accepted exactly when the whole order names no id twice, and no more than 100,000. A refusal leaves no unfinished order behind, and a round's closing leaves one as it was.
 - Only a `LODGE` with the right total saves an order. For each pupil who could apply to the school, it saves just what the school said. `LODGED` is sent only once the store says that it's saved. An order is only ever replaced by its own school's, and never removed.
+- An extension is saved only over the very order that it began from. Of the pupils who could apply, whoever that ranked keeps their position, and whoever it barred stays barred. Every other id stays named, and still counts in its total.
+- However many times an order has been extended, it covers the same rounds and rejects the same pupils as if its ids had been sent whole.
 - An order covers a round exactly when the school named each applicant, and answers no other. It never keeps a pupil whom it bars. It rejects anyone else only if it fills every seat with pupils who were listed before them.
 - A lodging also saves the school's answer to the open round, if it has none and the earlier order or else the new one covers it. When the orders are asked to answer a round, each that covers it gives its answer, unless its school has confirmed. That they're asked as each round opens, and again after a failure, is only tested.
 - For a round that its saved order covers, a school's notice is `WAITING`, its `BEGIN` is refused, and no answer by hand is saved.
@@ -128,7 +149,7 @@ These hold for any district and any answers. They take the word of Stet's librar
 - A connection is taken for a school only if its `HELLO` names that school, and the token check says that its token is that school's. Until then it's sent nothing but a `BYE`. After that it gets only that school's notices, and answers only for that school.
 - A notice is made only from the round's number, whether it's final, whether the school has confirmed or its order covers the round, its capacity, and its own applicants: their ids, in the file's order, and whether they're held.
 - The reply that's worked out for a `KEEP` or a `DECLINE` depends only on the school's own applicants, capacity and answer so far. So it can't reveal a ranking, or whether someone who didn't apply exists.
-- The reply that's worked out for an `ORDER`, a `RANK` or a `BAR` depends only on the ids that the connection has sent, and for a `LODGE` also on whether the store took it. So it can't reveal whether an id is a pupil's, or how anyone ranked the school.
+- The reply that's worked out for an `ORDER`, an `EXTEND`, a `RANK` or a `BAR` depends only on the ids that the school has sent, and whether it has an order that can be extended. For a `LODGE` it also depends on whether the store took it, and for an extension on whether the order has been replaced since. So it can't reveal whether an id is a pupil's, or how anyone ranked the school. That an extension is refused after every such replacement, even by the same ids, and at no other time, is only tested.
 - These say nothing about how long a reply takes, or what a school can infer from the round in which a pupil applies (see NOTES.md). The `WELCOME` line and the other `BYE` lines are only tested, and so is that a `REFUSED` line has the latest command's reason, and not an earlier one's.
 
 ## What's only tested
@@ -136,6 +157,7 @@ These hold for any district and any answers. They take the word of Stet's librar
 - That changed or reordered files have another fingerprint. Refusing them relies on this, and so do the proofs about rounds, since saved answers name pupils and schools by position.
 - Timeouts, disconnections and shutdowns, and that a school can get into a server that's full of idle connections (test/crowd.stet).
 - What the log says, and that a notice follows `LODGED`.
+- That an order reads back whole after a restart, which the proofs about extending it rely on, and that orders from an earlier build answer as they did.
 - That the first sign-in and each acknowledged answer or order survive a crash, a power loss or a bad disk, and that the report does get written, over nothing that the server needs.
 
-The whole server is compared with a plain version, reply for reply, on random districts whose schools lodge orders, make mistakes, stall and hang up while the power fails. The rounds are also compared with a version of the algorithm that has none. test/city.stet runs 80,000 pupils and 400 schools through the built server, and checks that the result is stable: no pupil and school would both prefer each other. It does that once by hand, and once with every school lodging an order of all 80,000, in about 45 seconds together.
+The whole server is compared with a plain version, reply for reply, on random districts whose schools lodge and extend orders, make mistakes, stall and hang up while the power fails. The rounds are also compared with a version of the algorithm that has none. test/city.stet runs 80,000 pupils and 400 schools through the built server, and checks that the result is stable: no pupil and school would both prefer each other. It does that once by hand, and once with every school lodging an order of all 80,000, half of them in two parts. That takes about 50 seconds together.
