@@ -117,46 +117,49 @@ If a round brings cy, whom north's order doesn't name, north needn't send it all
 - If an extension's `LODGE` gets no reply, reconnect, and the totals in `EXTENDING` show whether it has been saved.
 
 ## What's proved
-These hold for any district and any answers. They take the word of Stet's libraries for what the store, the listener, the token check and the CSV code do. `stet prove --list-claims` has the exact claims.
+These hold for any district and any answers. They take the word of Stet's libraries for what the store, the listener, the token check and the CSV code do. Where a rule names a command, it starts once the line has been recognized as that command. `stet prove --list-claims` has the exact claims.
 
 **The files**
 - Each row that the CSV reader returns becomes one school or pupil. A ranking is kept whole and in order, and is refused exactly when it repeats a school or names an unknown one. Nobody is listed twice.
-- A school is sent no welcome or notice until the store says that it has a sign-in or an answer. From then on, the server only starts if the files have the fingerprint that was saved before that. A `HELLO` that's denied saves nothing.
+- No school is sent a welcome or a notice until the files are fixed, by a saved sign-in or answer. From then on, the server only starts if their schools and pupils have the same fingerprint (a hash) as before. A `HELLO` that's denied saves nothing.
 
 **An answer by hand**
 - `BEGIN` starts an empty answer, even over an unfinished one. `KEEP` keeps and `DECLINE` declines just the pupils whom it names. Either is accepted exactly when each is an applicant, isn't named twice in the answer and, for `KEEP`, has a seat. A command that's refused leaves no unfinished answer behind.
-- Only a `CONFIRM` with the right total saves an answer by hand. It saves just the applicants that weren't kept, under that round and school. `CONFIRMED` is sent only once the store says that they're saved.
+- Only a `CONFIRM` with the right total saves an answer by hand. What's saved is that the school rejects, in that round, just the applicants that it didn't keep. `CONFIRMED` is sent only once the store says that they're saved.
 - An answer that leaves a seat empty is saved only if it has declined by name each pupil that it rejects. With the right total, no other answer is refused for free seats. This doesn't cover answers that were saved before there was a `DECLINE`.
 - A school's first answer to a round, by hand or by its order, is the only one that's saved, and it's never changed or removed.
 
 **An order**
-- `ORDER` starts an empty order. `EXTEND` starts from the school's own saved one and gives its totals, unless there's none or it's from an earlier build. `RANK` and `BAR` add just the ids that they name, in that order. Either is accepted exactly when the whole order names no id twice, and no more than 100,000. A refusal leaves no unfinished order behind, and a round's closing leaves one as it was.
+- `ORDER` starts an empty order. `EXTEND` starts from the school's own saved one and gives its totals, unless there's none or it's from an earlier build.
+- `RANK` and `BAR` add just the ids that they name, in that order. Either is accepted exactly when the whole order names no id twice, and no more than 100,000. A refusal leaves no unfinished order behind. That one survives a round's closing is only tested.
 - Only a `LODGE` with the right total saves an order. For each pupil who could apply to the school, it saves just what the school said. `LODGED` is sent only once the store says that it's saved. An order is only ever replaced by its own school's, and never removed.
-- An extension is saved only over the very order that it began from. Of the pupils who could apply, whoever that ranked keeps their position, and whoever it barred stays barred. Every other id stays named, and still counts in its total.
+- An extension is saved only over the very order that it began from. Each pupil who could apply to the school keeps their position, or stays barred. Every other id stays in the order, and still counts in its totals.
 - However many times an order has been extended, it covers the same rounds and rejects the same pupils as if its ids had been sent whole.
 - An order covers a round exactly when the school named each applicant, and answers no other. It never keeps a pupil whom it bars. It rejects anyone else only if it fills every seat with pupils who were listed before them.
-- A lodging also saves the school's answer to the open round, if it has none and the earlier order or else the new one covers it. When the orders are asked to answer a round, each that covers it gives its answer, unless its school has confirmed. That they're asked as each round opens, and again after a failure, is only tested.
+- If a school lodges an order before it has confirmed the open round, its answer is saved too: the earlier order's if that covers the round, or else the new one's if that does.
+- When the server asks the orders to answer a round, each one that covers it does, unless its school has confirmed. That it asks as each round opens, and again after a failure, is only tested.
 - For a round that its saved order covers, a school's notice is `WAITING`, its `BEGIN` is refused, and no answer by hand is saved.
 
 **The rounds**
 - A pupil starts at their first choice, and moves only to the very next one, exactly when their school's saved answer for that round rejects them. Otherwise they're held where they are. So every school that they've moved past has confirmed that it rejects them.
 - In each round, a pupil is on at most one school's list, so nobody holds two places.
 - No school holds more pupils than its capacity. That relies on each saved answer fitting its school, which is proved when it's confirmed or an order gives it, and checked again at run time when its round closes.
-- The server starts in a round that its saved answers lead to, and that's final or lacks an answer. After that it only opens the round that follows the current one, and only when every school has a saved answer. That it does so promptly, and that each connection then hears of it, is only tested.
+- The server starts where its saved answers leave off: in the first round that lacks an answer, or with places final. After that it only opens the round that follows the current one, and only when every school has a saved answer. That it does so promptly, and that each connection then hears of it, is only tested.
 - Places are final exactly when each pupil is held or has no choice left. The report isn't written before that, and its text has one row for each pupil, with the place that they hold and which choice it was. A `FINAL` notice lists just the pupils that its school holds.
 
 **Who sees what**
 - A connection is taken for a school only if its `HELLO` names that school, and the token check says that its token is that school's. Until then it's sent nothing but a `BYE`. After that it gets only that school's notices, and answers only for that school.
-- A notice is made only from the round's number, whether it's final, whether the school has confirmed or its order covers the round, its capacity, and its own applicants: their ids, in the file's order, and whether they're held.
-- The reply that's worked out for a `KEEP` or a `DECLINE` depends only on the school's own applicants, capacity and answer so far. So it can't reveal a ranking, or whether someone who didn't apply exists.
-- The reply that's worked out for an `ORDER`, an `EXTEND`, a `RANK` or a `BAR` depends only on the ids that the school has sent, and whether it has an order that can be extended. For a `LODGE` it also depends on whether the store took it, and for an extension on whether the order has been replaced since. So it can't reveal whether an id is a pupil's, or how anyone ranked the school. That an extension is refused after every such replacement, even by the same ids, and at no other time, is only tested.
-- These say nothing about how long a reply takes, or what a school can infer from the round in which a pupil applies (see NOTES.md). The `WELCOME` line and the other `BYE` lines are only tested, and so is that a `REFUSED` line has the latest command's reason, and not an earlier one's.
+- A notice depends only on the round's number, whether places are final, whether the school still has to answer, its capacity and its own applicants. Of those it shows just their ids, in the file's order, and whether they're held.
+- The words of a reply to `KEEP` or `DECLINE` depend only on the school's own applicants, capacity and answer so far. So they can't reveal a ranking, or whether someone who didn't apply exists.
+- The words of a reply to `ORDER`, `EXTEND`, `RANK` or `BAR` depend only on the ids that the school has sent, and whether it has an order that can be extended. So they can't reveal whether an id is a pupil's, or how anyone ranked the school.
+- The same goes for `LODGE`, unless the order can't be saved or it gets `cannot_extend`. Only an extension can get that. That it does exactly when the school has lodged again since the `EXTEND`, even the same ids, is only tested.
+- **How long a reply takes isn't covered, and it does leak:** by timing many `RANK`s, a school can tell whether a pupil ranked it (see REVIEWS.md). It can also infer something from the round in which a pupil applies (see NOTES.md).
 
 ## What's only tested
-- Reading the files as CSV, loading the tokens, and which lines count as commands.
+- Reading the files as CSV, loading the tokens, and recognizing which command a line is, if any.
 - That changed or reordered files have another fingerprint. Refusing them relies on this, and so do the proofs about rounds, since saved answers name pupils and schools by position.
 - Timeouts, disconnections and shutdowns, and that a school can get into a server that's full of idle connections (test/crowd.stet).
-- What the log says, and that a notice follows `LODGED`.
+- What the log says, what `WELCOME` and most `BYE` lines say, that `REFUSED` gives the latest command's reason, and that a notice follows `LODGED`.
 - That an order reads back whole after a restart, which the proofs about extending it rely on, and that orders from an earlier build answer as they did.
 - That the first sign-in and each acknowledged answer or order survive a crash, a power loss or a bad disk, and that the report does get written, over nothing that the server needs.
 
