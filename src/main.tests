@@ -1312,6 +1312,99 @@ test "at the first start, the report's path may lead through the data folder, bu
   })
 }
 
+// ## A report that's already there
+
+const two_rows = "ann,north,1\nbo,south,2\n"
+
+// North and south have a seat each, and ann and bo both rank north and then south. The server
+// hasn't been started.
+fn with_two_pupils(scene: fn()) {
+  with_district(autostart: false, () => {
+    write_file("schools.csv", "school,capacity\nnorth,1\nsouth,1\n")
+    write_file("pupils.csv", "pupil,ranking\nann,north south\nbo,north south\n")
+    scene()
+  })
+}
+
+fn signs_in_and_lodges(school: Str) {
+  _ = sign_in(school)
+  _ = lodge(school, ["ann", "bo"])
+  close(school)
+}
+
+type Folder = List<(Text, List<u8>)>
+
+fn copy_data() -> Folder {
+  files = main_host().edit_disk(disk => disk.files.keys()).filter(file => file.starts_with("data/"))
+  files.map(file => (file, read_file_bytes(file) else panic("it was just listed")))
+}
+
+fn replace_data(folder: Folder) {
+  for (file, _) in copy_data() { remove_file(file) }
+  for (file, contents) in folder { write_file(file, contents) }
+}
+
+fn expect_refusal_over_report() {
+  report = read_file("report.csv")
+  server = start_command(arguments)
+  expect server.wait_for_exit(5s) == 2
+  expect ["report.csv", "Restore the data", "move the file away"].all(
+    words => server.stderr().contains(words)
+  )
+  expect read_file("report.csv") == report
+}
+
+test "if the data is lost, the admissions aren't run again until the report is moved away" {
+  with_two_pupils(() => {
+    start([])
+    for school in ["north", "south"] { signs_in_and_lodges(school) }
+    expect report_rows() == two_rows
+    start([])
+    expect sign_in("north") == "WELCOME north\nFINAL 1\nPLACED ann\n"
+
+    send_sigterm()
+    replace_data([])
+    for _ in 0..2 { expect_refusal_over_report() }
+
+    remove_file("report.csv")
+    start([])
+    expect reconnect("north") == north_round_1
+  })
+}
+
+test "an empty file doesn't stop the start, and an older copy of the data does" {
+  with_two_pupils(() => {
+    write_file("report.csv", "")
+    start([])
+    signs_in_and_lodges("north")
+    send_sigterm()
+    older = copy_data()
+
+    start([])
+    signs_in_and_lodges("south")
+    expect report_rows() == two_rows
+    send_sigterm()
+    replace_data(older)
+    expect_refusal_over_report()
+
+    // The refusal has left north's order as it was.
+    remove_file("report.csv")
+    start([])
+    signs_in_and_lodges("south")
+    expect report_rows() == two_rows
+  })
+}
+
+test "a report that was written before anyone signed in doesn't stop a restart" {
+  with_two_pupils(() => {
+    write_file("pupils.csv", "pupil,ranking\ned,\n")
+    start([])
+    expect report_rows() == "ed,,\n"
+    start([])
+    expect sign_in("north") == "WELCOME north\nFINAL 0\n"
+  })
+}
+
 // ## The district's files
 
 test "a mistake in a file is named, and stops the server from starting" {
