@@ -45,6 +45,15 @@ claim before coordinator.start(district) {
   any answers.tie_to_district(tied) returned _ { identical(tied, district.value) }
 }
 
+// Unless places are final already, no school is served and no round is run over a report.
+claim before listener.serve {
+  last cli.read<Options> returned options
+    and last coordinator.start returned round
+    and (round.is_final() or any io.stat(path) returned found {
+      path == options.report.path() and (found?.size else 0) == 0
+    })
+}
+
 // Nothing else writes the report.
 claim never uses io.save except [report.save_report]
 

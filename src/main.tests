@@ -1816,6 +1816,30 @@ fn take_random_step(edit rng: random.Rng, edit model: Model, order_percent: Int)
   send_to_both(edit model, connection, school, lines)
 }
 
+// Takes random steps, and then has the schools finish by hand. Calls `between` before each step.
+fn play_to_the_end(edit rng: random.Rng, edit model: Model, step_count: Int, between: fn()) {
+  order_percent = [0, 25, 70][rng.below(3)]
+  for _ in 0..step_count {
+    if model.is_final() { break }
+    between()
+    take_random_step(edit rng, edit model, order_percent)
+  }
+
+  // No round's closing ends these, so they could time out at any point in what follows.
+  for name, caller in copy model.callers {
+    if caller.ordering is not none { hang_up(edit model, name) }
+  }
+
+  while not model.is_final() {
+    between()
+    school = school_ids.first_where(id => not model.kept.has(id)) else panic("the round is open")
+    send_to_both(edit model, school, school, random_answer(edit rng, model, school))
+  }
+
+  wait(1s)
+  expect read_file("report.csv") == model.report()
+}
+
 test "through mistakes, stalls and power cuts, the server says just what a plain version does" (
   seed: Int,
 ) {
@@ -1823,22 +1847,39 @@ test "through mistakes, stalls and power cuts, the server says just what a plain
     var rng = random.new(seed)
     var model = write_random_district(edit rng)
     start([])
-    order_percent = [0, 25, 70][rng.below(3)]
-    for _ in 0..80 {
-      if not model.is_final() { take_random_step(edit rng, edit model, order_percent) }
+    play_to_the_end(edit rng, edit model, 80, () => {})
+  })
+}
+
+test "whichever earlier data a start finds, the places in a report aren't given out again" (
+  seed: Int,
+) {
+  with_district(autostart: false, () => {
+    var rng = random.new(seed)
+    var model = write_random_district(edit rng)
+    start([])
+    var copies: List<Folder> = [[]]
+    play_to_the_end(edit rng, edit model, 10, () => copies.push_unique(copy_data()))
+    send_sigterm()
+    finished = copy_data()
+    for folder in copies {
+      replace_data(folder)
+      expect_refusal_over_report()
     }
 
-    // No round's closing ends these, so they could time out at any point in what follows.
-    for name, caller in copy model.callers {
-      if caller.ordering is not none { hang_up(edit model, name) }
+    replace_data(finished)
+    start([])
+    expect send("late", hello("north")) == "WELCOME north\n{model.notice("north")}"
+    send_sigterm()
+
+    // With the data gone, nothing ties the files. These would make places final with no answer.
+    if model.pupils.any(pupil => pupil.is_held) {
+      replace_data([])
+      rows = pupil_ids.first_items(rng.below(7)).map(id => "{id},\n")
+      write_file("pupils.csv", "pupil,ranking\n{rows.join("")}")
+      expect_refusal_over_report()
     }
 
-    while not model.is_final() {
-      school = school_ids.first_where(id => not model.kept.has(id)) else panic("the round is open")
-      send_to_both(edit model, school, school, random_answer(edit rng, model, school))
-    }
-
-    wait(1s)
     expect read_file("report.csv") == model.report()
   })
 }
