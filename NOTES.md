@@ -18,6 +18,8 @@ None.
 12. No reply to `ORDER`, `EXTEND`, `RANK`, `BAR` or `LODGE` reveals whether an id is a pupil's, or how anyone ranked the school.
 13. An extension only adds: whoever was ranked keeps their position, and whoever was barred stays barred.
 14. An extended order answers just as it would if the school had sent it whole.
+15. A restart never runs the admissions again over a report.
+16. A start that's refused leaves the report, and every saved answer and order, as they were.
 
 ## Other rules
 - Every school confirms every round, by hand or by its order, even with no newcomers or no applicants. So one absent school holds up the whole district, unless its order covers the round.
@@ -39,4 +41,6 @@ None.
 - If the first sign-in can't be saved for certain, `BYE unavailable` comes in place of `WELCOME`. The files may or may not be fixed after that.
 - Data from before sign-ins were saved is fixed if it has an answer, and otherwise at the next sign-in.
 - Schools are told their final pupils without waiting for the report. If it can't be saved, the server tries again every 10 seconds. It's saved again at each later start.
-- A file that's already at the report's path stays there until places are final. The server doesn't start if that's one of its three input files, or if the path is in the folder for saved answers.
+- If no pupil has a choice, places are final with no saved answer. The server then doesn't start over a report that gives anyone a place, since the data must have been lost and the files changed (rule 15). It replaces any other file.
+- A file that's put at the report's path while the server runs is replaced once places are final.
+- The server doesn't start if the report's path is one of its three input files, or if the path is in the folder for saved answers.

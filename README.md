@@ -16,7 +16,8 @@ Build it with `stet build`, which writes tmp/main. Then:
 - Each school needs a token, which should be at least 16 random bytes in hex. The 0 isn't used. Nothing is encrypted, so on a network that you don't trust, put a TLS tunnel in front.
 - The schools, capacities, pupils and rankings are fixed when any school first signs in, so check the files before you hand out tokens. After that, changed or reordered files stop the start with exit code 2. Put them back, or start over with a new data folder and tell every school to discard its list. Tokens can be changed at any restart.
 - `--data` is the folder for saved answers and orders (data by default), and `--stall-timeout` is how long a school may be silent partway through an answer or an order (60s).
-- If the data folder is missing or empty, the server starts at round 1. So after the first start, set `DATA_THERE=1`, and it will refuse to start without its saved answers.
+- If the report's path holds a file that isn't empty, and the saved answers don't lead to final places, the start stops with exit code 2 and leaves that file alone. Restore the data, in place of the whole folder, since the refused start may have made a new one. Or, to start over, move the file away.
+- Where there's no report, only `DATA_THERE=1` notices a lost data folder, and without it the server starts at round 1. So set that after the first start. Even then, an older or cut-short copy of a killed server's folder can go unnoticed.
 
 The log shows each lodging and each confirmation, and says `by its order` of those that an order gave. Every ten minutes it names the schools that a round is waiting for. Once places are final, the server keeps telling schools their pupils until you stop it. The report has a row for each pupil, whose last two cells are empty if they have no place:
 

@@ -12,6 +12,7 @@ import ./answers { database }
 import ./coordinator
 import ./district_files
 import ./report
+import ./rounds { Round }
 import ./session
 import ./talk
 
@@ -80,6 +81,20 @@ fn check_report_path(options: Options, data: Path) {
   }
 }
 
+// Schools may have been told the places in a report, so if the answers behind it have been lost,
+// starting again could give a pupil a second place.
+fn refuse_to_run_again(round: Round, path: Path, data: Path) {
+  if (io.stat(path)?.size else 0) == 0 { return }
+
+  // If no pupil has a choice, as in a file that's cut short, places are final with no answer at
+  // all.
+  if round.is_final() and (round.number > 1 or not report.gives_a_place(io.read(path))) { return }
+  fail config.exit_error(
+    2,
+    "{path} isn't empty, but the answers in {data} don't lead to final places. Restore the data or, to start over, move the file away",
+  )
+}
+
 // The exit code is 2 for a bad option or input file, 3 if the data is in use, 4 if it's damaged,
 // and 1 for any other failure.
 fn main() {
@@ -91,7 +106,9 @@ fn main() {
   with saved_state.Store = database.open_in(data) {
     check_report_path(options, data)  // A path or a link into the folder can only be followed now.
     answers.tie_to_district(district)
-    with coordinator.Current = shared_state.new(coordinator.start(district)) {
+    round = coordinator.start(district)
+    refuse_to_run_again(round, options.report.path(), data)
+    with coordinator.Current = shared_state.new(round) {
       database.upkeep().run(() => {
         has_listened = listener.serve(
           options.listen.host,

@@ -1226,10 +1226,9 @@ test "the report is written once places are final, and again at each start" {
   })
 }
 
-test "a file at the report's path stays there until places are final" {
+test "a file that's put at the report's path after the start stays there until places are final" {
   with_district(() => {
     write_file("report.csv", "last year's")
-    start([])
     play_until_last_answer()
     expect read_file("report.csv") == "last year's"
 
@@ -1401,6 +1400,11 @@ test "a report that was written before anyone signed in doesn't stop a restart" 
     start([])
     expect report_rows() == "ed,,\n"
     start([])
+
+    // That report gives nobody a place, so it doesn't stop the files being corrected either.
+    write_file("pupils.csv", "pupil,ranking\nflo,\n")
+    start([])
+    expect report_rows() == "flo,,\n"
     expect sign_in("north") == "WELCOME north\nFINAL 0\n"
   })
 }
@@ -1565,6 +1569,7 @@ test "whatever fails as schools sign in together, no notice is followed by other
     })
 
     power_loss()
+    remove_file("report.csv")  // or that alone would stop the start
     write_file("pupils.csv", "{pupils}flo,north\n")
     exit_code = start_command(arguments).wait_for_exit(5s)
     if heard.any(text => text.contains("ROUND") or text.contains("FINAL")) { expect exit_code == 2 }

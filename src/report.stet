@@ -50,6 +50,12 @@ fn report_text(round: Round) -> Text {
   writer.take_text()
 }
 
+// Whether this is a report in which some pupil has a place.
+pub fn gives_a_place(contents: [u8]) -> Bool {
+  rows = contents.strip_prefix("pupil,school,choice") else return false
+  rows.words().any(row => not row.ends_with(",,"))
+}
+
 // Keeps trying until the report is saved or the server stops. The next start saves it again.
 pub fn save_report(file: Path, round: Round) {
   // A hold that may still be lost is never reported as a place.
