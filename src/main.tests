@@ -1449,6 +1449,36 @@ test "a value that has spilled into a column with no heading stops the server fr
   })
 }
 
+fn with_streets(second: Str, third: Str) -> Text {
+  "pupil,ranking,street\nann,north,Elm Road\nbo,north,{second}\ncy,south,{third}\ndi,,Oak Road\n"
+}
+
+test "ditto marks stop the server from starting, and it names the line of the first" {
+  with_district(autostart: false, () => {
+    (file, contents) = each(
+      ("pupils.csv", with_streets(`"`, `"`)),
+      ("pupils.csv", with_streets(`"`, `"2, Elm Road"`)),
+      ("schools.csv", "school,capacity,street\nnorth,2,Elm Road\nsouth,1,\"\neast,1,\"\n"),
+    )
+    write_file(file, contents)
+    server = start_command(arguments)
+    expect server.wait_for_exit(5s) == 2
+    expect server.stderr().contains(file) and server.stderr().contains("line 3")
+  })
+}
+
+test "quoted cells on one line are loaded, and each start logs its totals" {
+  with_district(autostart: false, () => {
+    write_file("schools.csv", "school,capacity\nnorth,2\nsouth,1\n")
+    write_file("pupils.csv", with_streets(`"2, Elm Road"`, `""""`))
+    for _ in 0..2 {
+      since = checkpoint()
+      start([])
+      expect since.was_logged("loaded 2 schools, 3 seats and 4 pupils, 1 with no choices")
+    }
+  })
+}
+
 // The pupils' file, with two neighboring rows the other way round.
 fn with_rows_swapped(first: Str, second: Str) -> Text {
   pupils.replace("{first}\n{second}\n", "{second}\n{first}\n")
