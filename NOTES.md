@@ -20,6 +20,7 @@ None.
 14. An extended order answers just as it would if the school had sent it whole.
 15. A restart never runs the admissions again over a report.
 16. A start that's refused leaves the report, and every saved answer and order, as they were.
+17. Each pupil on a line of the pupils' file has a row in the report, or the server doesn't start.
 
 ## Other rules
 - Every school confirms every round, by hand or by its order, even with no newcomers or no applicants. So one absent school holds up the whole district, unless its order covers the round.

@@ -19,6 +19,14 @@ StrayCell is Shown {
   }
 }
 
+type LineBreak { line: Int }
+
+LineBreak is Shown {
+  fn text(self) -> LogLine {
+    "line {@line} has a cell with a line break in it, or a quote that isn't closed, such as a ditto mark"
+  }
+}
+
 pub fn read_district(schools_file: Path, pupils_file: Path) -> District {
   var district = District.new()
   add_schools(edit district, io.read_text(schools_file)) catch e {
@@ -30,6 +38,20 @@ pub fn read_district(schools_file: Path, pupils_file: Path) -> District {
   }
 
   district
+}
+
+// Two ditto marks make one quoted cell of all the rows between them, and that can't be told from an
+// address on several lines. So each line has to be a whole row by itself.
+fn refuse_line_breaks(text: Str) {
+  for at, line in text.lines() {
+    if not line.has('"') { continue }
+    rows = csv.rows(line, ',') catch e {
+      if e.kind is :unclosed_quote { fail LineBreak { line: at + 1 } }
+      fail csv.ParseError { ..e, line: at + 1 }
+    }
+
+    if rows.any(row => row.any(cell => cell.has('\r'))) { fail LineBreak { line: at + 1 } }
+  }
 }
 
 // Decoding ignores other columns. But a cell with no heading may be the rest of a ranking or a
@@ -50,6 +72,7 @@ fn add_schools(edit district: District, text: Str) {
     last csv.decode<School> returned rows and district.schools == (old district).schools + rows
   }
 
+  refuse_line_breaks(text)
   refuse_stray_cells(text)
   for school in csv.decode<School>(text, ',', csv.RecordOptions { trim_cells: true }) {
     district.add_school(school)
@@ -68,6 +91,7 @@ fn add_pupils(edit district: District, text: Str) {
 
   claim district.schools == (old district).schools
 
+  refuse_line_breaks(text)
   refuse_stray_cells(text)
   for row in csv.decode<PupilRow>(text, ',', csv.RecordOptions { trim_cells: true }) {
     district.add_pupil(row.pupil, row.ranking.words().list())
