@@ -13,6 +13,7 @@ Build it with `stet build`, which writes tmp/main. Then:
 
 - A ranking lists schools with the favorite first. It may leave some out, or be empty.
 - Each row has to be on one line. In either CSV file, a cell or heading with a line break in it stops the start with exit code 2, even in a column that's ignored. Two ditto marks (`"`) make such a cell. The message names the file, and the line where that row begins.
+- A file that's cut short may still load. So before it listens, each start logs what it loaded, as in `loaded 2 schools, 2 seats and 2 pupils, 0 with no choices`. Check those totals before you hand out tokens.
 - An id is 1 to 64 ASCII letters, digits, dots, dashes or underscores, and begins with a letter or digit.
 - Each school needs a token, which should be at least 16 random bytes in hex. The 0 isn't used. Nothing is encrypted, so on a network that you don't trust, put a TLS tunnel in front.
 - The schools, capacities, pupils and rankings are fixed when any school first signs in, so check the files before you hand out tokens. After that, changed or reordered files stop the start with exit code 2. Put them back, or start over with a new data folder and tell every school to discard its list. Tokens can be changed at any restart.

@@ -40,6 +40,15 @@ pub fn read_district(schools_file: Path, pupils_file: Path) -> District {
   district
 }
 
+// A file that's cut short may still load, so the district needs something to check it by.
+pub fn log_totals(district: District) {
+  seats = district.schools.sum(school => i128(school.capacity))
+  without_choices = district.pupils.count(pupil => pupil.ranking.is_empty())
+  Log.line(
+    "loaded {district.schools.size} schools, {seats} seats and {district.pupils.size} pupils, {without_choices} with no choices"
+  )
+}
+
 // Two ditto marks make one quoted cell of all the rows between them, and that can't be told from an
 // address on several lines. So each line has to be a whole row by itself.
 fn refuse_line_breaks(text: Str) {

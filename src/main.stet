@@ -101,6 +101,7 @@ fn main() {
   system.private_file_modes()  // so that this machine's other users can't read what it saves
   options = cli.read<Options>("admissions")
   district = Frozen.of(district_files.read_district(options.schools.path(), options.pupils.path()))
+  district_files.log_totals(district)
   tokens = district_files.read_tokens(options.tokens.path(), district)
   data: Path = options.data?.path() else "data"
   with saved_state.Store = database.open_in(data) {
