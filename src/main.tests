@@ -1,5 +1,8 @@
 // These tests run the real main on a simulated network, disk and clock.
+import file_details
+import io
 import random
+import system
 import tasks
 import server/scenarios {
   checkpoint, close, day, kill, main_host, power_loss, read_file, read_file_bytes, remove_file,
@@ -1308,6 +1311,68 @@ test "at the first start, the report's path may lead through the data folder, bu
     server = start_command("{arguments.replace("report.csv", path)} --data new")
     expect server.wait_for_exit(5s) == exit_code
     expect (read_file("report.csv") is none) == (exit_code == 2)
+  })
+}
+
+fn make_folder(folder: Path) {
+  main_host().run_function(() => io.make_folders(folder) catch e { panic("{e}") })
+}
+
+fn make_link(link: Str, target: Str) {
+  main_host().run_function(() => {
+    file_details.make_symlink(system.any_path(target), system.any_path(link)) catch e {
+      panic("{e}")
+    }
+  })
+}
+
+test "a report path that can't work stops the first start, which says why" {
+  with_district(autostart: false, () => {
+    make_folder("out")
+    make_link("link.csv", "data/report.csv")
+    (path, why) = each(
+      ("out", "it's a folder"),
+      ("missing/report.csv", "no such file or folder"),
+      ("pupils.csv/report.csv", "isn't a folder"),
+      ("link.csv", "has to be outside"),
+    )
+    for _ in 0..2 {
+      server = start_command(arguments.replace("report.csv", path))
+      expect server.wait_for_exit(5s) == 2
+      expect server.stderr().contains("--report") and server.stderr().contains(why)
+    }
+  })
+}
+
+test "the report may be a link to a file that's yet to be written in another folder" {
+  with_district(autostart: false, () => {
+    make_folder("out")
+    make_link("report.csv", "out/places.csv")
+    start([])
+    play_until_last_answer()
+    _ = send("south", answer(2, ["bo", "cy"]))
+    wait(1s)
+    expect read_file("out/places.csv") == final_report
+  })
+}
+
+test "if a good path goes bad later, the server keeps trying, even after a restart" {
+  with_district(autostart: false, () => {
+    make_folder("out")
+    start(arguments.replace("report.csv", "out/report.csv").words().map(word => copy word))
+    play_until_last_answer()
+    main_host().run_function(() => io.remove("out") catch e { panic("{e}") })
+    if each(false, true) { restart(["south"]) }
+
+    since = checkpoint()
+    expect send("south", answer(2, ["bo", "cy"])).ends_with("FINAL 2\nPLACED bo\nPLACED cy\n")
+    if each(false, true) { restart([]) }
+    wait(1m)
+    expect since.was_logged("can't save the report, and will try again")
+
+    make_folder("out")
+    wait(11s)
+    expect read_file("out/report.csv") == final_report
   })
 }
 
