@@ -1356,6 +1356,62 @@ test "the report may be a link to a file that's yet to be written in another fol
   })
 }
 
+// Returns a path that leads to this one, by each number and kind of link in turn.
+fn each_way_to(destination: Str) -> Text {
+  make_folder("links")
+  var path = copy destination
+  for at in 0..each(0..3) {
+    make_link("links/{at}", if each(true, false) { "../{path}" } else { "/here/{path}" })
+    path = "links/{at}"
+  }
+
+  path
+}
+
+test "wherever a new report path leads, it's refused, or the report is written and restarts work" {
+  with_two_pupils(() => {
+    make_folder("out")
+    make_link("loop", "loop")
+    make_link("to_data", "data")
+    (destination, can_work) = each(
+      ("new.csv", true),
+      ("out/new.csv", true),
+      ("out", false),
+      ("out/..", false),
+      ("new/", false),
+      ("missing/new.csv", false),
+      ("missing/../new.csv", false),
+      ("pupils.csv", false),
+      ("pupils.csv/new.csv", false),
+      ("data/new.csv", false),
+      ("to_data/new.csv", false),
+      ("loop", false),
+    )
+    good = arguments.words().map(word => copy word)
+    changed = arguments.replace("report.csv", each_way_to(destination))
+    has_lodged = each(false, true)
+    if has_lodged {
+      start(good)
+      signs_in_and_lodges("north")
+      send_sigterm()
+    }
+
+    if not can_work {
+      server = start_command(changed)
+      expect server.wait_for_exit(5s) == 2 and server.stderr().contains("--report")
+    }
+
+    start(if can_work { changed.words().map(word => copy word) } else { good })
+    if not has_lodged { signs_in_and_lodges("north") }
+    signs_in_and_lodges("south")
+    wait(1s)
+    expect read_file(if can_work { destination } else { "report.csv" })
+      == "pupil,school,choice\n{two_rows}"
+    start([])
+    expect sign_in("north") == "WELCOME north\nFINAL 1\nPLACED ann\n"
+  })
+}
+
 test "if a good path goes bad later, the server keeps trying, even after a restart" {
   with_district(autostart: false, () => {
     make_folder("out")
