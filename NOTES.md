@@ -1,7 +1,7 @@
 # Notes
 
 ## Open questions about the spec
-None.
+- Should a restart be refused if the report's path has gone bad since an earlier start accepted it? For now it isn't: the server serves the schools, and keeps trying to write the report. The price is that a report on a disk that isn't mounted can't be seen, so an older copy of the data would then go unnoticed (rule 15). A path that's new at a restart is checked as at the first start, and so is any path on data from a build that didn't check them.
 
 ## Rules that must always hold
 1. No pupil ever holds two places, or is before two schools at once.
@@ -44,4 +44,4 @@ None.
 - Schools are told their final pupils without waiting for the report. If it can't be saved, the server tries again every 10 seconds. It's saved again at each later start.
 - If no pupil has a choice, places are final with no saved answer. The server then doesn't start over a report that gives anyone a place, since the data must have been lost and the files changed (rule 15). It replaces any other file.
 - A file that's put at the report's path while the server runs is replaced once places are final.
-- The server doesn't start if the report's path is one of its three input files, or if the path is in the folder for saved answers.
+- A report path that leads to an input file or into the data folder, or that can't be looked up, as with a loop of links, stops any start, even if it was good before.

@@ -18,6 +18,7 @@ Build it with `stet build`, which writes tmp/main. Then:
 - Each school needs a token, which should be at least 16 random bytes in hex. The 0 isn't used. Nothing is encrypted, so on a network that you don't trust, put a TLS tunnel in front.
 - The schools, capacities, pupils and rankings are fixed when any school first signs in, so check the files before you hand out tokens. After that, changed or reordered files stop the start with exit code 2. Put them back, or start over with a new data folder and tell every school to discard its list. Tokens can be changed at any restart.
 - `--data` is the folder for saved answers and orders (data by default), and `--stall-timeout` is how long a school may be silent partway through an answer or an order (60s).
+- A `--report` that can't work stops the start with exit code 2: a folder, a path in a missing folder, one that may not be written, or one that leads into the data folder or to an input file. It may be a link to a file that's yet to be written. If a good path goes bad later, the server keeps trying.
 - If the report's path holds a file that isn't empty, and the saved answers don't lead to final places, the start stops with exit code 2 and leaves that file alone. Restore the data, in place of the whole folder, since the refused start may have made a new one. Or, to start over, move the file away.
 - Where there's no report, only `DATA_THERE=1` notices a lost data folder, and without it the server starts at round 1. So set that after the first start. Even then, an older or cut-short copy of a killed server's folder can go unnoticed.
 

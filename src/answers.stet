@@ -17,8 +17,9 @@ data Answer { rejected: List<PupilIndex> }
 pub type State {
   district_fingerprint: Text = "",
   has_sign_in: Bool = false,
+  pub readonly report_path: Text = "",  // the one that the latest start accepted
   answers: store.Table<(Int, Int), Answer> = store.Table(),  // by round number and school
-  orders: store.Table<Int, Frozen<Order>> = store.Table(),   // by school
+  orders: store.Table<Int, Frozen<Order>> = store.Table(),  // by school
 }
 
 pub State is store.Tables
@@ -93,6 +94,15 @@ pub fn tie_to_district(district: District) {
     claim state.has_sign_in == old state.has_sign_in and identical(state.orders, old state.orders)
 
     state.district_fingerprint = fingerprint
+  })
+}
+
+pub fn remember_report_path(path: Str) {
+  if database.state().report_path == path { return }
+  database.change(rules.no_caller(), (state, _) => {
+    claim identical(state, State { ..old state, report_path: state.report_path })
+
+    state.report_path = path
   })
 }
 

@@ -1,5 +1,6 @@
 // Runs a district's school admissions in rounds of deferred acceptance. README.md has the protocol.
 import cli
+import file_details
 import io
 import net
 import shared_state
@@ -33,6 +34,7 @@ claim never uses saved_state.Database.change except [
   answers.confirm,
   answers.fix_district,
   answers.lodge,
+  answers.remember_report_path,
   answers.tie_to_district,
 ]
 
@@ -51,7 +53,8 @@ claim before listener.serve {
   last cli.read<Options> returned options
     and last coordinator.start returned round
     and (round.is_final() or any io.stat(path) returned found {
-      path == options.report.path() and (found?.size else 0) == 0
+      path == options.report.path()
+        and not (found is some(file) and file.kind is :file and file.size > 0)
     })
 }
 
@@ -67,24 +70,42 @@ claim never uses listener.Connection.send except [talk.handle_connection]
 claim never uses talk.serve_round except [talk.handle_connection]
 claim never uses session.Session.run except [talk.serve_round]
 
-// The report replaces whatever is at its path, and the server can't start again without these.
 fn check_report_path(options: Options, data: Path) {
   path = options.report.path()
-  if io.is_within(path, data) {
-    fail config.exit_error(2, "--report has to be outside {data}, the folder for saved answers")
+
+  // A path that an earlier start accepted may come right again, so it holds up no school.
+  is_new = path.display() != database.state().report_path
+  target = file_details.resolve_link(path) catch e {
+    if is_new {
+      fail config.exit_error(2, "--report doesn't lead into a folder that can be used: {e}")
+    }
+
+    path
   }
 
-  for input in [options.schools.path(), options.pupils.path(), options.tokens.path()] {
-    if io.is_same_file(path, input) {
-      fail config.exit_error(2, "--report would replace {input}, which the server needs")
+  {
+    // The report replaces what's there, and the server can't start again without these.
+    if io.is_within(target, data) {
+      fail config.exit_error(2, "--report has to be outside {data}, the folder for saved answers")
     }
+
+    for input in [options.schools.path(), options.pupils.path(), options.tokens.path()] {
+      if io.is_same_file(path, input) {
+        fail config.exit_error(2, "--report would replace {input}, which the server needs")
+      }
+    }
+
+    if is_new { report.check_can_save(target) }
+  } catch io.Error(e) {
+    fail config.exit_error(2, "--report can't be written: {e}")
   }
 }
 
 // Schools may have been told the places in a report, so if the answers behind it have been lost,
 // starting again could give a pupil a second place.
 fn refuse_to_run_again(round: Round, path: Path, data: Path) {
-  if (io.stat(path)?.size else 0) == 0 { return }
+  found = io.stat(path) else return
+  if found.kind is not :file or found.size == 0 { return }
 
   // If no pupil has a choice, as in a file that's cut short, places are final with no answer at
   // all.
@@ -109,6 +130,7 @@ fn main() {
     answers.tie_to_district(district)
     round = coordinator.start(district)
     refuse_to_run_again(round, options.report.path(), data)
+    answers.remember_report_path(options.report.path().display())
     with coordinator.Current = shared_state.new(round) {
       database.upkeep().run(() => {
         has_listened = listener.serve(
