@@ -118,7 +118,12 @@ If a round brings cy, whom north's order doesn't name, north needn't send it all
 - A school may extend in any round, on any connection and after a restart, even if its order is empty.
 - `EXTEND` gets `cannot_extend` if the school has no order, or has one that was saved by a build from before this command. That one still answers as it did. Send it once more with `ORDER`, and it can be extended from then on.
 - `LODGE` gets `cannot_extend` if the school has lodged an order on another connection since the `EXTEND`. That order stands, so start again from it.
-- If an extension's `LODGE` gets no reply, reconnect, and the totals in `EXTENDING` show whether it has been saved.
+
+If an extension's `LODGE` gets no `LODGED`, it may still be on its way to the disk. So `EXTENDING` can show the old totals for an extension that then counts, and **only `LODGED` settles it.** To be sure:
+1. Reconnect, and send `EXTEND`.
+2. If the totals are still the old ones, send the extension's `RANK` and `BAR` lines again.
+3. Send `LODGE`, whatever the totals were.
+4. After `REFUSED cannot_extend`, repeat those steps, until you get `LODGED`.
 
 ## What's proved
 These hold for any district and any answers. They take the word of Stet's libraries for what the store, the listener, the token check and the CSV code do. Where a rule names a command, it starts once the line has been recognized as that command. `stet prove --list-claims` has the exact claims.

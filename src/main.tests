@@ -1177,6 +1177,57 @@ test "an extension can't undo a lodging that was still on its way to the disk" {
   })
 }
 
+// North has lodged just ann, and its extension that bars di lacks only the LODGE.
+fn with_unlodged_bar(scene: fn()) {
+  with_district(autostart: false, () => {
+    write_file("schools.csv", "school,capacity\nnorth,2\nsouth,1\n")
+    write_file("pupils.csv", "pupil,ranking\nann,north\ndi,north south\n")
+    start([])
+    _ = sign_in("north")
+    _ = lodge("north", ["ann"])
+    expect send("north", "EXTEND\nBAR di\n") == "EXTENDING 1 0\nBARRED 1\n"
+    scene()
+  })
+}
+
+// Follows README.md's way to be sure after a LODGE with no reply. Returns how many tries that took.
+fn bar_di_for_certain() -> Int {
+  _ = reconnect("north")
+  for tries in 1..=2 {
+    totals = send("north", "EXTEND\n")
+    if totals == "EXTENDING 1 0\n" { expect send("north", "BAR di\n") == "BARRED 1\n" }
+    reply = write_bytes("north", "LODGE 1\n", 1m).bytes()
+    if reply == "REFUSED cannot_extend\n" { continue }
+
+    expect reply.starts_with("LODGED 1\n")
+    expect send("north", "EXTEND\n") == "EXTENDING 1 1\n"
+    set_disk_fault(:ok)
+    _ = sign_in("south")
+    _ = lodge("south", ["di"])
+    expect report_rows() == "ann,north,1\ndi,south,2\n"
+    return tries
+  }
+
+  panic("one lost LODGE can only overtake one try")
+}
+
+test "after a LODGE with no reply, the next LODGED settles it, however slow the first save was" {
+  with_unlodged_bar(() => {
+    (delay, tries) = each((1ms, 1), (4s, 2), (10s, 2))
+    set_disk_fault(:slow(delay))
+    _ = send("north", "LODGE 1\n")
+    expect bar_di_for_certain() == tries
+  })
+}
+
+// This runs many times, with a crash, a power loss or a bad disk at each step in turn.
+test "whatever became of a LODGE with no reply, the next LODGED settles it" {
+  with_unlodged_bar(() => {
+    _ = simulate(() => send("north", "LODGE 1\n"))
+    _ = bar_di_for_certain()
+  })
+}
+
 // This runs many times, with a crash, a power loss or a bad disk at each step in turn.
 test "whatever fails as an extension is lodged, all of it is saved or none, and the rest stands" {
   with_four_pupils(() => {
