@@ -777,6 +777,24 @@ test "a round that an order doesn't cover is answered by hand, or by a fuller or
   })
 }
 
+test "a school that nobody ranked and that has no order confirms each round, and that's logged" {
+  with_two_pupils(() => {
+    write_file("schools.csv", "school,capacity\nnorth,1\nsouth,1\neast,1\n")
+    write_file("tokens.txt", "{tokens}east 0 east-secret-0123456789\n")
+    start([])
+    since = checkpoint()
+    for school in ["north", "south"] { signs_in_and_lodges(school) }
+    expect sign_in("east") == "WELCOME east\nROUND 1 1 0\n"
+    expect send("east", answer(1, [])) == "BEGUN 1\nCONFIRMED 1\nROUND 2 1 0\n"
+    expect send("east", answer(2, [])) == "BEGUN 2\nCONFIRMED 2\nFINAL 0\n"
+    for round in 1..=2 {
+      expect since.was_logged("\"east\" confirmed round {round}: kept 0, rejected 0")
+    }
+
+    expect report_rows() == two_rows
+  })
+}
+
 test "an order stays for the rounds after one that it didn't cover" {
   with_four_pupils(() => {
     _ = lodge("north", ["ann", "di"])
