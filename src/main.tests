@@ -6,7 +6,8 @@ import system
 import tasks
 import server/scenarios {
   checkpoint, close, day, kill, main_host, power_loss, read_file, read_file_bytes, remove_file,
-  run_command, send_sigterm, set_disk_fault, start, start_command, wait, write_bytes, write_file,
+  run_command, send_sigterm, set_disk_fault, start, start_command, stored_rows, wait, write_bytes,
+  write_file,
 }
 import ./model { Caller, Model, ModelOrder, ModelPupil }
 
@@ -1897,12 +1898,17 @@ fn write_random_district(edit rng: random.Rng) -> Model {
     model.pupils.push(ModelPupil { id, ranking })
   }
 
-  school_rows = capacities.map((id, capacity) => "{id},{capacity}\n")
+  write_district_of(model)
+  model
+}
+
+fn write_district_of(model: Model) {
+  school_rows = model.capacities.map((id, capacity) => "{id},{capacity}\n")
   pupil_rows = model.pupils.map(pupil => "{pupil.id},{pupil.ranking.join(" ")}\n")
+  token_rows = model.capacities.map((id, _) => "{id} 0 {id}-secret-0123456789\n")
   write_file("schools.csv", "school,capacity\n{school_rows.join("")}")
   write_file("pupils.csv", "pupil,ranking\n{pupil_rows.join("")}")
-  write_file("tokens.txt", "{tokens}east 0 east-secret-0123456789\n")
-  model
+  write_file("tokens.txt", token_rows.join(""))
 }
 
 // The lines of an answer that the school could give in the open round. It may forget to decline
@@ -2106,5 +2112,80 @@ test "whichever earlier data a start finds, the places in a report aren't given 
     }
 
     expect read_file("report.csv") == model.report()
+  })
+}
+
+fn shuffled(edit rng: random.Rng, take ids: List<Text>) -> List<Text> {
+  rng.shuffle(edit ids)
+  ids
+}
+
+// A district with about as many pupils as seats, who each rank every school. That takes many
+// rounds.
+fn write_tight_district(edit rng: random.Rng) -> Model {
+  ids = List.filled_by(2 + rng.below(12), at => "school{at}")
+  capacities = Map.of(ids, id => (id, Size(1 + rng.below(3))))
+  pupil_count = capacities.values().sum() + rng.below(3)
+  var model = Model { capacities, pupils: [] }
+  for at in 0..pupil_count {
+    model.pupils.push(ModelPupil { id: "p{at}", ranking: shuffled(edit rng, ids) })
+  }
+
+  write_district_of(model)
+  model
+}
+
+// Closes every round, and returns what has to be logged of them. That leaves out an order's
+// confirmation where the school has no newcomers and rejects nobody.
+fn play_by_orders(edit model: Model) -> List<Text> {
+  var lines = List<Text>()
+  while not model.is_final() {
+    for school, kept in model.kept {
+      applicants = model.applicants(school)
+      rejected_count = applicants.size - kept.size
+      if rejected_count == 0 and applicants.all(pupil => pupil.is_held) { continue }
+      lines.push(
+        "\"{school}\" confirmed round {model.round} by its order: kept {kept.size}, rejected {rejected_count}"
+      )
+    }
+
+    lines.push("round {model.round} is closed")
+    expect model.close_round()
+  }
+
+  lines
+}
+
+test "however many rounds orders take, the wait is short, and the log and data go by who moves" (
+  seed: Int,
+) {
+  with_district(autostart: false, () => {
+    var rng = random.new(seed)
+    var model = write_tight_district(edit rng)
+    start([])
+    since = checkpoint()
+    for school in model.capacities.keys() {
+      ranked = shuffled(edit rng, model.pupils.map(pupil => pupil.id))
+      lines = [
+        "ORDER",
+        "RANK {ranked[1..].join(" ")}",
+        "BAR {ranked[0]}",
+        "LODGE {ranked.size - 1}",
+      ]
+      model.callers[school] = Caller { school }
+      for line in lines { _ = model.run(school, line) }
+      _ = sign_in(school)
+      set_disk_fault(:slow(500ms))
+      _ = send(school, "{lines.join("\n")}\n")
+    }
+
+    expected = play_by_orders(edit model)
+    wait(3s)
+    expect read_file("report.csv") == model.report()
+    logged = since.log_lines().filter(line => line.contains("round "))
+    expect logged.sorted() == expected.sorted()
+
+    // Beyond those, there may be a few rows for each school.
+    expect stored_rows().size <= expected.size + 3 * model.capacities.size + 10
   })
 }
