@@ -33,11 +33,11 @@ pub fn has_closed(round: Round) -> Bool { current_round().number > round.number 
 
 // Returns when the final report is saved, or the server is stopping.
 pub fn run_rounds(report_file: Path) {
-  // The only round that it opens is the one after the current one, given the answers on disk.
+  // The only round that it opens is the one that the answers on disk lead to from the current one.
   claim before open_round(opened) {
     last current_round returned current
       and last saved_state.Database<State>.state returned saved
-      and last replay.next_round(closed, used) returned some(next)
+      and last replay.catch_up(closed, used) returned next
       and identical(closed, current.value)
       and identical(used, saved.value)
       and identical(next, opened.value)
@@ -55,12 +55,13 @@ pub fn run_rounds(report_file: Path) {
   while not tasks.is_canceled() {
     round = current_round()
     if round.is_final() { return report.save_report(report_file, round) }
-    next = replay.next_round(round, database.state()) else {
+    next = replay.catch_up(round, database.state())
+    if next.number == round.number {
       wait_for_answers(round)
       continue
     }
 
-    Log.line("round {round.number} is closed")
+    for number in round.number..next.number { Log.line("round {number} is closed") }
     open_round(Frozen.of(next))
   }
 }

@@ -49,22 +49,27 @@ pub fn catch_up(take from: Round, saved: State) -> Round {
   claim if not can_close(from, saved) { identical(result, from) }
 
   var round = from
-  while next_round(round, saved) is some(next) { round = next }
+  while close_round(edit round, saved) {}
 
   round
 }
 
-pub fn next_round(round: Round, saved: State) -> Round? {
+// Moves on to the next round, or returns false.
+pub fn close_round(edit round: Round, saved: State) -> Bool {
   // A round closes when every school has confirmed, and no sooner.
-  claim (result is not none) == can_close(round, saved)
-  claim if result is some(next) {
-    next.number == round.number + 1 and identical(next.district, round.district)
+  claim result == can_close(old round, saved)
+  claim if result {
+    round.number == (old round).number + 1 and identical(round.district, (old round).district)
+  } else {
+    identical(round, old round)
   }
 
-  claim if result is some(next) and follows_from(round, saved) { follows_from(next, saved) }
+  claim if follows_from(old round, saved) { follows_from(round, saved) }
 
-  if round.is_final() { return none }
-  round.close(try saved.every_answer(round.number, round.district.schools.size))
+  if round.is_final() { return false }
+  answers = saved.every_answer(round.number, round.district.schools.size) else return false
+  round = round.close(answers)
+  true
 }
 
 // No pupil skips a choice: each school that they've moved past has a saved answer that rejects

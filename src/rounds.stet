@@ -17,6 +17,7 @@ pub type Round {
   pub readonly number: Int,
   pub readonly standings: List<Standing>,           // for each pupil
   pub readonly applicants: List<List<PupilIndex>>,  // for each school, both new and held
+  pub readonly has_newcomers: List<Bool>,           // for each school
 }
   claim @standings.size == @district.pupils.size and @applicants.size == @district.schools.size
 
@@ -26,6 +27,10 @@ pub type Round {
   }
 
   claim lists_each_pupil(@applicants, @standings)
+  claim @has_newcomers.size == @applicants.size
+  claim every school, pupils in @applicants {
+    @has_newcomers[school] == any pupil in pupils { not is_held(@standings, pupil) }
+  }
 
   // Each list is in the order of the pupils' file, so its order says nothing about their rankings.
   claim every pupils in @applicants { pupils.is_sorted() }
@@ -71,7 +76,8 @@ pub fn Round.first(take district: Frozen<District>) -> Round {
   standings =
     district.pupils.map(pupil => Standing { rank: 0, school: pupil.ranking.get(0), is_held: false })
   applicants = group_by_school(standings, district.schools.size)
-  Round { district, number: 1, standings, applicants }
+  has_newcomers = applicants.map(pupils => not pupils.is_empty())
+  Round { district, number: 1, standings, applicants, has_newcomers }
 }
 
 fn group_by_school(standings: [Standing], school_count: Size) -> List<List<PupilIndex>> {
@@ -97,7 +103,7 @@ pub fn Round.is_final(self) -> Bool {
     standing.is_held or standing.rank >= @district.pupils[pupil].ranking.size
   }
 
-  @standings.all(standing => standing.is_held or standing.school is none)
+  not @has_newcomers.has(true)
 }
 
 // The school that holds this pupil, if one does.
@@ -107,11 +113,13 @@ pub spec fn Round.place_of(self, pupil: Int) -> SchoolIndex? {
 
 // Whether a school has seats for all the applicants that it doesn't reject.
 pub fn Round.has_room(self, school: SchoolIndex, rejected: Rejections) -> Bool {
-  @applicants[school].count(pupil => not rejected.has(pupil)) <= @district.schools[school].capacity
+  (pupils, capacity) = (@applicants[school], @district.schools[school].capacity)
+  pupils.size <= capacity or pupils.count(pupil => not rejected.has(pupil)) <= capacity
 }
 
-// Returns the next round. `answers` has each school's confirmed rejections.
-pub fn Round.close(self, answers: [Rejections]) -> Round {
+// Returns the next round. `answers` has each school's confirmed rejections. A city can need a great
+// many rounds, so this reuses the lists, and looks at no pupil of a school where nobody moves.
+pub fn Round.close(take self, answers: [Rejections]) -> Round {
   require answers.size == @applicants.size
   require every school, rejected in answers { @has_room(school, rejected) }
   claim result.number == @number + 1 and identical(result.district, @district)
@@ -134,25 +142,83 @@ pub fn Round.close(self, answers: [Rejections]) -> Round {
     }
   }
 
-  standings = List.filled_by(@standings.size, pupil => @standing_after(pupil, answers))
-  applicants = group_by_school(standings, @applicants.size)
-  prove every school, pupils in applicants {
-    pupils.count(pupil => is_held(standings, pupil))
-      <= @applicants[school].count(pupil => not answers[school].has(pupil))
-  } by {
-    held_were_kept(pupils, standings, @applicants[school], answers[school])
-  }
+  arrivals = @arrivals(answers)
+  Round {
+    district,
+    number,
+    standings: earlier_standings,
+    applicants: earlier_applicants,
+    has_newcomers,
+  } = take self
 
-  Round { district: @district, number: @number + 1, standings, applicants }
+  standings =
+    standings_after(earlier_standings, earlier_applicants, has_newcomers, district, answers)
+  applicants = applicants_after(earlier_applicants, answers, arrivals)
+  Round {
+    district,
+    number: number + 1,
+    standings,
+    applicants,
+    has_newcomers: arrivals.map(pupils => not pupils.is_empty()),
+  }
 }
 
-fn Round.standing_after(self, pupil: PupilIndex, answers: [Rejections]) -> Standing {
-  standing = @standings[pupil]
-  school = standing.school else return standing
-  if not answers[school].has(pupil) { return Standing { ..standing, is_held: true } }
+fn Standing.after(self, pupil: PupilIndex, district: District, answers: [Rejections]) -> Standing {
+  school = @school else return self
+  if not answers[school].has(pupil) { return Standing { ..self, is_held: true } }
 
-  rank = standing.rank + 1
-  Standing { rank, school: @district.pupils[pupil].ranking.get(rank), is_held: false }
+  rank = @rank + 1
+  Standing { rank, school: district.pupils[pupil].ranking.get(rank), is_held: false }
+}
+
+// Returns each school's newcomers in the next round.
+fn Round.arrivals(self, answers: [Rejections]) -> List<List<PupilIndex>> {
+  var arrivals = List.filled(@applicants.size, List<PupilIndex>())
+  for school, rejected in answers {
+    for pupil in rejected {
+      if @standings.get(pupil)?.school != school { continue }
+      next = @standings[pupil].after(pupil, @district, answers).school else continue
+      arrivals[next].push(pupil)
+    }
+  }
+
+  arrivals
+}
+
+fn standings_after(
+  take standings: List<Standing>,
+  applicants: [List<PupilIndex>],
+  has_newcomers: [Bool],
+  district: District,
+  answers: [Rejections],
+) -> List<Standing> {
+  for school, pupils in applicants {
+    if not has_newcomers[school] and answers[school].is_empty() { continue }
+    for pupil in pupils {
+      standings[pupil] = standings[pupil].after(pupil, district, answers)
+    }
+  }
+
+  standings
+}
+
+fn applicants_after(
+  take applicants: List<List<PupilIndex>>,
+  answers: [Rejections],
+  arrivals: [List<PupilIndex>],
+) -> List<List<PupilIndex>> {
+  for school, rejected in answers {
+    if rejected.is_empty() and arrivals[school].is_empty() { continue }
+    applicants[school] = merged(applicants[school], rejected, arrivals[school])
+  }
+
+  applicants
+}
+
+fn merged(pupils: [PupilIndex], rejected: Rejections, arrivals: [PupilIndex]) -> List<PupilIndex> {
+  var next = pupils.filter(pupil => not rejected.has(pupil)) + arrivals
+  next.sort()
+  next
 }
 
 // A school that holds only pupils whom it kept holds no more than it kept.
