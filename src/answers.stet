@@ -12,7 +12,15 @@ import ./refusal { Refusal }
 import ./replay
 import ./rounds { Rejections, Round }
 
+// A save ends with the round in which it has looked at this many schools and applicants. That's a
+// small part of a second, so the connections aren't kept waiting.
+const max_work_per_save = 200_000
+
 data Answer { rejected: List<PupilIndex> }
+
+// A round that the orders answered all at once. Every school has confirmed it, and one that has no
+// Answer for it rejected nobody.
+data WholeRound {}
 
 pub type State {
   district_fingerprint: Text = "",
@@ -20,6 +28,7 @@ pub type State {
   pub readonly report_path: Text = "",  // the one that the latest start accepted
   answers: store.Table<(Int, Int), Answer> = store.Table(),  // by round number and school
   orders: store.Table<Int, Frozen<Order>> = store.Table(),  // by school
+  whole_rounds: store.Table<Int, WholeRound> = store.Table(),  // by round number
 }
 
 pub State is store.Tables
@@ -29,6 +38,11 @@ pub const database = saved_state.Database<State>.new()
 pub State is saved_state.Stored {
   fn rules(before: State, after: State, edit tx: saved_state.Tx) {
     are_fixed = after.answers.all_old_rows(before.answers, _ => false)
+      and after.whole_rounds.all_old_rows(before.whole_rounds, _ => false)
+      and after.answers.all_changes(
+        before.answers,
+        (key, _, _) => not before.whole_rounds.has(key.0),
+      )
     kept_are_fixed = tx.keeps_rule("a confirmed answer is never changed or removed", are_fixed)
     proved require kept_are_fixed
 
@@ -123,9 +137,10 @@ pub fn fix_district() {
 }
 
 pub fn State.has_confirmed(self, round: Int, school: SchoolIndex) -> Bool {
-  claim result == (@answers.row((round, school)) is not none)
+  claim result
+    == (@answers.row((round, school)) is not none or @whole_rounds.row(round) is not none)
 
-  @answers.has((round, school))
+  @answers.has((round, school)) or @whole_rounds.has(round)
 }
 
 pub fn State.order_of(self, school: SchoolIndex) -> Frozen<Order>? {
@@ -165,13 +180,16 @@ pub spec fn State.keeps_answers_of(self, earlier: State) -> Bool {
   every round: Int {
     every school: SchoolIndex {
       if earlier.has_confirmed(round, school) {
-        @answers.row((round, school)) == earlier.answers.row((round, school))
+        @has_confirmed(round, school)
+          and @answers.row((round, school)) == earlier.answers.row((round, school))
       }
     }
   }
 }
 
-pub fn State.answer_count(self, round: Int) -> Int { @answers.count_under(round) }
+pub fn State.is_answered(self, round: Round) -> Bool {
+  @whole_rounds.has(round.number) or @answers.count_under(round.number) == round.applicants.size
+}
 
 // Returns each school's rejections in a round, or none if any school has yet to confirm.
 pub fn State.every_answer(self, round: Int, school_count: Size) -> List<Rejections>? {
@@ -182,10 +200,15 @@ pub fn State.every_answer(self, round: Int, school_count: Size) -> List<Rejectio
     }
   }
 
-  var all = List<Rejections>()
-  for school in 0..school_count {
-    answer = try @answers.get((round, school))
-    all.push(Set.of(answer.rejected))
+  if not @whole_rounds.has(round) {
+    for school in 0..school_count {
+      if not @answers.has((round, school)) { return none }
+    }
+  }
+
+  var all = List.filled(school_count, Set<PupilIndex>())
+  for (key, answer) in @answers.all().under(round).to_list() {
+    all[key.1] = Set.of(answer.rejected)
   }
 
   all
@@ -284,11 +307,61 @@ fn State.answer_by_order(edit self, round: Round, school: SchoolIndex, edit tx: 
 
   rejected = order.answer(round, school).keys()
   @answers.insert((round.number, school), Answer { rejected })
+  if rejected.is_empty() and not round.has_newcomers[school] { return }
   id = round.district.schools[school].id
   kept_count = round.applicants[school].size - rejected.size
   tx.log_after_commit(
     "{id} confirmed round {round.number} by its order: kept {kept_count}, rejected {rejected.size}"
   )
+}
+
+// Whether every school has an order, which ranks each pupil whom the school holds. Until a newcomer
+// comes, such an order covers each round and rejects nobody, so it needn't be asked.
+fn State.orders_rank_the_held(self, round: Round) -> Bool {
+  for school, pupils in round.applicants {
+    order = @orders.get(school) else return false
+    if pupils.any(pupil => round.standings[pupil].is_held and not order.ranks.has(pupil)) {
+      return false
+    }
+  }
+
+  true
+}
+
+// Whether nobody has answered the round yet, and each school with newcomers has an order that can.
+fn State.is_left_to_orders(self, round: Round) -> Bool {
+  if round.is_final() or @whole_rounds.has(round.number) { return false }
+  if @answers.count_under(round.number) > 0 { return false }
+  for school, has_newcomers in round.has_newcomers {
+    if has_newcomers and not @order_covers(round, school) { return false }
+  }
+
+  true
+}
+
+// Adds every school's answer, and returns how many schools and applicants it looked at.
+fn State.answer_whole_round(edit self, round: Round, edit tx: saved_state.Tx) -> Int {
+  var work = round.applicants.size
+  for school, has_newcomers in round.has_newcomers {
+    if not has_newcomers { continue }
+    @answer_by_order(round, school, edit tx)
+    work += round.applicants[school].size
+  }
+
+  @whole_rounds.insert(round.number, WholeRound {})
+  work
+}
+
+// Answers this round and those that follow, for as long as the orders can do that alone. They may
+// be tens of thousands, so they don't each wait for the disk.
+fn State.answer_whole_rounds(edit self, from: Round, edit tx: saved_state.Tx) {
+  if not (@is_left_to_orders(from) and @orders_rank_the_held(from)) { return }
+
+  var round = copy from, work = 0
+  while work < max_work_per_save and @is_left_to_orders(round) {
+    work += @answer_whole_round(round, edit tx)
+    _ = replay.close_round(edit round, self)
+  }
 }
 
 // Whether any answer that the school has gained in that round is the one that its order gives.
@@ -302,7 +375,8 @@ spec fn State.follows_order(self, before: State, round: Round, school: SchoolInd
   }
 }
 
-// Returns once the answer of each order that covers the round is on disk.
+// Returns once the answer of each order that covers the round is on disk. If no school is needed,
+// they may have answered later rounds too.
 pub fn answer_by_orders(round: Round) {
   claim before State.answer_by_order(_, answered, _, _) { identical(answered, round) }
   claim if succeeds {
@@ -312,11 +386,17 @@ pub fn answer_by_orders(round: Round) {
 
   if not database.state().awaits_an_order(round) { return }
   database.change(rules.no_caller(), (state, tx) => {
-    claim identical(state, State { ..old state, answers: state.answers })
+    claim identical(state, State {
+      ..old state,
+      answers: state.answers,
+      whole_rounds: state.whole_rounds,
+    })
+
     claim round.is_final() or not state.awaits_an_order(round)
     claim every school in 0..round.applicants.size { state.follows_order(old state, round, school) }
 
     if round.is_final() { return }
+    state.answer_whole_rounds(round, edit tx)
     for school in 0..round.applicants.size {
       invariant every earlier in 0..school {
         state.has_confirmed(round.number, earlier) or not state.order_covers(round, earlier)

@@ -20,6 +20,14 @@ test "a saved answer can't be changed or removed, though others can be added" {
   expect not is_allowed(with_answer(), state => state.answers.remove((1, 0)))
 }
 
+test "in a whole round, a school that rejected nobody can't gain or lose an answer either" {
+  var before = with_answer()
+  before.whole_rounds.put(1, WholeRound {})
+  expect is_allowed(before, state => state.answers.put((2, 1), Answer { rejected: [4] }))
+  expect not is_allowed(before, state => state.answers.put((1, 1), Answer { rejected: [4] }))
+  expect not is_allowed(before, state => state.whole_rounds.remove(1))
+}
+
 test "an order can be replaced by a later edition, but not otherwise, and not removed" {
   var before = with_answer()
   edition = each(none, some(1))

@@ -104,15 +104,11 @@ fn save_answers_of_orders(round: Round) {
 
 // A watch is due whenever any school confirms, so this makes a new one each time.
 fn wait_until_answered(round: Round) {
-  while not is_answered(round, database.state()) {
-    news = database.watch(saved => is_answered(round, saved)) catch e {
+  while not database.state().is_answered(round) {
+    news = database.watch(saved => saved.is_answered(round)) catch e {
       panic("the answers are in memory, so they can be read: {e}")
     }
 
     if not news.key.wait_until(forever, () => news.is_due()) { return }
   }
-}
-
-fn is_answered(round: Round, saved: State) -> Bool {
-  saved.answer_count(round.number) == round.district.schools.size
 }

@@ -807,6 +807,49 @@ test "an order stays for the rounds after one that it didn't cover" {
   })
 }
 
+test "a new order is asked about the held pupils, though the school has no newcomers" {
+  with_two_pupils(() => {
+    start([])
+    signs_in_and_lodges("north")
+    _ = sign_in("north")
+    bars_ann = each(true, false)
+    _ = send("north", if bars_ann { "ORDER\nBAR ann\nLODGE 0\n" } else { order(["bo"]) })
+    since = checkpoint()
+    signs_in_and_lodges("south")
+    if bars_ann {
+      expect report_rows() == "ann,south,2\nbo,,\n"
+      expect since.was_logged(`"north" confirmed round 2 by its order: kept 0, rejected 1`)
+    } else {
+      expect receive("north") == north_round_2
+    }
+  })
+}
+
+test "orders that are running on by themselves stop at the first newcomer whom one doesn't name" {
+  with_four_pupils(() => {
+    _ = lodge("north", ["bo", "ann", "di"])
+    expect without_waiting(lodge("south", ["cy", "bo"])) == "ROUND 3 1 2\nHELD cy\nNEW di\n"
+    if each(false, true) { restart(["south"]) }
+    expect reconnect("north") == "WAITING 3\n"
+    expect send("south", answer(3, ["di"])).ends_with("FINAL 1\nPLACED di\n")
+    expect report_rows() == usual_rows
+  })
+}
+
+test "an order that's lodged while several rounds are being saved changes none of them" {
+  with_four_pupils(() => {
+    _ = lodge("north", ["bo", "ann", "di"])
+    _ = send("north", "ORDER\nBAR ann bo di\n")
+    _ = send("south", "ORDER\nRANK di cy bo\n")
+    set_disk_fault(:slow(2s))
+    expect write_bytes("south", "LODGE 3\n", 20s).bytes().starts_with("LODGED 3\n")
+    expect receive("north") == "WAITING 2\n"
+    expect write_bytes("north", "LODGE 0\n", 20s).bytes().starts_with("LODGED 0\n")
+    wait(20s)
+    expect report_rows() == usual_rows
+  })
+}
+
 test "an order turns away those that it bars, and leaves the seat empty" {
   with_four_pupils(() => {
     expect send("north", "ORDER\nBAR di bo\nRANK ann\nLODGE 1\n")
