@@ -207,8 +207,22 @@ pub fn State.every_answer(self, round: Int, school_count: Size) -> List<Rejectio
   }
 
   var all = List.filled(school_count, Set<PupilIndex>())
-  for (key, answer) in @answers.all().under(round).to_list() {
+  rows = @answers.all().under(round).to_list()
+  for at, (key, answer) in rows {
+    invariant all.size == school_count and every school, rejected in all {
+      every pupil: PupilIndex {
+        rejected.has(pupil)
+          == (@has_rejected(round, school, pupil) and any row in rows[..at] { row.0.1 == school })
+      }
+    }
+
+    prove rows.map(row => row.0).has(key)
+    prove key.0 == round
     all[key.1] = Set.of(answer.rejected)
+  }
+
+  prove every school in 0..school_count {
+    if @answers.row((round, school)) is not none { rows.map(row => row.0).has((round, school)) }
   }
 
   all
@@ -315,9 +329,19 @@ fn State.answer_by_order(edit self, round: Round, school: SchoolIndex, edit tx: 
   )
 }
 
+spec fn ranks_the_held(orders: store.Table<Int, Frozen<Order>>, round: Round) -> Bool {
+  every school, pupils in round.applicants {
+    orders.row(school) is some(order) and every pupil in pupils {
+      if round.standings[pupil].is_held { order.ranks.has(pupil) }
+    }
+  }
+}
+
 // Whether every school has an order, which ranks each pupil whom the school holds. Until a newcomer
 // comes, such an order covers each round and rejects nobody, so it needn't be asked.
 fn State.orders_rank_the_held(self, round: Round) -> Bool {
+  claim result == ranks_the_held(@orders, round)
+
   for school, pupils in round.applicants {
     order = @orders.get(school) else return false
     if pupils.any(pupil => round.standings[pupil].is_held and not order.ranks.has(pupil)) {
@@ -328,8 +352,16 @@ fn State.orders_rank_the_held(self, round: Round) -> Bool {
   true
 }
 
+spec fn State.awaits_only_orders(self, round: Round) -> Bool {
+  not round.is_final() and every school, has_newcomers in round.has_newcomers {
+    not @has_confirmed(round.number, school) and (not has_newcomers or @order_covers(round, school))
+  }
+}
+
 // Whether nobody has answered the round yet, and each school with newcomers has an order that can.
 fn State.is_left_to_orders(self, round: Round) -> Bool {
+  claim if result { @awaits_only_orders(round) }
+
   if round.is_final() or @whole_rounds.has(round.number) { return false }
   if @answers.count_under(round.number) > 0 { return false }
   for school, has_newcomers in round.has_newcomers {
@@ -339,29 +371,125 @@ fn State.is_left_to_orders(self, round: Round) -> Bool {
   true
 }
 
+// Whether each school's order covers the round, and gives the answer that the school has saved.
+spec fn State.has_answers_of_orders(self, round: Round) -> Bool {
+  every school in 0..round.applicants.size {
+    @has_confirmed(round.number, school)
+      and @orders.row(school) is some(order)
+      and order.covers(round, school)
+      and if order.answer(round, school) returns rejected {
+        @has_answer(round.number, school, rejected)
+      }
+  }
+}
+
+// Whether it differs from the earlier state only by answers that weren't given yet.
+spec fn State.only_gains_answers(self, earlier: State) -> Bool {
+  identical(self, State { ..earlier, answers: @answers, whole_rounds: @whole_rounds })
+    and (every number: Int {
+      if earlier.whole_rounds.row(number) is not none {
+        identical(@whole_rounds.row(number), earlier.whole_rounds.row(number))
+      }
+    })
+    and every key: (Int, Int) {
+      if earlier.answers.row(key) is not none or earlier.whole_rounds.row(key.0) is not none {
+        identical(@answers.row(key), earlier.answers.row(key))
+      }
+    }
+}
+
+spec fn State.keeps_only_ranked(self, round: Round, school: SchoolIndex) -> Bool {
+  require school < round.applicants.size
+
+  @orders.row(school) is some(order) and every pupil in round.applicants[school] {
+    @has_rejected(round.number, school, pupil) or order.ranks.has(pupil)
+  }
+}
+
 // Adds every school's answer, and returns how many schools and applicants it looked at.
 fn State.answer_whole_round(edit self, round: Round, edit tx: saved_state.Tx) -> Int {
+  proved require @awaits_only_orders(round), ranks_the_held(@orders, round)
+
+  // Even a school that isn't asked has the very answer that its order would have given.
+  claim @has_answers_of_orders(round) and @only_gains_answers(old self)
+  claim every school in 0..round.applicants.size { @keeps_only_ranked(round, school) }
+
   var work = round.applicants.size
   for school, has_newcomers in round.has_newcomers {
+    invariant @only_gains_answers(old self) and identical(@whole_rounds, old @whole_rounds)
+    invariant every other, was_asked in round.has_newcomers {
+      if was_asked and other < school {
+        @orders.row(other) is some(order)
+          and @has_answer(round.number, other, order.answer(round, other))
+      } else {
+        @answers.row((round.number, other)) is none
+      }
+    }
+
     if not has_newcomers { continue }
     @answer_by_order(round, school, edit tx)
     work += round.applicants[school].size
   }
 
   @whole_rounds.insert(round.number, WholeRound {})
+  prove every school, has_newcomers in round.has_newcomers {
+    if not has_newcomers and @orders.row(school) is some(order) {
+      order.covers(round, school)
+        and if order.answer(round, school) returns rejected { rejected.is_empty() }
+    }
+  } by {
+    if not has_newcomers and @orders.row(school) is some(order) {
+      orders.keeps_those_it_holds(order, round, school)
+    }
+  }
+
   work
 }
 
 // Answers this round and those that follow, for as long as the orders can do that alone. They may
 // be tens of thousands, so they don't each wait for the disk.
 fn State.answer_whole_rounds(edit self, from: Round, edit tx: saved_state.Tx) {
+  // Each round that it answers is the one that the answers before it lead to.
+  claim before State.answer_whole_round(state, answered, _) {
+    if replay.follows_from(from, old self) { replay.follows_from(answered, state) }
+  }
+
+  claim identical(self, old self) or @has_answers_of_orders(from)
+  claim @only_gains_answers(old self)
+
   if not (@is_left_to_orders(from) and @orders_rank_the_held(from)) { return }
 
   var round = copy from, work = 0
   while work < max_work_per_save and @is_left_to_orders(round) {
+    invariant @only_gains_answers(old self)
+    invariant ranks_the_held(@orders, round)
+    invariant if replay.follows_from(from, old self) { replay.follows_from(round, self) }
+    invariant (identical(self, old self) and identical(round, from)) or @has_answers_of_orders(from)
+
+    spec earlier = self
+    spec closed = round
     work += @answer_whole_round(round, edit tx)
+    prove @keeps_answers_of(earlier)
+    prove if replay.follows_from(round, earlier) { replay.follows_from(round, self) } by {
+      replay.later_answers_move_nobody(round, earlier, self)
+    }
+
+    prove @has_answers_of_orders(from) by { answers_of_orders_last(from, earlier, self) }
+    prove replay.can_close(round, self)
     _ = replay.close_round(edit round, self)
+    proof the_held_stay_ranked(closed, round, self)
   }
+}
+
+proof fn answers_of_orders_last(round: Round, earlier: State, later: State) {
+  require later.only_gains_answers(earlier)
+  claim if earlier.has_answers_of_orders(round) { later.has_answers_of_orders(round) }
+}
+
+proof fn the_held_stay_ranked(closed: Round, next: Round, saved: State) {
+  require every school in 0..closed.applicants.size { saved.keeps_only_ranked(closed, school) }
+  require replay.holds_only_the_kept(next, closed, saved)
+  claim ranks_the_held(saved.orders, next)
 }
 
 // Whether any answer that the school has gained in that round is the one that its order gives.
@@ -371,14 +499,18 @@ spec fn State.follows_order(self, before: State, round: Round, school: SchoolInd
   if @has_confirmed(round.number, school) and not before.has_confirmed(round.number, school) {
     before.orders.row(school) is some(order)
       and order.covers(round, school)
-      and @has_answer(round.number, school, order.answer(round, school))
+      and if order.answer(round, school) returns rejected {
+        @has_answer(round.number, school, rejected)
+      }
   }
 }
 
 // Returns once the answer of each order that covers the round is on disk. If no school is needed,
 // they may have answered later rounds too.
 pub fn answer_by_orders(round: Round) {
-  claim before State.answer_by_order(_, answered, _, _) { identical(answered, round) }
+  // They answer that round, and any later one only by way of `answer_whole_rounds`.
+  claim before State.answer_whole_rounds(_, first, _) { identical(first, round) }
+  claim never uses State.answer_whole_round except [State.answer_whole_rounds]
   claim if succeeds {
     last saved_state.Database<State>.state returned found
       and (not found.awaits_an_order(round) or saved_state.Database.change returned _)
@@ -386,18 +518,23 @@ pub fn answer_by_orders(round: Round) {
 
   if not database.state().awaits_an_order(round) { return }
   database.change(rules.no_caller(), (state, tx) => {
-    claim identical(state, State {
-      ..old state,
-      answers: state.answers,
-      whole_rounds: state.whole_rounds,
-    })
+    claim before State.answer_by_order(_, answered, _, _) {
+      identical(answered, round)
+        or (last State.is_left_to_orders(_, later) returned true and identical(answered, later))
+    }
 
+    claim state.only_gains_answers(old state)
     claim round.is_final() or not state.awaits_an_order(round)
     claim every school in 0..round.applicants.size { state.follows_order(old state, round, school) }
 
     if round.is_final() { return }
     state.answer_whole_rounds(round, edit tx)
     for school in 0..round.applicants.size {
+      invariant state.only_gains_answers(old state)
+      invariant every other in 0..round.applicants.size {
+        state.follows_order(old state, round, other)
+      }
+
       invariant every earlier in 0..school {
         state.has_confirmed(round.number, earlier) or not state.order_covers(round, earlier)
       }

@@ -128,6 +128,23 @@ fn Order.favorites(self, pupils: [PupilIndex], count: Size) -> Set<PupilIndex> {
   Set.of(ranked.first_items(count))
 }
 
+// A school with no newcomers has seats for all of its applicants, so an order that ranks them all
+// needn't be asked.
+pub proof fn keeps_those_it_holds(order: Order, round: Round, school: SchoolIndex) {
+  require school < round.applicants.size, not round.has_newcomers[school]
+  require every pupil in round.applicants[school] { order.ranks.has(pupil) }
+  claim order.covers(round, school)
+  claim if order.answer(round, school) returns rejected { rejected.is_empty() }
+
+  spec applicants = round.applicants[school]
+  prove applicants.size <= round.district.schools[school].capacity
+  if order.answer(round, school) returns rejected {
+    prove every pupil in rejected {
+      applicants.count(other => not rejected.has(other)) < applicants.size
+    }
+  }
+}
+
 // This follows an applicant from the ids that the school sent to the answer that its order gives.
 pub proof fn nobody_is_rejected_unfairly(
   order: Order,

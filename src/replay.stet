@@ -54,12 +54,22 @@ pub fn catch_up(take from: Round, saved: State) -> Round {
   round
 }
 
+// Whoever is held in the next round was before the same school, whose answer didn't reject them.
+pub spec fn holds_only_the_kept(next: Round, closed: Round, saved: State) -> Bool {
+  identical(next.district, closed.district) and every pupil, standing in next.standings {
+    if standing.is_held and standing.school is some(school) {
+      closed.standings[pupil].school == school
+        and not saved.has_rejected(closed.number, school, pupil)
+    }
+  }
+}
+
 // Moves on to the next round, or returns false.
 pub fn close_round(edit round: Round, saved: State) -> Bool {
   // A round closes when every school has confirmed, and no sooner.
   claim result == can_close(old round, saved)
   claim if result {
-    round.number == (old round).number + 1 and identical(round.district, (old round).district)
+    round.number == (old round).number + 1 and holds_only_the_kept(round, old round, saved)
   } else {
     identical(round, old round)
   }

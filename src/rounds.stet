@@ -113,6 +113,10 @@ pub spec fn Round.place_of(self, pupil: Int) -> SchoolIndex? {
 
 // Whether a school has seats for all the applicants that it doesn't reject.
 pub fn Round.has_room(self, school: SchoolIndex, rejected: Rejections) -> Bool {
+  claim result
+    == (@applicants[school].count(pupil => not rejected.has(pupil))
+      <= @district.schools[school].capacity)
+
   (pupils, capacity) = (@applicants[school], @district.schools[school].capacity)
   pupils.size <= capacity or pupils.count(pupil => not rejected.has(pupil)) <= capacity
 }
@@ -142,25 +146,38 @@ pub fn Round.close(take self, answers: [Rejections]) -> Round {
     }
   }
 
+  spec before = self
   arrivals = @arrivals(answers)
-  Round {
-    district,
-    number,
-    standings: earlier_standings,
-    applicants: earlier_applicants,
-    has_newcomers,
-  } = take self
-
-  standings =
-    standings_after(earlier_standings, earlier_applicants, has_newcomers, district, answers)
-  applicants = applicants_after(earlier_applicants, answers, arrivals)
-  Round {
-    district,
-    number: number + 1,
-    standings,
-    applicants,
-    has_newcomers: arrivals.map(pupils => not pupils.is_empty()),
+  Round { district, number, standings: stood, applicants: applied, has_newcomers: had_newcomers } =
+    take self
+  standings = standings_after(stood, applied, had_newcomers, district, answers)
+  applicants = applicants_after(applied, answers, arrivals)
+  has_newcomers = arrivals.map(pupils => not pupils.is_empty())
+  prove every school, pupils in arrivals {
+    every pupil in pupils {
+      standings[pupil].school == school and not standings[pupil].is_held
+    }
   }
+
+  prove lists_each_pupil(applicants, standings)
+  prove every school, pupils in applicants {
+    every pupil in pupils { is_held(standings, pupil) == not arrivals[school].has(pupil) }
+  }
+
+  prove every school, pupils in arrivals {
+    if not pupils.is_empty() {
+      applicants[school].has(pupils[0]) and not is_held(standings, pupils[0])
+    }
+  }
+
+  prove every school, pupils in applicants {
+    pupils.count(pupil => is_held(standings, pupil))
+      <= before.applicants[school].count(pupil => not answers[school].has(pupil))
+  } by {
+    held_were_kept(pupils, standings, before.applicants[school], answers[school])
+  }
+
+  Round { district, number: number + 1, standings, applicants, has_newcomers }
 }
 
 fn Standing.after(self, pupil: PupilIndex, district: District, answers: [Rejections]) -> Standing {
@@ -171,11 +188,45 @@ fn Standing.after(self, pupil: PupilIndex, district: District, answers: [Rejecti
   Standing { rank, school: district.pupils[pupil].ranking.get(rank), is_held: false }
 }
 
+// Whether the pupil is rejected where they are, and this school is their next choice.
+spec fn Round.moves_to(self, pupil: Int, school: Int, answers: [Rejections]) -> Bool {
+  0 <= pupil < @standings.size
+    and @standings[pupil].school is some(from)
+    and from < answers.size
+    and answers[from].has(pupil)
+    and @district.pupils[pupil].ranking.get(@standings[pupil].rank + 1) is some(next)
+    and next == school
+}
+
 // Returns each school's newcomers in the next round.
 fn Round.arrivals(self, answers: [Rejections]) -> List<List<PupilIndex>> {
+  claim result.size == @applicants.size
+  claim every school, pupils in result {
+    pupils.all_distinct(pupil => pupil)
+      and every pupil: PupilIndex { pupils.has(pupil) == @moves_to(pupil, school, answers) }
+  }
+
   var arrivals = List.filled(@applicants.size, List<PupilIndex>())
   for school, rejected in answers {
+    invariant arrivals.size == @applicants.size
+    invariant every to, pupils in arrivals {
+      pupils.all_distinct(pupil => pupil) and every pupil: PupilIndex {
+        pupils.has(pupil)
+          == (@moves_to(pupil, to, answers) and (@standings[pupil].school else 0) < school)
+      }
+    }
+
     for pupil in rejected {
+      invariant arrivals.size == @applicants.size
+      invariant every to, pupils in arrivals {
+        pupils.all_distinct(other => other) and every other: PupilIndex {
+          pupils.has(other)
+            == (@moves_to(other, to, answers)
+              and ((@standings[other].school else 0) < school
+                or (@standings[other].school == school and not _rest.has(other))))
+        }
+      }
+
       if @standings.get(pupil)?.school != school { continue }
       next = @standings[pupil].after(pupil, @district, answers).school else continue
       arrivals[next].push(pupil)
@@ -185,6 +236,24 @@ fn Round.arrivals(self, answers: [Rejections]) -> List<List<PupilIndex>> {
   arrivals
 }
 
+// Whether a pupil who stood at `before` stands at `after` once these answers are in.
+spec fn follows(
+  before: Standing,
+  after: Standing,
+  pupil: PupilIndex,
+  ranking: [SchoolIndex],
+  answers: [Rejections],
+) -> Bool {
+  match before.school {
+    none => after == before
+    some(school) if school < answers.size and answers[school].has(pupil) => after.rank
+        == before.rank + 1
+      and after.school == ranking.get(after.rank)
+      and not after.is_held
+    some(school) => after.rank == before.rank and after.school == school and after.is_held
+  }
+}
+
 fn standings_after(
   take standings: List<Standing>,
   applicants: [List<PupilIndex>],
@@ -192,9 +261,35 @@ fn standings_after(
   district: District,
   answers: [Rejections],
 ) -> List<Standing> {
+  proved require lists_each_pupil(applicants, standings), has_newcomers.size == applicants.size
+  proved require standings.size == district.pupils.size, answers.size == applicants.size
+  proved require every standing in standings {
+    if standing.school is some(school) { standing.is_held or has_newcomers[school] }
+  }
+
+  claim result.size == (old standings).size and every pupil, before in old standings {
+    follows(before, result[pupil], pupil, district.pupils[pupil].ranking, answers)
+  }
+
   for school, pupils in applicants {
+    invariant standings.size == (old standings).size and every pupil, before in old standings {
+      if before.school is some(from) and from < school {
+        follows(before, standings[pupil], pupil, district.pupils[pupil].ranking, answers)
+      } else {
+        standings[pupil] == before
+      }
+    }
+
     if not has_newcomers[school] and answers[school].is_empty() { continue }
-    for pupil in pupils {
+    for at, pupil in pupils {
+      invariant standings.size == (old standings).size and every other, before in old standings {
+        if (before.school is some(from) and from < school) or pupils[..at].has(other) {
+          follows(before, standings[other], other, district.pupils[other].ranking, answers)
+        } else {
+          standings[other] == before
+        }
+      }
+
       standings[pupil] = standings[pupil].after(pupil, district, answers)
     }
   }
@@ -202,12 +297,48 @@ fn standings_after(
   standings
 }
 
+// Whether `next` is in order, and has just the pupils who stay and those who arrive.
+spec fn is_merged(
+  next: [PupilIndex],
+  pupils: [PupilIndex],
+  rejected: Rejections,
+  arrivals: [PupilIndex],
+) -> Bool {
+  next.is_sorted() and next.all_distinct(pupil => pupil) and every pupil: PupilIndex {
+    next.has(pupil) == ((pupils.has(pupil) and not rejected.has(pupil)) or arrivals.has(pupil))
+  }
+}
+
+spec fn can_merge(pupils: [PupilIndex], rejected: Rejections, arrivals: [PupilIndex]) -> Bool {
+  pupils.is_sorted()
+    and pupils.all_distinct(pupil => pupil)
+    and arrivals.all_distinct(pupil => pupil)
+    and every pupil in arrivals { not pupils.has(pupil) or rejected.has(pupil) }
+}
+
 fn applicants_after(
   take applicants: List<List<PupilIndex>>,
   answers: [Rejections],
   arrivals: [List<PupilIndex>],
 ) -> List<List<PupilIndex>> {
+  proved require answers.size == applicants.size, arrivals.size == applicants.size
+  proved require every school, pupils in applicants {
+    can_merge(pupils, answers[school], arrivals[school])
+  }
+
+  claim result.size == answers.size and every school, pupils in old applicants {
+    is_merged(result[school], pupils, answers[school], arrivals[school])
+  }
+
   for school, rejected in answers {
+    invariant applicants.size == answers.size and every other, pupils in old applicants {
+      if other < school {
+        is_merged(applicants[other], pupils, answers[other], arrivals[other])
+      } else {
+        applicants[other] == pupils
+      }
+    }
+
     if rejected.is_empty() and arrivals[school].is_empty() { continue }
     applicants[school] = merged(applicants[school], rejected, arrivals[school])
   }
@@ -216,8 +347,14 @@ fn applicants_after(
 }
 
 fn merged(pupils: [PupilIndex], rejected: Rejections, arrivals: [PupilIndex]) -> List<PupilIndex> {
+  proved require can_merge(pupils, rejected, arrivals)
+  claim is_merged(result, pupils, rejected, arrivals)
+
   var next = pupils.filter(pupil => not rejected.has(pupil)) + arrivals
+  spec unsorted = next
+  prove unsorted.all_distinct(pupil => pupil)
   next.sort()
+  proof permutation_distinct(unsorted, next, pupil => pupil)
   next
 }
 
