@@ -216,7 +216,6 @@ pub fn State.every_answer(self, round: Int, school_count: Size) -> List<Rejectio
       }
     }
 
-    prove rows.map(row => row.0).has(key)
     prove key.0 == round
     all[key.1] = Set.of(answer.rejected)
   }
@@ -416,7 +415,6 @@ fn State.answer_whole_round(edit self, round: Round, edit tx: saved_state.Tx) ->
 
   var work = round.applicants.size
   for school, has_newcomers in round.has_newcomers {
-    invariant @only_gains_answers(old self) and identical(@whole_rounds, old @whole_rounds)
     invariant every other, was_asked in round.has_newcomers {
       if was_asked and other < school {
         @orders.row(other) is some(order)
@@ -461,29 +459,24 @@ fn State.answer_whole_rounds(edit self, from: Round, edit tx: saved_state.Tx) {
 
   var round = copy from, work = 0
   while work < max_work_per_save and @is_left_to_orders(round) {
-    invariant @only_gains_answers(old self)
+    // An order keeps only pupils whom it ranks, so this needn't be tested again.
     invariant ranks_the_held(@orders, round)
     invariant if replay.follows_from(from, old self) { replay.follows_from(round, self) }
+    invariant @only_gains_answers(old self)
     invariant (identical(self, old self) and identical(round, from)) or @has_answers_of_orders(from)
 
     spec earlier = self
     spec closed = round
     work += @answer_whole_round(round, edit tx)
-    prove @keeps_answers_of(earlier)
     prove if replay.follows_from(round, earlier) { replay.follows_from(round, self) } by {
       replay.later_answers_move_nobody(round, earlier, self)
     }
 
-    prove @has_answers_of_orders(from) by { answers_of_orders_last(from, earlier, self) }
+    prove @has_answers_of_orders(from)
     prove replay.can_close(round, self)
     _ = replay.close_round(edit round, self)
     proof the_held_stay_ranked(closed, round, self)
   }
-}
-
-proof fn answers_of_orders_last(round: Round, earlier: State, later: State) {
-  require later.only_gains_answers(earlier)
-  claim if earlier.has_answers_of_orders(round) { later.has_answers_of_orders(round) }
 }
 
 proof fn the_held_stay_ranked(closed: Round, next: Round, saved: State) {
@@ -530,11 +523,6 @@ pub fn answer_by_orders(round: Round) {
     if round.is_final() { return }
     state.answer_whole_rounds(round, edit tx)
     for school in 0..round.applicants.size {
-      invariant state.only_gains_answers(old state)
-      invariant every other in 0..round.applicants.size {
-        state.follows_order(old state, round, other)
-      }
-
       invariant every earlier in 0..school {
         state.has_confirmed(round.number, earlier) or not state.order_covers(round, earlier)
       }

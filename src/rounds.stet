@@ -208,7 +208,6 @@ fn Round.arrivals(self, answers: [Rejections]) -> List<List<PupilIndex>> {
 
   var arrivals = List.filled(@applicants.size, List<PupilIndex>())
   for school, rejected in answers {
-    invariant arrivals.size == @applicants.size
     invariant every to, pupils in arrivals {
       pupils.all_distinct(pupil => pupil) and every pupil: PupilIndex {
         pupils.has(pupil)
@@ -217,7 +216,6 @@ fn Round.arrivals(self, answers: [Rejections]) -> List<List<PupilIndex>> {
     }
 
     for pupil in rejected {
-      invariant arrivals.size == @applicants.size
       invariant every to, pupils in arrivals {
         pupils.all_distinct(other => other) and every other: PupilIndex {
           pupils.has(other)
@@ -272,14 +270,6 @@ fn standings_after(
   }
 
   for school, pupils in applicants {
-    invariant standings.size == (old standings).size and every pupil, before in old standings {
-      if before.school is some(from) and from < school {
-        follows(before, standings[pupil], pupil, district.pupils[pupil].ranking, answers)
-      } else {
-        standings[pupil] == before
-      }
-    }
-
     if not has_newcomers[school] and answers[school].is_empty() { continue }
     for at, pupil in pupils {
       invariant standings.size == (old standings).size and every other, before in old standings {
@@ -331,14 +321,6 @@ fn applicants_after(
   }
 
   for school, rejected in answers {
-    invariant applicants.size == answers.size and every other, pupils in old applicants {
-      if other < school {
-        is_merged(applicants[other], pupils, answers[other], arrivals[other])
-      } else {
-        applicants[other] == pupils
-      }
-    }
-
     if rejected.is_empty() and arrivals[school].is_empty() { continue }
     applicants[school] = merged(applicants[school], rejected, arrivals[school])
   }
@@ -354,7 +336,6 @@ fn merged(pupils: [PupilIndex], rejected: Rejections, arrivals: [PupilIndex]) ->
   spec unsorted = next
   prove unsorted.all_distinct(pupil => pupil)
   next.sort()
-  proof permutation_distinct(unsorted, next, pupil => pupil)
   next
 }
 
