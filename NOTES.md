@@ -29,6 +29,7 @@
 - An extension can only replace the order that it began from, or it could undo what another connection had ranked or barred (rule 13). So if the school has lodged anything since the `EXTEND`, even the same ids again, the `LODGE` gets `cannot_extend`. That's checked after `wrong_count`.
 - An order that was saved before there was an `EXTEND` gets `cannot_extend`, even if it's empty. Only the pupils who could apply were saved of it, so its totals and repeats can't be known, and any made from those pupils would break rule 12.
 - A round belongs to the order that covers it from the moment that it opens. The school gets `WAITING`, and `BEGIN` gets `already_confirmed`, even while that answer is still to be saved. If the school lodges another order meanwhile, the earlier one's answer is saved with it, before `LODGED`.
+- Rounds that orders answer in one save are saved all or not at all. Their confirmations are logged first, and then that each round is closed. An order that's lodged during that save changes none of them.
 - If an order's answer can't be saved, the server tries again every second.
 - An order that's unfinished when places become final is dropped, since `FINAL` closes the connection.
 - A `CONFIRM` is checked for `wrong_count`, then `seats_free`, then `already_confirmed`.
@@ -38,6 +39,7 @@
 - A line that has been started has at most 30 seconds to arrive in full, however long the stall timeout is.
 - The server doesn't start if a pupil or school is listed twice, a ranking repeats a school or names an unknown one, a school has no token, two schools share one, or a token has no school.
 - The two CSV files may have other columns, such as a pupil's name, and those are ignored. But the server doesn't start if a column with no heading has anything in it, since that may be the rest of a ranking or a capacity.
+- A line break in a cell is an LF or a CR. The line of totals has the same words for any numbers, as in `1 schools`.
 - A school may have several tokens, and any of them will do. A token of under 16 bytes is accepted, with a warning in the log.
 - If the first sign-in can't be saved for certain, `BYE unavailable` comes in place of `WELCOME`. The files may or may not be fixed after that.
 - Data from before sign-ins were saved is fixed if it has an answer, and otherwise at the next sign-in.

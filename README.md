@@ -22,7 +22,7 @@ Build it with `stet build`, which writes tmp/main. Then:
 - If the report's path holds a file that isn't empty, and the saved answers don't lead to final places, the start stops with exit code 2 and leaves that file alone. Restore the data, in place of the whole folder, since the refused start may have made a new one. Or, to start over, move the file away.
 - Where there's no report, only `DATA_THERE=1` notices a lost data folder, and without it the server starts at round 1. So set that after the first start. Even then, an older or cut-short copy of a killed server's folder can go unnoticed.
 
-The log shows each lodging and each confirmation, and says `by its order` of those that an order gave. Every ten minutes it names the schools that a round is waiting for. Once places are final, the server keeps telling schools their pupils until you stop it. The report has a row for each pupil, whose last two cells are empty if they have no place:
+The log shows each lodging and each confirmation, and says `by its order` of those that an order gave. It leaves out an order's confirmation where the school has no newcomers and rejects nobody. Every ten minutes it names the schools that a round is waiting for. Once places are final, the server keeps telling schools their pupils until you stop it. The report has a row for each pupil, whose last two cells are empty if they have no place:
 
     pupil,school,choice
     ann,north,1
@@ -98,6 +98,7 @@ A school that knows its priorities can give them once, in any round, whether or 
 - A connection has one unfinished answer or order at most. `BEGIN`, `ORDER` and `EXTEND` each drop either, even if they're refused, and the other kind's commands get `not_begun`. A round's closing doesn't drop an unfinished order. If one is dropped, the earlier order stands.
 - An order **covers** a round if it ranks or bars each of the school's applicants, new and held. It then keeps the best ranked, up to the capacity, and rejects the rest. That's the school's confirmation, and those it bars count as declined by name.
 - It answers as soon as such a round opens, whether the school is connected or not, and when it's lodged if the school hasn't confirmed. The school gets `WAITING`, and can't answer that round by hand. If the answer can't be saved, the round waits and the server tries again.
+- While orders cover one round after another, many are saved together, and a school may get no `WAITING` for most of them. A city of 80,001 pupils and 400 schools of 200 seats needs some 34,000 rounds, which take about 5 seconds. A round takes longer if the schools that get newcomers are larger.
 - For a round that isn't covered, the school gets `ROUND`, and answers by hand, extends its order or lodges a fuller one. Its order stays for later rounds.
 - Once `LODGED` is sent, the earlier order gives no more answers, and those that it gave stand. To go back to answering by hand, lodge an empty order, which covers only rounds with no applicants.
 - If a `LODGE` gets no `LODGED`, either order may be in force, so reconnect and lodge it again.
@@ -132,6 +133,9 @@ These hold for any district and any answers. They take the word of Stet's librar
 - Each row that the CSV reader returns becomes one school or pupil. A ranking is kept whole and in order, and is refused exactly when it repeats a school or names an unknown one. Nobody is listed twice.
 - No school is sent a welcome or a notice until the files are fixed, by a saved sign-in or answer. From then on, the server only starts if their schools and pupils have the same fingerprint (a hash) as before. A `HELLO` that's denied saves nothing.
 
+**A report that's already there**
+- Unless its saved answers lead to final places, the server only listens if it found no file at the report's path, or an empty one. That it also refuses a report with places in it when no pupil has a choice is only tested.
+
 **An answer by hand**
 - `BEGIN` starts an empty answer, even over an unfinished one. `KEEP` keeps and `DECLINE` declines just the pupils whom it names. Either is accepted exactly when each is an applicant, isn't named twice in the answer and, for `KEEP`, has a seat. A command that's refused leaves no unfinished answer behind.
 - Only a `CONFIRM` with the right total saves an answer by hand. What's saved is that the school rejects, in that round, just the applicants that it didn't keep. `CONFIRMED` is sent only once the store says that they're saved.
@@ -147,13 +151,14 @@ These hold for any district and any answers. They take the word of Stet's librar
 - An order covers a round exactly when the school named each applicant, and answers no other. It never keeps a pupil whom it bars. It rejects anyone else only if it fills every seat with pupils who were listed before them.
 - If a school lodges an order before it has confirmed the open round, its answer is saved too: the earlier order's if that covers the round, or else the new one's if that does.
 - When the server asks the orders to answer a round, each one that covers it does, unless its school has confirmed. That it asks as each round opens, and again after a failure, is only tested.
+- When orders answer several rounds in one save, each is the round that the answers before it lead to. Every school's order covers it, and a school with no newcomers, whose order isn't asked, gets the very answer that it would have given.
 - For a round that its saved order covers, a school's notice is `WAITING`, its `BEGIN` is refused, and no answer by hand is saved.
 
 **The rounds**
 - A pupil starts at their first choice, and moves only to the very next one, exactly when their school's saved answer for that round rejects them. Otherwise they're held where they are. So every school that they've moved past has confirmed that it rejects them.
 - In each round, a pupil is on at most one school's list, so nobody holds two places.
 - No school holds more pupils than its capacity. That relies on each saved answer fitting its school, which is proved when it's confirmed or an order gives it, and checked again at run time when its round closes.
-- The server starts where its saved answers leave off: in the first round that lacks an answer, or with places final. After that it only opens the round that follows the current one, and only when every school has a saved answer. That it does so promptly, and that each connection then hears of it, is only tested.
+- The server starts where its saved answers leave off: in the first round that lacks an answer, or with places final. After that it only moves on from a round when every school has a saved answer for it, and opens the round that those answers lead to. That it does so promptly, and that each connection then hears of it, is only tested.
 - Places are final exactly when each pupil is held or has no choice left. The report isn't written before that, and its text has one row for each pupil, with the place that they hold and which choice it was. A `FINAL` notice lists just the pupils that its school holds.
 
 **Who sees what**
@@ -165,11 +170,13 @@ These hold for any district and any answers. They take the word of Stet's librar
 - **How long a reply takes isn't covered, and it does leak:** by timing many `RANK`s, a school can tell whether a pupil ranked it (see REVIEWS.md). It can also infer something from the round in which a pupil applies (see NOTES.md).
 
 ## What's only tested
-- Reading the files as CSV, loading the tokens, and recognizing which command a line is, if any.
+- Reading the files as CSV, so that each line is a row, and refusing a cell with a line break.
+- Refusing a report path that can't work, and that a refused start changes no report, answer or order.
+- Loading the tokens, and recognizing which command a line is, if any.
 - That changed or reordered files have another fingerprint. Refusing them relies on this, and so do the proofs about rounds, since saved answers name pupils and schools by position.
 - Timeouts, disconnections and shutdowns, and that a school can get into a server that's full of idle connections (test/crowd.stet).
 - What the log says, what `WELCOME` and most `BYE` lines say, that `REFUSED` gives the latest command's reason, and that a notice follows `LODGED`.
 - That an order reads back whole after a restart, which the proofs about extending it rely on, and that orders from an earlier build answer as they did.
 - That the first sign-in and each acknowledged answer or order survive a crash, a power loss or a bad disk, and that the report does get written, over nothing that the server needs.
 
-The whole server is compared with a plain version, reply for reply, on random districts whose schools lodge and extend orders, make mistakes, stall and hang up while the power fails. The rounds are also compared with a version of the algorithm that has none. test/city.stet runs 80,000 pupils and 400 schools through the built server, and checks that the result is stable: no pupil and school would both prefer each other. It does that once by hand, and once with every school lodging an order of all 80,000, half of them in two parts. That takes about 50 seconds together.
+The whole server is compared with a plain version, reply for reply, on random districts whose schools lodge and extend orders, make mistakes, stall and hang up while the power fails. The rounds are also compared with a version of the algorithm that has none. test/city.stet runs 80,000 pupils and 400 schools through the built server, and checks that the result is stable: no pupil and school would both prefer each other. It does that once by hand, and once with every school lodging an order of all 80,000, half of them in two parts. That takes about 50 seconds together. test/tight_city.py, which needs Python 3, runs the city of 80,001 pupils. It checks the places against plain deferred acceptance, with and without a kill, and that the report takes under a minute, the log under 50 MB and a restart under 10 seconds.

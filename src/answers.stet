@@ -1,5 +1,5 @@
-// What the server saves: the confirmed answers, the standing orders, and which district they're
-// for. Each round is worked out from the answers.
+// What the server saves: the confirmed answers, the standing orders, which district they're for,
+// and where its report goes. Each round is worked out from the answers.
 import server/config
 import server/rules
 import server/saved_state
@@ -12,7 +12,7 @@ import ./refusal { Refusal }
 import ./replay
 import ./rounds { Rejections, Round }
 
-// A save ends with the round in which it has looked at this many schools and applicants. That's a
+// A save of whole rounds ends once it has looked at this many schools and applicants. That takes a
 // small part of a second, so the connections aren't kept waiting.
 const max_work_per_save = 200_000
 

@@ -107,8 +107,7 @@ fn refuse_to_run_again(round: Round, path: Path, data: Path) {
   found = io.stat(path) else return
   if found.kind is not :file or found.size == 0 { return }
 
-  // If no pupil has a choice, as in a file that's cut short, places are final with no answer at
-  // all.
+  // If no pupil has a choice, as in a file that's cut short, places are final with no answer.
   if round.is_final() and (round.number > 1 or not report.gives_a_place(io.read(path))) { return }
   fail config.exit_error(
     2,

@@ -78,6 +78,8 @@ pub fn close_round(edit round: Round, saved: State) -> Bool {
 
   if round.is_final() { return false }
   answers = saved.every_answer(round.number, round.district.schools.size) else return false
+
+  // allow(slow-guard): saved answers are checked to fit, which only loops for a school that's over.
   round = round.close(answers)
   true
 }
