@@ -12,7 +12,7 @@ import ./refusal { Refusal }
 import ./replay
 import ./rounds { Rejections, Round }
 
-// A save of whole rounds ends once it has looked at this many schools and applicants. That takes a
+// A save of whole rounds looks at no more than this many schools and applicants. That takes a
 // small part of a second, so the connections aren't kept waiting.
 const max_work_per_save = 200_000
 
@@ -320,7 +320,7 @@ fn State.answer_by_order(edit self, round: Round, school: SchoolIndex, edit tx: 
 
   rejected = order.answer(round, school).keys()
   @answers.insert((round.number, school), Answer { rejected })
-  if rejected.is_empty() and not round.has_newcomers[school] { return }
+  if rejected.is_empty() and not round.has_newcomers(school) { return }
   id = round.district.schools[school].id
   kept_count = round.applicants[school].size - rejected.size
   tx.log_after_commit(
@@ -343,7 +343,7 @@ fn State.orders_rank_the_held(self, round: Round) -> Bool {
 
   for school, pupils in round.applicants {
     order = @orders.get(school) else return false
-    if pupils.any(pupil => round.standings[pupil].is_held and not order.ranks.has(pupil)) {
+    if pupils.any(pupil => not order.ranks.has(pupil) and round.standings[pupil].is_held) {
       return false
     }
   }
@@ -352,8 +352,9 @@ fn State.orders_rank_the_held(self, round: Round) -> Bool {
 }
 
 spec fn State.awaits_only_orders(self, round: Round) -> Bool {
-  not round.is_final() and every school, has_newcomers in round.has_newcomers {
-    not @has_confirmed(round.number, school) and (not has_newcomers or @order_covers(round, school))
+  not round.is_final() and every school in 0..round.applicants.size {
+    not @has_confirmed(round.number, school)
+      and (not round.has_newcomers(school) or @order_covers(round, school))
   }
 }
 
@@ -363,8 +364,8 @@ fn State.is_left_to_orders(self, round: Round) -> Bool {
 
   if round.is_final() or @whole_rounds.has(round.number) { return false }
   if @answers.count_under(round.number) > 0 { return false }
-  for school, has_newcomers in round.has_newcomers {
-    if has_newcomers and not @order_covers(round, school) { return false }
+  for school in 0..round.applicants.size {
+    if round.has_newcomers(school) and not @order_covers(round, school) { return false }
   }
 
   true
@@ -405,18 +406,17 @@ spec fn State.keeps_only_ranked(self, round: Round, school: SchoolIndex) -> Bool
   }
 }
 
-// Adds every school's answer, and returns how many schools and applicants it looked at.
-fn State.answer_whole_round(edit self, round: Round, edit tx: saved_state.Tx) -> Int {
+// Adds every school's answer.
+fn State.answer_whole_round(edit self, round: Round, edit tx: saved_state.Tx) {
   proved require @awaits_only_orders(round), ranks_the_held(@orders, round)
 
   // Even a school that isn't asked has the very answer that its order would have given.
   claim @has_answers_of_orders(round) and @only_gains_answers(old self)
   claim every school in 0..round.applicants.size { @keeps_only_ranked(round, school) }
 
-  var work = round.applicants.size
-  for school, has_newcomers in round.has_newcomers {
-    invariant every other, was_asked in round.has_newcomers {
-      if was_asked and other < school {
+  for school in 0..round.applicants.size {
+    invariant every other in 0..round.applicants.size {
+      if round.has_newcomers(other) and other < school {
         @orders.row(other) is some(order)
           and @has_answer(round.number, other, order.answer(round, other))
       } else {
@@ -424,28 +424,35 @@ fn State.answer_whole_round(edit self, round: Round, edit tx: saved_state.Tx) ->
       }
     }
 
-    if not has_newcomers { continue }
-    @answer_by_order(round, school, edit tx)
-    work += round.applicants[school].size
+    if round.has_newcomers(school) { @answer_by_order(round, school, edit tx) }
   }
 
   @whole_rounds.insert(round.number, WholeRound {})
-  prove every school, has_newcomers in round.has_newcomers {
-    if not has_newcomers and @orders.row(school) is some(order) {
+  prove every school in 0..round.applicants.size {
+    if not round.has_newcomers(school) and @orders.row(school) is some(order) {
       order.covers(round, school)
         and if order.answer(round, school) returns rejected { rejected.is_empty() }
     }
   } by {
-    if not has_newcomers and @orders.row(school) is some(order) {
+    if not round.has_newcomers(school) and @orders.row(school) is some(order) {
       orders.keeps_those_it_holds(order, round, school)
     }
+  }
+}
+
+// How many schools and applicants `answer_whole_round` looks at.
+fn work_of(round: Round) -> Int {
+  var work = round.applicants.size
+  for school, pupils in round.applicants {
+    if round.has_newcomers(school) { work += pupils.size }
   }
 
   work
 }
 
 // Answers this round and those that follow, for as long as the orders can do that alone. They may
-// be tens of thousands, so they don't each wait for the disk.
+// be tens of thousands, so they don't each wait for the disk. A round that's too busy to share a
+// save is left alone.
 fn State.answer_whole_rounds(edit self, from: Round, edit tx: saved_state.Tx) {
   // Each round that it answers is the one that the answers before it lead to.
   claim before State.answer_whole_round(state, answered, _) {
@@ -455,10 +462,12 @@ fn State.answer_whole_rounds(edit self, from: Round, edit tx: saved_state.Tx) {
   claim identical(self, old self) or @has_answers_of_orders(from)
   claim @only_gains_answers(old self)
 
-  if not (@is_left_to_orders(from) and @orders_rank_the_held(from)) { return }
+  var work = work_of(from)
+  if work > max_work_per_save or not @is_left_to_orders(from) { return }
+  if not @orders_rank_the_held(from) { return }
 
-  var round = copy from, work = 0
-  while work < max_work_per_save and @is_left_to_orders(round) {
+  var round = copy from
+  while work <= max_work_per_save and @is_left_to_orders(round) {
     // An order keeps only pupils whom it ranks, so this needn't be tested again.
     invariant ranks_the_held(@orders, round)
     invariant if replay.follows_from(from, old self) { replay.follows_from(round, self) }
@@ -467,7 +476,7 @@ fn State.answer_whole_rounds(edit self, from: Round, edit tx: saved_state.Tx) {
 
     spec earlier = self
     spec closed = round
-    work += @answer_whole_round(round, edit tx)
+    @answer_whole_round(round, edit tx)
     prove if replay.follows_from(round, earlier) { replay.follows_from(round, self) } by {
       replay.later_answers_move_nobody(round, earlier, self)
     }
@@ -476,6 +485,7 @@ fn State.answer_whole_rounds(edit self, from: Round, edit tx: saved_state.Tx) {
     prove replay.can_close(round, self)
     _ = replay.close_round(edit round, self)
     proof the_held_stay_ranked(closed, round, self)
+    work += work_of(round)
   }
 }
 

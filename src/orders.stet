@@ -131,7 +131,7 @@ fn Order.favorites(self, pupils: [PupilIndex], count: Size) -> Set<PupilIndex> {
 // A school with no newcomers has seats for all of its applicants, so an order that ranks them all
 // needn't be asked.
 pub proof fn keeps_those_it_holds(order: Order, round: Round, school: SchoolIndex) {
-  require school < round.applicants.size, not round.has_newcomers[school]
+  require school < round.applicants.size, not round.has_newcomers(school)
   require every pupil in round.applicants[school] { order.ranks.has(pupil) }
   claim order.covers(round, school)
   claim if order.answer(round, school) returns rejected { rejected.is_empty() }

@@ -17,7 +17,7 @@ pub type Round {
   pub readonly number: Int,
   pub readonly standings: List<Standing>,           // for each pupil
   pub readonly applicants: List<List<PupilIndex>>,  // for each school, both new and held
-  pub readonly has_newcomers: List<Bool>,           // for each school
+  newcomers: List<List<PupilIndex>>,                // for each school, those that aren't held
 }
   claim @standings.size == @district.pupils.size and @applicants.size == @district.schools.size
 
@@ -27,9 +27,10 @@ pub type Round {
   }
 
   claim lists_each_pupil(@applicants, @standings)
-  claim @has_newcomers.size == @applicants.size
-  claim every school, pupils in @applicants {
-    @has_newcomers[school] == any pupil in pupils { not is_held(@standings, pupil) }
+  claim @newcomers.size == @applicants.size and every school, pupils in @newcomers {
+    every pupil: PupilIndex {
+      pupils.has(pupil) == (@applicants[school].has(pupil) and not is_held(@standings, pupil))
+    }
   }
 
   // Each list is in the order of the pupils' file, so its order says nothing about their rankings.
@@ -76,8 +77,7 @@ pub fn Round.first(take district: Frozen<District>) -> Round {
   standings =
     district.pupils.map(pupil => Standing { rank: 0, school: pupil.ranking.get(0), is_held: false })
   applicants = group_by_school(standings, district.schools.size)
-  has_newcomers = applicants.map(pupils => not pupils.is_empty())
-  Round { district, number: 1, standings, applicants, has_newcomers }
+  Round { district, number: 1, standings, applicants, newcomers: applicants }
 }
 
 fn group_by_school(standings: [Standing], school_count: Size) -> List<List<PupilIndex>> {
@@ -103,7 +103,16 @@ pub fn Round.is_final(self) -> Bool {
     standing.is_held or standing.rank >= @district.pupils[pupil].ranking.size
   }
 
-  not @has_newcomers.has(true)
+  prove every pupils in @newcomers { pupils.is_empty() or pupils.has(pupils[0]) }
+  @newcomers.all(pupils => pupils.is_empty())
+}
+
+pub fn Round.has_newcomers(self, school: SchoolIndex) -> Bool {
+  require school < @applicants.size
+  claim result == any pupil in @applicants[school] { not @standings[pupil].is_held }
+
+  prove @newcomers[school].is_empty() or @newcomers[school].has(@newcomers[school][0])
+  not @newcomers[school].is_empty()
 }
 
 // The school that holds this pupil, if one does.
@@ -147,26 +156,15 @@ pub fn Round.close(take self, answers: [Rejections]) -> Round {
   }
 
   spec before = self
-  arrivals = @arrivals(answers)
-  Round { district, number, standings: stood, applicants: applied, has_newcomers: had_newcomers } =
-    take self
-  standings = standings_after(stood, applied, had_newcomers, district, answers)
-  applicants = applicants_after(applied, answers, arrivals)
-  has_newcomers = arrivals.map(pupils => not pupils.is_empty())
-  prove every school, pupils in arrivals {
-    every pupil in pupils {
-      standings[pupil].school == school and not standings[pupil].is_held
-    }
-  }
-
+  moving = @rejected_applicants(answers)
+  Round { district, number, standings: stood, applicants: applied, newcomers: were_new } = take self
+  standings = move_on(hold(stood, were_new), moving, district)
+  newcomers = group_by_next_school(moving, standings, answers.size)
+  applicants = applicants_after(applied, answers, newcomers)
   prove lists_each_pupil(applicants, standings)
   prove every school, pupils in applicants {
-    every pupil in pupils { is_held(standings, pupil) == not arrivals[school].has(pupil) }
-  }
-
-  prove every school, pupils in arrivals {
-    if not pupils.is_empty() {
-      applicants[school].has(pupils[0]) and not is_held(standings, pupils[0])
+    every pupil in pupils {
+      is_held(standings, pupil) == not newcomers[school].has(pupil)
     }
   }
 
@@ -177,114 +175,103 @@ pub fn Round.close(take self, answers: [Rejections]) -> Round {
     held_were_kept(pupils, standings, before.applicants[school], answers[school])
   }
 
-  Round { district, number: number + 1, standings, applicants, has_newcomers }
+  Round { district, number: number + 1, standings, applicants, newcomers }
 }
 
-fn Standing.after(self, pupil: PupilIndex, district: District, answers: [Rejections]) -> Standing {
-  school = @school else return self
-  if not answers[school].has(pupil) { return Standing { ..self, is_held: true } }
-
-  rank = @rank + 1
-  Standing { rank, school: district.pupils[pupil].ranking.get(rank), is_held: false }
-}
-
-// Whether the pupil is rejected where they are, and this school is their next choice.
-spec fn Round.moves_to(self, pupil: Int, school: Int, answers: [Rejections]) -> Bool {
-  0 <= pupil < @standings.size
-    and @standings[pupil].school is some(from)
-    and from < answers.size
-    and answers[from].has(pupil)
-    and @district.pupils[pupil].ranking.get(@standings[pupil].rank + 1) is some(next)
-    and next == school
-}
-
-// Returns each school's newcomers in the next round.
-fn Round.arrivals(self, answers: [Rejections]) -> List<List<PupilIndex>> {
-  claim result.size == @applicants.size
-  claim every school, pupils in result {
-    pupils.all_distinct(pupil => pupil)
-      and every pupil: PupilIndex { pupils.has(pupil) == @moves_to(pupil, school, answers) }
+// The pupils who are rejected by the school that they're before.
+fn Round.rejected_applicants(self, answers: [Rejections]) -> List<PupilIndex> {
+  claim result.all_distinct(pupil => pupil)
+  claim every pupil: PupilIndex {
+    result.has(pupil) == @is_rejected(pupil, answers, answers.size)
   }
 
-  var arrivals = List.filled(@applicants.size, List<PupilIndex>())
+  var pupils = List<PupilIndex>()
   for school, rejected in answers {
-    invariant every to, pupils in arrivals {
-      pupils.all_distinct(pupil => pupil) and every pupil: PupilIndex {
-        pupils.has(pupil)
-          == (@moves_to(pupil, to, answers) and (@standings[pupil].school else 0) < school)
-      }
-    }
+    invariant pupils.all_distinct(pupil => pupil)
+    invariant every pupil: PupilIndex { pupils.has(pupil) == @is_rejected(pupil, answers, school) }
 
     for pupil in rejected {
-      invariant every to, pupils in arrivals {
-        pupils.all_distinct(other => other) and every other: PupilIndex {
-          pupils.has(other)
-            == (@moves_to(other, to, answers)
-              and ((@standings[other].school else 0) < school
-                or (@standings[other].school == school and not _rest.has(other))))
-        }
+      invariant pupils.all_distinct(other => other)
+      invariant every other: PupilIndex {
+        pupils.has(other)
+          == @is_rejected(other, answers, if _rest.has(other) { school } else { school + 1 })
       }
 
-      if @standings.get(pupil)?.school != school { continue }
-      next = @standings[pupil].after(pupil, @district, answers).school else continue
-      arrivals[next].push(pupil)
+      if @standings.get(pupil)?.school == school { pupils.push(pupil) }
     }
   }
 
-  arrivals
+  pupils
 }
 
-// Whether a pupil who stood at `before` stands at `after` once these answers are in.
-spec fn follows(
-  before: Standing,
-  after: Standing,
-  pupil: PupilIndex,
-  ranking: [SchoolIndex],
-  answers: [Rejections],
-) -> Bool {
-  match before.school {
-    none => after == before
-    some(school) if school < answers.size and answers[school].has(pupil) => after.rank
-        == before.rank + 1
-      and after.school == ranking.get(after.rank)
-      and not after.is_held
-    some(school) => after.rank == before.rank and after.school == school and after.is_held
-  }
+// Whether the pupil is before one of the first `count` schools, and it rejects them.
+spec fn Round.is_rejected(self, pupil: PupilIndex, answers: [Rejections], count: Int) -> Bool {
+  pupil < @standings.size
+    and @standings[pupil].school is some(school)
+    and school < min(count, answers.size)
+    and answers[school].has(pupil)
 }
 
-fn standings_after(
-  take standings: List<Standing>,
-  applicants: [List<PupilIndex>],
-  has_newcomers: [Bool],
-  district: District,
-  answers: [Rejections],
-) -> List<Standing> {
-  proved require lists_each_pupil(applicants, standings), has_newcomers.size == applicants.size
-  proved require standings.size == district.pupils.size, answers.size == applicants.size
-  proved require every standing in standings {
-    if standing.school is some(school) { standing.is_held or has_newcomers[school] }
-  }
-
+fn hold(take standings: List<Standing>, newcomers: [List<PupilIndex>]) -> List<Standing> {
   claim result.size == (old standings).size and every pupil, before in old standings {
-    follows(before, result[pupil], pupil, district.pupils[pupil].ranking, answers)
+    is_new = any pupils in newcomers { pupils.has(pupil) }
+    result[pupil] == Standing { ..before, is_held: before.is_held or is_new }
   }
 
-  for school, pupils in applicants {
-    if not has_newcomers[school] and answers[school].is_empty() { continue }
-    for at, pupil in pupils {
-      invariant standings.size == (old standings).size and every other, before in old standings {
-        if (before.school is some(from) and from < school) or pupils[..at].has(other) {
-          follows(before, standings[other], other, district.pupils[other].ranking, answers)
-        } else {
-          standings[other] == before
-        }
-      }
+  for pupils in newcomers {
+    for pupil in pupils { standings[pupil].is_held = true }
+  }
 
-      standings[pupil] = standings[pupil].after(pupil, district, answers)
+  standings
+}
+
+fn move_on(
+  take standings: List<Standing>,
+  moving: [PupilIndex],
+  district: District,
+) -> List<Standing> {
+  proved require moving.all_distinct(pupil => pupil), standings.size == district.pupils.size
+  claim result.size == (old standings).size and every pupil, before in old standings {
+    after = result[pupil]
+    if moving.has(pupil) {
+      after.rank == before.rank + 1
+        and after.school == district.pupils[pupil].ranking.get(after.rank)
+        and not after.is_held
+    } else {
+      after == before
+    }
+  }
+
+  for pupil in moving {
+    rank = standings[pupil].rank + 1
+    standings[pupil] = Standing {
+      rank,
+      school: district.pupils[pupil].ranking.get(rank),
+      is_held: false,
     }
   }
 
   standings
+}
+
+fn group_by_next_school(
+  moving: [PupilIndex],
+  standings: [Standing],
+  school_count: Size,
+) -> List<List<PupilIndex>> {
+  proved require moving.all_distinct(pupil => pupil)
+  claim result.size == school_count and every school, pupils in result {
+    pupils.all_distinct(pupil => pupil) and every pupil: PupilIndex {
+      pupils.has(pupil) == (moving.has(pupil) and standings.get(pupil)?.school == school)
+    }
+  }
+
+  var groups = List.filled(school_count, List<PupilIndex>())
+  for pupil in moving {
+    if standings[pupil].school is some(school) { groups[school].push(pupil) }
+  }
+
+  groups
 }
 
 // Whether `next` is in order, and has just the pupils who stay and those who arrive.
