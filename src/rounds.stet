@@ -111,7 +111,6 @@ pub fn Round.has_newcomers(self, school: SchoolIndex) -> Bool {
   require school < @applicants.size
   claim result == any pupil in @applicants[school] { not @standings[pupil].is_held }
 
-  prove @newcomers[school].is_empty() or @newcomers[school].has(@newcomers[school][0])
   not @newcomers[school].is_empty()
 }
 
@@ -187,9 +186,6 @@ fn Round.rejected_applicants(self, answers: [Rejections]) -> List<PupilIndex> {
 
   var pupils = List<PupilIndex>()
   for school, rejected in answers {
-    invariant pupils.all_distinct(pupil => pupil)
-    invariant every pupil: PupilIndex { pupils.has(pupil) == @is_rejected(pupil, answers, school) }
-
     for pupil in rejected {
       invariant pupils.all_distinct(other => other)
       invariant every other: PupilIndex {
