@@ -1,19 +1,22 @@
 // These tests run the real main on a simulated network, disk and clock.
-import file_details
 import io
 import random
-import system
 import tasks
 import server/scenarios {
   checkpoint, close, day, kill, main_host, power_loss, read_file, read_file_bytes, remove_file,
-  run_command, send_sigterm, set_disk_fault, start, start_command, stored_rows, wait, write_bytes,
-  write_file,
+  send_sigterm, set_disk_fault, start, start_command, stored_rows, wait, write_bytes, write_file,
 }
 import ./model { Caller, Model, ModelOrder, ModelPupil }
+import ./scenes/support/client {
+  answer, expect_bye, hello, lodge, order, play_round, receive, reconnect, send, sign_in,
+  sign_in_both, without_waiting,
+}
+import ./scenes/support/harness {
+  Folder, copy_data, expect_refused_start, kill_and_restart, make_folder, make_link,
+  options_with_report, replace_data, report_rows, start_with, usual_options,
+}
 
 with scenarios
-
-const arguments = "--listen 127.0.0.1:8090 --schools schools.csv --pupils pupils.csv --tokens tokens.txt --report report.csv"
 
 const schools = "school,capacity\nnorth,1\nsouth,2\n"
 const pupils = "pupil,ranking\nann,north south\nbo,north south\ncy,south north\ndi,south\ned,\n"
@@ -30,45 +33,10 @@ fn with_district(autostart: Bool = true, scene: fn()) {
   scenarios.run(
     main,
     autostart,
-    settings: arguments.words().list(),
+    settings: usual_options.words().list(),
     files: [("schools.csv", schools), ("pupils.csv", pupils), ("tokens.txt", tokens)],
     scene,
   )
-}
-
-// Sends text on the named connection, which stays open, and returns what arrives within a second.
-fn send(connection: Str, text: Str) -> Text {
-  write_bytes(connection, text, 1s).bytes().utf8_lossy()
-}
-
-fn receive(connection: Str) -> Text { send(connection, "") }
-
-fn hello(school: Str) -> Text { "HELLO {school} {school}-secret-0123456789\n" }
-
-fn sign_in(school: Str) -> Text { send(school, hello(school)) }
-
-// Drops the school's connection and signs in again. Returns what comes after the welcome.
-fn reconnect(school: Str) -> Text {
-  close(school)
-  sign_in(school).trim_prefix("WELCOME {school}\n")
-}
-
-// The lines of a whole answer, which keeps these pupils.
-fn answer(round: Int, kept: [Str], declined: [Str] = []) -> Text {
-  lines = kept.map(pupil => "KEEP {pupil}\n") + declined.map(pupil => "DECLINE {pupil}\n")
-  "BEGIN {round}\n{lines.join("")}CONFIRM {kept.size}\n"
-}
-
-// Has both schools answer a round. Returns what each is sent after its confirmation.
-fn play_round(round: Int, north_keeps: [Str], south_keeps: [Str]) -> (Text, Text) {
-  confirmed = "CONFIRMED {round}\n"
-  expect send("north", answer(round, north_keeps)).ends_with(confirmed)
-  (_, south_news) = send("south", answer(round, south_keeps)).cut_text(confirmed)
-  (receive("north"), south_news else panic("south's answer wasn't confirmed"))
-}
-
-fn sign_in_both() {
-  for school in ["north", "south"] { _ = sign_in(school) }
 }
 
 // ## Signing in
@@ -90,9 +58,7 @@ test "anything but a school's own token closes the connection" {
       "BEGIN 1\n",
       "\n",
     )
-    reply = write_bytes("stranger", "{first_line}{hello("north")}", 1s)
-    expect reply.bytes() == "BYE denied\n"
-    expect reply.is_closed()
+    expect_bye("stranger", "denied", sent: "{first_line}{hello("north")}")
   })
 }
 
@@ -113,7 +79,7 @@ test "a token can be replaced at a restart, and the old one is then denied" {
     // The rows are also in another order than the schools'.
     write_file("tokens.txt", "south 0 south-secret-0123456789\nnorth 0 another-secret-0123456789\n")
     start([])
-    expect send("old", hello("north")) == "BYE denied\n"
+    expect_bye("old", "denied", sent: hello("north"))
     expect send("new", "HELLO north another-secret-0123456789\n") == "WELCOME north\nWAITING 1\n"
     expect sign_in("south") == "WELCOME south\n{south_round_1}"
   })
@@ -123,7 +89,7 @@ test "a stranger's guesses don't lock a school out, and no token is logged" {
   with_district(() => {
     since = checkpoint()
     for guess in 0..30 {
-      expect send("guess {guess}", "HELLO north secret-{guess}\n") == "BYE denied\n"
+      expect_bye("guess {guess}", "denied", sent: "HELLO north secret-{guess}\n")
     }
 
     expect sign_in("north") == "WELCOME north\n{north_round_1}"
@@ -135,7 +101,7 @@ test "a caller has ten seconds to say hello" {
   with_district(() => {
     expect receive("stranger") == ""
     wait(10s)
-    expect receive("stranger") == "BYE timeout\n"
+    expect_bye("stranger", "timeout")
   })
 }
 
@@ -166,7 +132,7 @@ test "a school is told the same, whatever the rankings and whoever else exists" 
         "pupil,ranking\nflo,south north\nann,north\ned,south north\nbo,north south\ncy,\n",
       ),
     )
-    start("{arguments} --data other".words().map(word => copy word))
+    start_with("{usual_options} --data other")
     expect pry() == heard
   })
 }
@@ -238,9 +204,12 @@ test "a line that isn't a command closes the connection, and nothing after it co
       ("KEEP {"a".repeat(4_092)}", "too_long"),
     )
     _ = sign_in("north")
-    reply = write_bytes("north", "BEGIN 1\n{line}\nKEEP ann\nCONFIRM 1\n", 1s)
-    expect reply.bytes() == "BEGUN 1\nBYE {reason}\n"
-    expect reply.is_closed()
+    expect_bye(
+      "north",
+      "{reason}",
+      sent: "BEGIN 1\n{line}\nKEEP ann\nCONFIRM 1\n",
+      replies: "BEGUN 1\n",
+    )
     expect reconnect("north") == north_round_1
   })
 }
@@ -264,9 +233,7 @@ test "a school that stalls is cut off, and its unfinished answer is undone" {
     wait(50s)
     expect receive("north") == ""
     wait(10s)
-    reply = write_bytes("north", "", 1s)
-    expect reply.bytes() == "BYE timeout\n"
-    expect reply.is_closed()
+    expect_bye("north", "timeout")
 
     expect reconnect("north") == north_round_1
     expect send("north", answer(1, ["bo"])) == "BEGUN 1\nKEPT 1\nCONFIRMED 1\n"
@@ -275,12 +242,12 @@ test "a school that stalls is cut off, and its unfinished answer is undone" {
 
 test "the district chooses the stall timeout, which also covers half a line" {
   with_district(autostart: false, () => {
-    expect run_command("{arguments} --stall-timeout 0s").exit_code == 2
+    expect_refused_start(["--stall-timeout"], "{usual_options} --stall-timeout 0s")
 
-    start("{arguments} --stall-timeout 5s".words().map(word => copy word))
+    start_with("{usual_options} --stall-timeout 5s")
     _ = send("north", "{hello("north")}BEGIN 1\n{each("", "KEEP a")}")
     wait(5s)
-    expect receive("north") == "BYE timeout\n"
+    expect_bye("north", "timeout")
   })
 }
 
@@ -291,7 +258,7 @@ test "a line has thirty seconds to arrive, even between answers" {
     wait(25s)
     expect receive("north") == ""
     wait(5s)
-    expect receive("north") == "BYE timeout\n"
+    expect_bye("north", "timeout")
   })
 }
 
@@ -302,7 +269,7 @@ test "a shutdown undoes an unfinished answer, and doesn't wait for it" {
     send_sigterm()
     expect since.exit_codes() == [0]
     expect checkpoint().at - since.at < 1_000
-    expect receive("north") == "BYE shutdown\n"
+    expect_bye("north", "shutdown")
 
     start([])
     expect reconnect("north") == north_round_1
@@ -357,7 +324,7 @@ test "an answer that can't be saved isn't acknowledged" {
   with_district(() => {
     _ = sign_in("north")
     set_disk_fault(:error)
-    expect send("north", answer(1, ["ann"])) == "BEGUN 1\nKEPT 1\nBYE unavailable\n"
+    expect_bye("north", "unavailable", sent: answer(1, ["ann"]), replies: "BEGUN 1\nKEPT 1\n")
   })
 }
 
@@ -375,11 +342,6 @@ fn with_held_and_new(scene: fn()) {
     expect send("south", answer(2, ["cy"])) == "BEGUN 2\nKEPT 1\nCONFIRMED 2\n"
     scene()
   })
-}
-
-fn report_rows() -> Text? {
-  wait(1s)
-  copy try (try read_file("report.csv")).strip_prefix("pupil,school,choice\n")
 }
 
 test "an answer that forgets a held pupil and leaves a seat free is refused" {
@@ -609,17 +571,6 @@ fn with_four_pupils(scene: fn()) {
   })
 }
 
-// The lines of a whole order, which ranks these pupils.
-fn order(ranked: [Str]) -> Text {
-  "ORDER\n{ranked.map(pupil => "RANK {pupil}\n").join("")}LODGE {ranked.size}\n"
-}
-
-// Returns what the school is sent after its order is acknowledged.
-fn lodge(school: Str, ranked: [Str]) -> Text {
-  (_, news) = send(school, order(ranked)).cut_text("LODGED {ranked.size}\n")
-  news else panic("the order wasn't lodged")
-}
-
 test "an order takes any well-formed id once, and a refusal drops it" {
   with_four_pupils(() => {
     (lines, replies) = each(
@@ -657,9 +608,7 @@ test "a malformed id, or none, is a bad command" {
       "LODGE",
       "LODGE -1",
     )
-    reply = write_bytes("north", "ORDER\n{line}\nRANK ann\n", 1s)
-    expect reply.bytes() == "ORDERING\nBYE bad_command\n"
-    expect reply.is_closed()
+    expect_bye("north", "bad_command", sent: "ORDER\n{line}\nRANK ann\n", replies: "ORDERING\n")
   })
 }
 
@@ -684,7 +633,7 @@ test "a round's closing neither drops an unfinished order nor gives it longer" {
     if goes_on { expect send("north", "RANK ann di\n") == "RANKED 3\n" }
 
     wait(20s)
-    expect receive("north") == if goes_on { "" } else { "BYE timeout\n" }
+    if goes_on { expect receive("north") == "" } else { expect_bye("north", "timeout") }
   })
 }
 
@@ -716,18 +665,13 @@ test "an order that answers the round gets in ahead of another connection's answ
 test "an order that can't be saved isn't acknowledged" {
   with_four_pupils(() => {
     set_disk_fault(each(:error, :full))
-    expect send("north", order(["ann"])) == "ORDERING\nRANKED 1\nBYE unavailable\n"
+    expect_bye("north", "unavailable", sent: order(["ann"]), replies: "ORDERING\nRANKED 1\n")
   })
 }
 
 const usual_rows = "ann,north,1\nbo,north,2\ncy,,\ndi,south,2\n"
 
 fn south_lodges() -> Text { lodge("south", ["di", "cy", "bo"]) }
-
-// A school may miss the WAITING of a round that has already closed.
-fn without_waiting(news: Str) -> Text {
-  news.lines().filter(line => not line.starts_with("WAITING ")).map(line => "{line}\n").join("")
-}
 
 test "orders answer every round, whether or not their schools are connected" {
   with_four_pupils(() => {
@@ -829,7 +773,7 @@ test "orders that are running on by themselves stop at the first newcomer whom o
   with_four_pupils(() => {
     _ = lodge("north", ["bo", "ann", "di"])
     expect without_waiting(lodge("south", ["cy", "bo"])) == "ROUND 3 1 2\nHELD cy\nNEW di\n"
-    if each(false, true) { restart(["south"]) }
+    if each(false, true) { kill_and_restart(["south"]) }
     expect reconnect("north") == "WAITING 3\n"
     expect send("south", answer(3, ["di"])).ends_with("FINAL 1\nPLACED di\n")
     expect report_rows() == usual_rows
@@ -885,7 +829,7 @@ test "an order that's left unfinished counts for nothing, and the earlier one st
     match each("stalls", "hangs up", "is refused", "is still at it") {
       "stalls" => {
         wait(60s)
-        expect receive("north") == "BYE timeout\n"
+        expect_bye("north", "timeout")
       }
       "hangs up" => close("north")
       "is refused" => expect send("north", "LODGE 2\n") == "REFUSED wrong_count\n"
@@ -1049,19 +993,13 @@ test "an order's replies are the same, whatever the rankings and whoever else ex
         "pupil,ranking\nflo,south north\nann,north\ned,south north\nbo,north south\ncy,\n",
       ),
     )
-    start("{arguments} --data other".words().map(word => copy word))
+    start_with("{usual_options} --data other")
     expect pry_by_extensions() == heard_extending
     expect pry_by_orders() == heard
   })
 }
 
 // ## Extending an order
-
-fn restart(schools_back: [Str]) {
-  kill()
-  start([])
-  for school in schools_back { _ = reconnect(school) }
-}
 
 fn north_ranks_ann_and_bars_bo() {
   expect send("north", "ORDER\nRANK ann\nBAR bo\nLODGE 1\n")
@@ -1072,13 +1010,13 @@ test "an extension adds pupils at the end, and can be extended in its turn, even
   with_four_pupils(() => {
     is_restarted = each(false, true)
     _ = lodge("north", ["ann"])
-    if is_restarted { restart(["north", "south"]) }
+    if is_restarted { kill_and_restart(["north", "south"]) }
     expect send("north", "EXTEND\nRANK di\nLODGE 2\n")
       == "EXTENDING 1 0\nRANKED 2\nLODGED 2\nWAITING 1\n"
     _ = south_lodges()
     expect receive("north") == north_second_notice
 
-    if is_restarted { restart(["north"]) }
+    if is_restarted { kill_and_restart(["north"]) }
     expect without_waiting(send("north", "EXTEND\nRANK bo\nLODGE 3\n"))
       == "EXTENDING 2 0\nRANKED 3\nLODGED 3\nFINAL 2\nPLACED ann\nPLACED di\n"
     expect report_rows() == "ann,north,1\nbo,,\ncy,south,1\ndi,north,1\n"
@@ -1123,9 +1061,7 @@ test "a school with no order can't extend, but one with an empty order can" {
     _ = lodge("north", [])
     expect send("north", "EXTEND\n") == "EXTENDING 0 0\n"
 
-    reply = write_bytes("north", "EXTEND 1\n", 1s)
-    expect reply.bytes() == "BYE bad_command\n"
-    expect reply.is_closed()
+    expect_bye("north", "bad_command", sent: "EXTEND 1\n")
   })
 }
 
@@ -1136,7 +1072,7 @@ test "a stall or a disconnection drops an extension, and the lodged order stands
     stalls = each(true, false)
     if stalls {
       wait(60s)
-      expect receive("north") == "BYE timeout\n"
+      expect_bye("north", "timeout")
     }
 
     expect reconnect("north") == north_first_notice
@@ -1381,11 +1317,8 @@ test "with no applications to make, the report is written at once" {
 test "the report isn't written over the pupils' file" {
   with_district(autostart: false, () => {
     write_file("pupils.csv", "pupil,ranking\ned,\n")
-    server = start_command(arguments.replace("report.csv", "pupils.csv"))
-    exit_code = server.wait_for_exit(5s)
+    expect_refused_start(["--report"], options_with_report("pupils.csv"))
     expect read_file("pupils.csv") == "pupil,ranking\ned,\n"
-    expect exit_code == 2
-    expect server.stderr().contains("--report")
   })
 }
 
@@ -1402,15 +1335,14 @@ test "wherever the report is sent, it replaces nothing that the server needs" {
     for file in needed {
       for path in [file[..], "./{file}", "data/../{file}", "/here/{file}"] {
         contents = read_file_bytes(file)
-        exit_code = start_command(arguments.replace("report.csv", path)).wait_for_exit(5s)
+        expect_refused_start(["--report"], options_with_report(path))
         expect read_file_bytes(file) == contents
-        expect exit_code == 2
       }
     }
 
     // A name that only looks like one of those is fine.
     path = each("data.csv", "pupils.csv.report", "data/../places.csv")
-    start(arguments.replace("report.csv", path).words().map(word => copy word))
+    start_with(options_with_report(path))
     expect reconnect("north") == "FINAL 1\nPLACED ann\n"
     wait(1s)
     expect read_file(path.trim_prefix("data/../")) == final_report
@@ -1421,21 +1353,9 @@ test "at the first start, the report's path may lead through the data folder, bu
   with_district(autostart: false, () => {
     write_file("pupils.csv", "pupil,ranking\ned,\n")
     (path, exit_code) = each(("new/../report.csv", none), ("new/../new/report.csv", some(2)))
-    server = start_command("{arguments.replace("report.csv", path)} --data new")
+    server = start_command("{options_with_report(path)} --data new")
     expect server.wait_for_exit(5s) == exit_code
     expect (read_file("report.csv") is none) == (exit_code == 2)
-  })
-}
-
-fn make_folder(folder: Path) {
-  main_host().run_function(() => io.make_folders(folder) catch e { panic("{e}") })
-}
-
-fn make_link(link: Str, target: Str) {
-  main_host().run_function(() => {
-    file_details.make_symlink(system.any_path(target), system.any_path(link)) catch e {
-      panic("{e}")
-    }
   })
 }
 
@@ -1450,9 +1370,7 @@ test "a report path that can't work stops the first start, which says why" {
       ("link.csv", "has to be outside"),
     )
     for _ in 0..2 {
-      server = start_command(arguments.replace("report.csv", path))
-      expect server.wait_for_exit(5s) == 2
-      expect server.stderr().contains("--report") and server.stderr().contains(why)
+      expect_refused_start(["--report", why], options_with_report(path))
     }
   })
 }
@@ -1500,21 +1418,17 @@ test "wherever a new report path leads, it's refused, or the report is written a
       ("to_data/new.csv", false),
       ("loop", false),
     )
-    good = arguments.words().map(word => copy word)
-    changed = arguments.replace("report.csv", each_way_to(destination))
+    changed = options_with_report(each_way_to(destination))
     has_lodged = each(false, true)
     if has_lodged {
-      start(good)
+      start([])
       signs_in_and_lodges("north")
       send_sigterm()
     }
 
-    if not can_work {
-      server = start_command(changed)
-      expect server.wait_for_exit(5s) == 2 and server.stderr().contains("--report")
-    }
+    if not can_work { expect_refused_start(["--report"], changed) }
 
-    start(if can_work { changed.words().map(word => copy word) } else { good })
+    start_with(if can_work { changed } else { usual_options })
     if not has_lodged { signs_in_and_lodges("north") }
     signs_in_and_lodges("south")
     wait(1s)
@@ -1528,14 +1442,14 @@ test "wherever a new report path leads, it's refused, or the report is written a
 test "if a good path goes bad later, the server keeps trying, even after a restart" {
   with_district(autostart: false, () => {
     make_folder("out")
-    start(arguments.replace("report.csv", "out/report.csv").words().map(word => copy word))
+    start_with(options_with_report("out/report.csv"))
     play_until_last_answer()
     main_host().run_function(() => io.remove("out") catch e { panic("{e}") })
-    if each(false, true) { restart(["south"]) }
+    if each(false, true) { kill_and_restart(["south"]) }
 
     since = checkpoint()
     expect send("south", answer(2, ["bo", "cy"])).ends_with("FINAL 2\nPLACED bo\nPLACED cy\n")
-    if each(false, true) { restart([]) }
+    if each(false, true) { kill_and_restart([]) }
     wait(1m)
     expect since.was_logged("can't save the report, and will try again")
 
@@ -1565,25 +1479,9 @@ fn signs_in_and_lodges(school: Str) {
   close(school)
 }
 
-type Folder = List<(Text, List<u8>)>
-
-fn copy_data() -> Folder {
-  files = main_host().edit_disk(disk => disk.files.keys()).filter(file => file.starts_with("data/"))
-  files.map(file => (file, read_file_bytes(file) else panic("it was just listed")))
-}
-
-fn replace_data(folder: Folder) {
-  for (file, _) in copy_data() { remove_file(file) }
-  for (file, contents) in folder { write_file(file, contents) }
-}
-
 fn expect_refusal_over_report() {
   report = read_file("report.csv")
-  server = start_command(arguments)
-  expect server.wait_for_exit(5s) == 2
-  expect ["report.csv", "Restore the data", "move the file away"].all(
-    words => server.stderr().contains(words)
-  )
+  expect_refused_start(["report.csv", "Restore the data", "move the file away"])
   expect read_file("report.csv") == report
 }
 
@@ -1663,9 +1561,7 @@ test "a mistake in a file is named, and stops the server from starting" {
       ("pupils.csv", "", "pupils.csv"),
     )
     write_file(file, contents)
-    outcome = run_command(arguments)
-    expect outcome.exit_code == 2
-    expect outcome.stderr.contains(complaint)
+    expect_refused_start([complaint])
   })
 }
 
@@ -1676,10 +1572,7 @@ test "a value that has spilled into a column with no heading stops the server fr
       ("schools.csv", "school,capacity,\nnorth,900,\nsouth,1,200\n"),
     )
     write_file(file, contents)
-    outcome = run_command(arguments)
-    expect outcome.exit_code == 2
-    expect outcome.stderr.contains(file)
-    expect outcome.stderr.contains("line 3 has something in column 3, which has no heading")
+    expect_refused_start([file, "line 3 has something in column 3, which has no heading"])
   })
 }
 
@@ -1695,9 +1588,7 @@ test "ditto marks stop the server from starting, and it names the line of the fi
       ("schools.csv", "school,capacity,street\nnorth,2,Elm Road\nsouth,1,\"\neast,1,\"\n"),
     )
     write_file(file, contents)
-    server = start_command(arguments)
-    expect server.wait_for_exit(5s) == 2
-    expect server.stderr().contains(file) and server.stderr().contains("line 3")
+    expect_refused_start([file, "line 3"])
   })
 }
 
@@ -1741,9 +1632,7 @@ test "the files can be corrected until a school has signed in, and not after tha
 
     send_sigterm()
     write_file(file, original)
-    outcome = run_command(arguments)
-    expect outcome.exit_code == 2
-    expect outcome.stderr.contains("have changed")
+    expect_refused_start(["have changed"])
 
     // Saving a file again from a spreadsheet isn't a change.
     write_file(file, "\u{feff}{corrected.replace("\n", "\r\n")}")
@@ -1770,10 +1659,7 @@ test "a pupil can't be added once a school has been sent its applicants" {
     expect sign_in("north") == "WELCOME north\nROUND 1 2 1\nNEW ann\n"
     kill()
     write_file("pupils.csv", ann_and_bo)
-    server = start_command(arguments)
-    expect server.wait_for_exit(5s) == 2
-    expect server.stderr().contains("have changed")
-    expect server.stderr().contains("Put the files back")
+    expect_refused_start(["have changed", "Put the files back"])
 
     write_file("pupils.csv", only_ann)
     start([])
@@ -1783,7 +1669,7 @@ test "a pupil can't be added once a school has been sent its applicants" {
 
 test "a HELLO that's denied doesn't fix the files" {
   with_only_ann(() => {
-    expect send("north", "HELLO north wrong\n") == "BYE denied\n"
+    expect_bye("north", "denied", sent: "HELLO north wrong\n")
     kill()
     write_file("pupils.csv", ann_and_bo)
     start([])
@@ -1794,18 +1680,14 @@ test "a HELLO that's denied doesn't fix the files" {
 test "no school is sent a notice until the first sign-in can be saved" {
   with_district(() => {
     set_disk_fault(each(:error, :full))
-    for school in ["north", "south"] {
-      reply = write_bytes(school, hello(school), 1s)
-      expect reply.bytes() == "BYE unavailable\n"
-      expect reply.is_closed()
-    }
+    for school in ["north", "south"] { expect_bye(school, "unavailable", sent: hello(school)) }
 
     set_disk_fault(:ok)
     wait(1m)
     expect reconnect("north") == north_round_1
     power_loss()
     write_file("pupils.csv", only_ann)
-    expect run_command(arguments).exit_code == 2
+    expect_refused_start(["have changed"])
   })
 }
 
@@ -1835,7 +1717,7 @@ test "whatever fails as schools sign in together, no notice is followed by other
     power_loss()
     remove_file("report.csv")  // or that alone would stop the start
     write_file("pupils.csv", "{pupils}flo,north\n")
-    exit_code = start_command(arguments).wait_for_exit(5s)
+    exit_code = start_command(usual_options).wait_for_exit(5s)
     if heard.any(text => text.contains("ROUND") or text.contains("FINAL")) { expect exit_code == 2 }
   })
 }
@@ -1858,7 +1740,7 @@ fn with_old_data(journal: [u8], scene: fn()) {
 test "an old answer that left a seat free stands, and has fixed the files" {
   with_old_data(old_answered, () => {
     write_file("pupils.csv", only_ann)
-    expect run_command(arguments).exit_code == 2
+    expect_refused_start(["have changed"])
 
     write_file("pupils.csv", pupils)
     start(["DATA_THERE=1"])
@@ -1887,7 +1769,7 @@ test "old data with no answer is fixed at the next sign-in" {
 
     kill()
     write_file("pupils.csv", pupils)
-    expect run_command(arguments).exit_code == 2
+    expect_refused_start(["have changed"])
   })
 }
 
@@ -2066,7 +1948,7 @@ fn take_random_step(edit rng: random.Rng, edit model: Model, order_percent: Int)
       wait(61s)
       for name, caller in copy model.callers {
         if caller.unfinished is none and caller.ordering is none { continue }
-        expect receive(name) == "BYE timeout\n"
+        expect_bye(name, "timeout")
         hang_up(edit model, name)
       }
 
