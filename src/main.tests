@@ -7,49 +7,33 @@ import server/scenarios {
   send_sigterm, set_disk_fault, start, start_command, stored_rows, wait, write_bytes, write_file,
 }
 import ./model { Caller, Model, ModelOrder, ModelPupil }
+import ./scenes/districts/five_pupils
+import ./scenes/districts/four_pupils
+import ./scenes/districts/no_choices
+import ./scenes/districts/two_pupils
 import ./scenes/support/client {
   answer, expect_bye, hello, lodge, order, play_round, receive, reconnect, send, sign_in,
   sign_in_both, without_waiting,
 }
 import ./scenes/support/harness {
-  Folder, copy_data, expect_refused_start, kill_and_restart, make_folder, make_link,
-  options_with_report, replace_data, report_rows, start_with, usual_options,
+  Files, Folder, copy_data, expect_refused_start, kill_and_restart, make_folder, make_link,
+  options_with_report, replace_data, report_rows, start_with, usual_options, usual_tokens,
+  with_both_signed_in, with_running_server, with_stopped_server,
 }
 
 with scenarios
 
-const schools = "school,capacity\nnorth,1\nsouth,2\n"
-const pupils = "pupil,ranking\nann,north south\nbo,north south\ncy,south north\ndi,south\ned,\n"
-const tokens = "north 0 north-secret-0123456789\nsouth 0 south-secret-0123456789\n"
-
-const north_round_1 = "ROUND 1 1 2\nNEW ann\nNEW bo\n"
-const south_round_1 = "ROUND 1 2 2\nNEW cy\nNEW di\n"
-
-// This is round 2 if north keeps ann, and south keeps both of its applicants.
-const north_round_2 = "ROUND 2 1 1\nHELD ann\n"
-const south_round_2 = "ROUND 2 2 3\nNEW bo\nHELD cy\nHELD di\n"
-
-fn with_district(autostart: Bool = true, scene: fn()) {
-  scenarios.run(
-    main,
-    autostart,
-    settings: usual_options.words().list(),
-    files: [("schools.csv", schools), ("pupils.csv", pupils), ("tokens.txt", tokens)],
-    scene,
-  )
-}
-
 // ## Signing in
 
 test "a school that signs in gets its own applicants" {
-  with_district(() => {
-    expect sign_in("north") == "WELCOME north\n{north_round_1}"
-    expect sign_in("south") == "WELCOME south\n{south_round_1}"
+  with_running_server(five_pupils.files, () => {
+    expect sign_in("north") == "WELCOME north\n{five_pupils.north_round_1}"
+    expect sign_in("south") == "WELCOME south\n{five_pupils.south_round_1}"
   })
 }
 
 test "anything but a school's own token closes the connection" {
-  with_district(() => {
+  with_running_server(five_pupils.files, () => {
     first_line = each(
       "HELLO north wrong\n",
       "HELLO north south-secret-0123456789\n",
@@ -63,17 +47,16 @@ test "anything but a school's own token closes the connection" {
 }
 
 test "a school can't answer for another's applicants" {
-  with_district(() => {
-    sign_in_both()
+  with_both_signed_in(five_pupils.files, () => {
     expect send("north", answer(1, ["cy"])) == "BEGUN 1\nREFUSED not_applicant\nREFUSED not_begun\n"
     expect send("north", answer(1, [], ["ann", "bo"]))
       == "BEGUN 1\nDECLINED 1\nDECLINED 2\nCONFIRMED 1\n"
-    expect reconnect("south") == south_round_1
+    expect reconnect("south") == five_pupils.south_round_1
   })
 }
 
 test "a token can be replaced at a restart, and the old one is then denied" {
-  with_district(() => {
+  with_running_server(five_pupils.files, () => {
     _ = send("north", "{hello("north")}{answer(1, ["ann"])}")
 
     // The rows are also in another order than the schools'.
@@ -81,24 +64,24 @@ test "a token can be replaced at a restart, and the old one is then denied" {
     start([])
     expect_bye("old", "denied", sent: hello("north"))
     expect send("new", "HELLO north another-secret-0123456789\n") == "WELCOME north\nWAITING 1\n"
-    expect sign_in("south") == "WELCOME south\n{south_round_1}"
+    expect sign_in("south") == "WELCOME south\n{five_pupils.south_round_1}"
   })
 }
 
 test "a stranger's guesses don't lock a school out, and no token is logged" {
-  with_district(() => {
+  with_running_server(five_pupils.files, () => {
     since = checkpoint()
     for guess in 0..30 {
       expect_bye("guess {guess}", "denied", sent: "HELLO north secret-{guess}\n")
     }
 
-    expect sign_in("north") == "WELCOME north\n{north_round_1}"
+    expect sign_in("north") == "WELCOME north\n{five_pupils.north_round_1}"
     expect not since.was_logged("secret")
   })
 }
 
 test "a caller has ten seconds to say hello" {
-  with_district(() => {
+  with_running_server(five_pupils.files, () => {
     expect receive("stranger") == ""
     wait(10s)
     expect_bye("stranger", "timeout")
@@ -121,9 +104,11 @@ fn pry() -> Text {
 }
 
 test "a school is told the same, whatever the rankings and whoever else exists" {
-  with_district(() => {
+  with_running_server(five_pupils.files, () => {
     heard = pry()
-    expect heard.starts_with("WELCOME north\n{north_round_1}BEGUN 1\nREFUSED repeated\n")
+    expect heard.starts_with(
+      "WELCOME north\n{five_pupils.north_round_1}BEGUN 1\nREFUSED repeated\n"
+    )
 
     write_file(
       "pupils.csv",
@@ -138,7 +123,7 @@ test "a school is told the same, whatever the rankings and whoever else exists" 
 }
 
 test "a school can't tell what another has answered in the open round" {
-  with_district(() => {
+  with_running_server(five_pupils.files, () => {
     heard = pry()
     expect send("south", "{hello("south")}{answer(1, ["di"], ["cy"])}").ends_with("CONFIRMED 1\n")
     expect pry() == heard
@@ -148,7 +133,7 @@ test "a school can't tell what another has answered in the open round" {
 // ## Answering
 
 test "a school answers over several messages, and only once" {
-  with_district(() => {
+  with_running_server(five_pupils.files, () => {
     _ = sign_in("south")
     expect send("south", "BEGIN 1\n") == "BEGUN 1\n"
     expect send("south", "KEEP di\r\n") == "KEPT 1\n"
@@ -161,8 +146,7 @@ test "a school answers over several messages, and only once" {
 }
 
 test "a second BEGIN drops the unfinished answer, and starts an empty one" {
-  with_district(() => {
-    sign_in_both()
+  with_both_signed_in(five_pupils.files, () => {
     expect send("south", "BEGIN 1\nKEEP cy\nBEGIN 1\nCONFIRM 1\n")
       == "BEGUN 1\nKEPT 1\nBEGUN 1\nREFUSED wrong_count\n"
     expect send("south", "BEGIN 1\nKEEP cy\nBEGIN 1\nKEEP di\nDECLINE cy\nCONFIRM 1\n")
@@ -174,7 +158,7 @@ test "a second BEGIN drops the unfinished answer, and starts an empty one" {
 }
 
 test "a refusal drops the whole answer, and the school can answer again" {
-  with_district(() => {
+  with_running_server(five_pupils.files, () => {
     (command, reason) = each(
       ("KEEP bo", "over_capacity"),
       ("KEEP cy", "not_applicant"),
@@ -193,7 +177,7 @@ test "a refusal drops the whole answer, and the school can answer again" {
 }
 
 test "a line that isn't a command closes the connection, and nothing after it counts" {
-  with_district(() => {
+  with_running_server(five_pupils.files, () => {
     (line, reason) = each(
       ("KEEP", "bad_command"),
       ("DECLINE", "bad_command"),
@@ -210,23 +194,23 @@ test "a line that isn't a command closes the connection, and nothing after it co
       sent: "BEGIN 1\n{line}\nKEEP ann\nCONFIRM 1\n",
       replies: "BEGUN 1\n",
     )
-    expect reconnect("north") == north_round_1
+    expect reconnect("north") == five_pupils.north_round_1
   })
 }
 
 test "a disconnection undoes an unfinished answer, even partway through its confirmation" {
-  with_district(() => {
+  with_running_server(five_pupils.files, () => {
     _ = sign_in("north")
     expect send("north", "BEGIN 1\nKEEP ann\n{each("", "CONFIRM 1")}") == "BEGUN 1\nKEPT 1\n"
 
-    expect reconnect("north") == north_round_1
+    expect reconnect("north") == five_pupils.north_round_1
     expect send("north", "CONFIRM 1\n") == "REFUSED not_begun\n"
     expect send("north", answer(1, ["bo"])) == "BEGUN 1\nKEPT 1\nCONFIRMED 1\n"
   })
 }
 
 test "a school that stalls is cut off, and its unfinished answer is undone" {
-  with_district(() => {
+  with_running_server(five_pupils.files, () => {
     _ = send("north", "{hello("north")}BEGIN 1\n")
     wait(50s)
     expect send("north", "KEEP ann\n") == "KEPT 1\n"
@@ -235,13 +219,13 @@ test "a school that stalls is cut off, and its unfinished answer is undone" {
     wait(10s)
     expect_bye("north", "timeout")
 
-    expect reconnect("north") == north_round_1
+    expect reconnect("north") == five_pupils.north_round_1
     expect send("north", answer(1, ["bo"])) == "BEGUN 1\nKEPT 1\nCONFIRMED 1\n"
   })
 }
 
 test "the district chooses the stall timeout, which also covers half a line" {
-  with_district(autostart: false, () => {
+  with_stopped_server(five_pupils.files, () => {
     expect_refused_start(["--stall-timeout"], "{usual_options} --stall-timeout 0s")
 
     start_with("{usual_options} --stall-timeout 5s")
@@ -252,7 +236,7 @@ test "the district chooses the stall timeout, which also covers half a line" {
 }
 
 test "a line has thirty seconds to arrive, even between answers" {
-  with_district(() => {
+  with_running_server(five_pupils.files, () => {
     _ = sign_in("north")
     expect send("north", "BEG") == ""
     wait(25s)
@@ -263,7 +247,7 @@ test "a line has thirty seconds to arrive, even between answers" {
 }
 
 test "a shutdown undoes an unfinished answer, and doesn't wait for it" {
-  with_district(() => {
+  with_running_server(five_pupils.files, () => {
     _ = send("north", "{hello("north")}BEGIN 1\nKEEP ann\n")
     since = checkpoint()
     send_sigterm()
@@ -272,12 +256,12 @@ test "a shutdown undoes an unfinished answer, and doesn't wait for it" {
     expect_bye("north", "shutdown")
 
     start([])
-    expect reconnect("north") == north_round_1
+    expect reconnect("north") == five_pupils.north_round_1
   })
 }
 
 test "when a school confirms on two connections at once, only one answer counts" {
-  with_district(() => {
+  with_running_server(five_pupils.files, () => {
     for pupil in ["ann", "bo"] { _ = send(pupil, "{hello("north")}BEGIN 1\nKEEP {pupil}\n") }
     replies =
       simulate(only: [], () => tasks.map(["ann", "bo"], pupil => send(pupil, "CONFIRM 1\n")))
@@ -290,12 +274,11 @@ test "when a school confirms on two connections at once, only one answer counts"
 }
 
 test "a whole CONFIRM counts, even if the school is back before it's saved" {
-  with_district(() => {
-    sign_in_both()
+  with_both_signed_in(five_pupils.files, () => {
     set_disk_fault(:slow(4s))
     _ = send("north", "BEGIN 1\nKEEP ann\n")
     expect send("north", "CONFIRM 1\n") == ""
-    expect reconnect("north") == north_round_1
+    expect reconnect("north") == five_pupils.north_round_1
 
     // It isn't told that it has already confirmed until that answer is safe on disk.
     expect send("north", "BEGIN 1\nKEEP bo\n") == "BEGUN 1\nKEPT 1\n"
@@ -304,24 +287,24 @@ test "a whole CONFIRM counts, even if the school is back before it's saved" {
     set_disk_fault(:ok)
     start([])
     expect reconnect("north") == "WAITING 1\n"
-    expect reconnect("south") == south_round_1
-    expect send("south", answer(1, ["cy", "di"])).ends_with(south_round_2)
+    expect reconnect("south") == five_pupils.south_round_1
+    expect send("south", answer(1, ["cy", "di"])).ends_with(five_pupils.south_round_2)
   })
 }
 
 test "a power failure keeps a confirmed answer, and undoes an unfinished one" {
-  with_district(() => {
+  with_running_server(five_pupils.files, () => {
     _ = send("north", "{hello("north")}{answer(1, ["ann"])}")
     _ = send("south", "{hello("south")}BEGIN 1\nKEEP cy\n")
     power_loss()
     start([])
     expect reconnect("north") == "WAITING 1\n"
-    expect reconnect("south") == south_round_1
+    expect reconnect("south") == five_pupils.south_round_1
   })
 }
 
 test "an answer that can't be saved isn't acknowledged" {
-  with_district(() => {
+  with_running_server(five_pupils.files, () => {
     _ = sign_in("north")
     set_disk_fault(:error)
     expect_bye("north", "unavailable", sent: answer(1, ["ann"]), replies: "BEGUN 1\nKEPT 1\n")
@@ -330,22 +313,20 @@ test "an answer that can't be saved isn't acknowledged" {
 
 // ## Turning pupils away
 
-// Plays until north, which has two seats here, holds ann and has bo as a newcomer. The round then
-// waits only for north.
-fn with_held_and_new(scene: fn()) {
-  with_district(autostart: false, () => {
-    write_file("schools.csv", "school,capacity\nnorth,2\nsouth,1\n")
-    write_file("pupils.csv", "pupil,ranking\nann,north\nbo,south north\ncy,south\n")
-    start([])
-    sign_in_both()
-    expect play_round(1, ["ann"], ["cy"]).0 == "ROUND 2 2 2\nHELD ann\nNEW bo\n"
-    expect send("south", answer(2, ["cy"])) == "BEGUN 2\nKEPT 1\nCONFIRMED 2\n"
-    scene()
-  })
+const three_pupils = Files {
+  schools: "school,capacity\nnorth,2\nsouth,1\n",
+  pupils: "pupil,ranking\nann,north\nbo,south north\ncy,south\n",
+}
+
+// North then holds ann and has bo as a newcomer, with seats for both.
+fn play_until_round_2_waits_for_north() {
+  expect play_round(1, ["ann"], ["cy"]).0 == "ROUND 2 2 2\nHELD ann\nNEW bo\n"
+  expect send("south", answer(2, ["cy"])) == "BEGUN 2\nKEPT 1\nCONFIRMED 2\n"
 }
 
 test "an answer that forgets a held pupil and leaves a seat free is refused" {
-  with_held_and_new(() => {
+  with_both_signed_in(three_pupils, () => {
+    play_until_round_2_waits_for_north()
     expect send("north", "BEGIN 2\nKEEP bo\nCONFIRM 1\n") == "BEGUN 2\nKEPT 1\nREFUSED seats_free\n"
     expect send("north", "KEEP ann\n") == "REFUSED not_begun\n"
     expect send("north", "BEGIN 2\nKEEP ann bo\nCONFIRM 2\n")
@@ -355,7 +336,8 @@ test "an answer that forgets a held pupil and leaves a seat free is refused" {
 }
 
 test "a school can decline a pupil by name, before or after it keeps another" {
-  with_held_and_new(() => {
+  with_both_signed_in(three_pupils, () => {
+    play_until_round_2_waits_for_north()
     (lines, replies) = each(
       ("DECLINE bo\nKEEP ann", "DECLINED 1\nKEPT 1"),
       ("KEEP ann\nDECLINE bo", "KEPT 1\nDECLINED 1"),
@@ -367,7 +349,8 @@ test "a school can decline a pupil by name, before or after it keeps another" {
 }
 
 test "a school that leaves its seats free has to decline held pupils too" {
-  with_held_and_new(() => {
+  with_both_signed_in(three_pupils, () => {
+    play_until_round_2_waits_for_north()
     expect send("north", answer(2, [], ["bo"])) == "BEGUN 2\nDECLINED 1\nREFUSED seats_free\n"
     expect send("north", answer(2, [], ["bo", "ann"]))
       == "BEGUN 2\nDECLINED 1\nDECLINED 2\nCONFIRMED 2\nFINAL 0\n"
@@ -376,7 +359,8 @@ test "a school that leaves its seats free has to decline held pupils too" {
 }
 
 test "a pupil whom an undone answer declined isn't declined in the next" {
-  with_held_and_new(() => {
+  with_both_signed_in(three_pupils, () => {
+    play_until_round_2_waits_for_north()
     expect send("north", "BEGIN 2\nDECLINE bo\n") == "BEGUN 2\nDECLINED 1\n"
     hangs_up = each(true, false)
     if hangs_up {
@@ -388,11 +372,13 @@ test "a pupil whom an undone answer declined isn't declined in the next" {
 }
 
 test "a school with no seats, or no applicants, needn't decline anyone" {
-  with_district(autostart: false, () => {
-    write_file("schools.csv", "school,capacity\neast,0\nwest,3\n")
-    write_file("pupils.csv", "pupil,ranking\nann,east\n")
-    write_file("tokens.txt", tokens.replace("north", "east").replace("south", "west"))
-    start([])
+  files = Files {
+    schools: "school,capacity\neast,0\nwest,3\n",
+    pupils: "pupil,ranking\nann,east\n",
+    tokens: usual_tokens.replace("north", "east").replace("south", "west"),
+  }
+
+  with_running_server(files, () => {
     expect sign_in("east") == "WELCOME east\nROUND 1 0 1\nNEW ann\n"
     expect send("east", answer(1, [])) == "BEGUN 1\nCONFIRMED 1\n"
     expect sign_in("west") == "WELCOME west\nROUND 1 3 0\n"
@@ -401,7 +387,7 @@ test "a school with no seats, or no applicants, needn't decline anyone" {
 }
 
 test "free seats are checked before whether the school has confirmed on another connection" {
-  with_district(() => {
+  with_running_server(five_pupils.files, () => {
     _ = send("late", "{hello("north")}BEGIN 1\n")
     expect send("north", "{hello("north")}{answer(1, ["ann"])}").ends_with("CONFIRMED 1\n")
     expect send("late", "CONFIRM 0\n") == "REFUSED seats_free\n"
@@ -409,7 +395,8 @@ test "free seats are checked before whether the school has confirmed on another 
 }
 
 test "a DECLINE is refused as a KEEP is, and neither can name a pupil again" {
-  with_held_and_new(() => {
+  with_both_signed_in(three_pupils, () => {
+    play_until_round_2_waits_for_north()
     (lines, replies) = each(
       ("KEEP bo\nCONFIRM 2", "KEPT 1\nREFUSED wrong_count"),
       ("KEEP ann\nDECLINE bo\nCONFIRM 2", "KEPT 1\nDECLINED 1\nREFUSED wrong_count"),
@@ -425,7 +412,7 @@ test "a DECLINE is refused as a KEEP is, and neither can name a pupil again" {
 }
 
 test "declining takes no seat, and needs none" {
-  with_district(() => {
+  with_running_server(five_pupils.files, () => {
     _ = sign_in("north")
     expect send("north", "BEGIN 1\nDECLINE ann bo\n") == "BEGUN 1\nDECLINED 2\n"
     expect send("north", "BEGIN 1\nDECLINE ann\nKEEP bo\n") == "BEGUN 1\nDECLINED 1\nKEPT 1\n"
@@ -436,9 +423,9 @@ test "declining takes no seat, and needs none" {
 // ## Rounds
 
 test "rounds go on until nobody has an application left to make" {
-  with_district(() => {
-    sign_in_both()
-    expect play_round(1, ["ann"], ["cy", "di"]) == (north_round_2, south_round_2)
+  with_both_signed_in(five_pupils.files, () => {
+    expect play_round(1, ["ann"], ["cy", "di"])
+      == (five_pupils.north_round_2, five_pupils.south_round_2)
     expect play_round(2, ["ann"], ["bo", "di"])
       == ("ROUND 3 1 2\nHELD ann\nNEW cy\n", "ROUND 3 2 2\nHELD bo\nHELD di\n")
     expect play_round(3, ["cy"], ["bo", "di"])
@@ -455,8 +442,7 @@ test "rounds go on until nobody has an application left to make" {
 }
 
 test "a round waits for a school with no newcomers, and the log names it" {
-  with_district(() => {
-    sign_in_both()
+  with_both_signed_in(five_pupils.files, () => {
     _ = play_round(1, ["ann"], ["cy", "di"])
     expect send("south", answer(2, ["bo", "di"])).ends_with("CONFIRMED 2\n")
 
@@ -471,7 +457,7 @@ test "a round waits for a school with no newcomers, and the log names it" {
 }
 
 test "one school's confirmation doesn't put off the log's reminder about another" {
-  with_district(() => {
+  with_running_server(five_pupils.files, () => {
     since = checkpoint()
     wait(9m)
     _ = send("north", "{hello("north")}{answer(1, ["ann"])}")
@@ -481,7 +467,7 @@ test "one school's confirmation doesn't put off the log's reminder about another
 }
 
 test "whenever schools confirm, every ten minutes the log names just those that haven't" {
-  with_district(() => {
+  with_running_server(five_pupils.files, () => {
     turns = [("north", each(1, 9, 14)), ("south", each(6, 19, 23))]
     wait(10s)  // So a reminder falls inside one of these minutes, and not between two.
     for minute in 1..=21 {
@@ -500,27 +486,25 @@ test "whenever schools confirm, every ten minutes the log names just those that 
 }
 
 test "a pupil whom an undone answer left out isn't rejected" {
-  with_district(() => {
-    sign_in_both()
+  with_both_signed_in(five_pupils.files, () => {
     expect send("north", "BEGIN 1\nKEEP bo\n") == "BEGUN 1\nKEPT 1\n"
-    expect reconnect("north") == north_round_1
-    expect play_round(1, ["ann"], ["cy", "di"]) == (north_round_2, south_round_2)
+    expect reconnect("north") == five_pupils.north_round_1
+    expect play_round(1, ["ann"], ["cy", "di"])
+      == (five_pupils.north_round_2, five_pupils.south_round_2)
   })
 }
 
 test "an answer to an earlier round doesn't count in a later one" {
-  with_district(() => {
-    sign_in_both()
+  with_both_signed_in(five_pupils.files, () => {
     _ = send("late", "{hello("north")}BEGIN 1\nKEEP ann\n")
     _ = play_round(1, ["ann"], ["cy", "di"])
-    expect receive("late") == north_round_2
+    expect receive("late") == five_pupils.north_round_2
     expect send("late", "CONFIRM 1\nBEGIN 1\n") == "REFUSED not_begun\nREFUSED wrong_round\n"
   })
 }
 
 test "a school can't keep a pupil that it rejected earlier" {
-  with_district(() => {
-    sign_in_both()
+  with_both_signed_in(five_pupils.files, () => {
     _ = play_round(1, ["ann"], ["cy", "di"])
     expect send("north", "BEGIN 2\nKEEP bo\n") == "BEGUN 2\nREFUSED not_applicant\n"
   })
@@ -528,11 +512,10 @@ test "a school can't keep a pupil that it rejected earlier" {
 
 // This runs many times, with a crash, a power loss or a bad disk at each step in turn.
 test "whatever fails as schools confirm together, no acknowledged answer is lost" {
-  with_district(() => {
-    sign_in_both()
+  with_both_signed_in(five_pupils.files, () => {
     turns = [
-      ("north", answer(1, ["ann"]), north_round_1),
-      ("south", answer(1, ["cy", "di"]), south_round_1),
+      ("north", answer(1, ["ann"]), five_pupils.north_round_1),
+      ("south", answer(1, ["cy", "di"]), five_pupils.south_round_1),
     ]
     replies = simulate(() => tasks.map(turns, ((school, lines, _)) => send(school, lines)))
 
@@ -545,34 +528,15 @@ test "whatever fails as schools confirm together, no acknowledged answer is lost
 
     power_loss()
     start([])
-    expect reconnect("north") == north_round_2
-    expect reconnect("south") == south_round_2
+    expect reconnect("north") == five_pupils.north_round_2
+    expect reconnect("south") == five_pupils.south_round_2
   })
 }
 
 // ## Standing orders
 
-const north_first_notice = "ROUND 1 2 2\nNEW ann\nNEW di\n"
-const north_second_notice = "ROUND 2 2 3\nHELD ann\nNEW bo\nHELD di\n"
-
-fn write_four_pupils() {
-  write_file("schools.csv", "school,capacity\nnorth,2\nsouth,1\n")
-  write_file("pupils.csv", "pupil,ranking\nann,north\nbo,south north\ncy,south\ndi,north south\n")
-}
-
-// North has two seats and south has one. Both have signed in.
-fn with_four_pupils(scene: fn()) {
-  with_district(autostart: false, () => {
-    write_four_pupils()
-    start([])
-    expect sign_in("north") == "WELCOME north\n{north_first_notice}"
-    _ = sign_in("south")
-    scene()
-  })
-}
-
 test "an order takes any well-formed id once, and a refusal drops it" {
-  with_four_pupils(() => {
+  with_both_signed_in(four_pupils.files, () => {
     (lines, replies) = each(
       ("RANK cy nobody\nBAR ann\nBAR cy", "RANKED 2\nBARRED 1\nREFUSED repeated"),
       ("RANK nobody nobody", "REFUSED repeated"),
@@ -586,7 +550,7 @@ test "an order takes any well-formed id once, and a refusal drops it" {
 }
 
 test "a connection has one unfinished answer or order at most" {
-  with_four_pupils(() => {
+  with_both_signed_in(four_pupils.files, () => {
     expect send("north", "BEGIN 1\nORDER\n{each("KEEP ann", "DECLINE ann", "CONFIRM 0")}\nBAR bo\n")
       == "BEGUN 1\nORDERING\nREFUSED not_begun\nREFUSED not_begun\n"
     expect send("north", "ORDER\nBEGIN 1\n{each("RANK ann", "BAR ann", "LODGE 0")}\nKEEP ann\n")
@@ -597,7 +561,7 @@ test "a connection has one unfinished answer or order at most" {
 }
 
 test "a malformed id, or none, is a bad command" {
-  with_four_pupils(() => {
+  with_both_signed_in(four_pupils.files, () => {
     line = each(
       "RANK -x",
       "BAR ann ann é",
@@ -613,7 +577,7 @@ test "a malformed id, or none, is a bad command" {
 }
 
 test "after 100,000 ids, another is too many" {
-  with_four_pupils(() => {
+  with_both_signed_in(four_pupils.files, () => {
     _ = send("north", "ORDER\n")
     for at, ids in List.filled_by(100_000, id => "{id}").chunks(500) {
       expect send("north", "RANK {ids.join(" ")}\n") == "RANKED {(at + 1) * 500}\n"
@@ -624,11 +588,11 @@ test "after 100,000 ids, another is too many" {
 }
 
 test "a round's closing neither drops an unfinished order nor gives it longer" {
-  with_four_pupils(() => {
+  with_both_signed_in(four_pupils.files, () => {
     _ = send("north", "{answer(1, ["ann", "di"])}ORDER\nRANK bo\n")
     wait(40s)
     _ = send("south", answer(1, ["cy"]))
-    expect receive("north") == north_second_notice
+    expect receive("north") == four_pupils.north_round_2
     goes_on = each(true, false)
     if goes_on { expect send("north", "RANK ann di\n") == "RANKED 3\n" }
 
@@ -638,9 +602,11 @@ test "a round's closing neither drops an unfinished order nor gives it longer" {
 }
 
 test "an order that's lodged answers the open round if it covers it, and a notice follows" {
-  with_four_pupils(() => {
+  with_running_server(four_pupils.files, () => {
+    expect sign_in("north") == "WELCOME north\n{four_pupils.north_round_1}"
+    _ = sign_in("south")
     since = checkpoint()
-    expect lodge("north", ["ann"]) == north_first_notice
+    expect lodge("north", ["ann"]) == four_pupils.north_round_1
     expect since.was_logged(`"north" lodged an order: ranked 1, barred 0`)
     expect not since.was_logged("confirmed")
 
@@ -655,7 +621,7 @@ test "an order that's lodged answers the open round if it covers it, and a notic
 }
 
 test "an order that answers the round gets in ahead of another connection's answer" {
-  with_four_pupils(() => {
+  with_both_signed_in(four_pupils.files, () => {
     _ = send("late", "{hello("north")}BEGIN 1\nDECLINE ann di\n")
     expect lodge("north", ["ann", "di"]) == "WAITING 1\n"
     expect send("late", "CONFIRM 0\n") == "REFUSED already_confirmed\n"
@@ -663,24 +629,20 @@ test "an order that answers the round gets in ahead of another connection's answ
 }
 
 test "an order that can't be saved isn't acknowledged" {
-  with_four_pupils(() => {
+  with_both_signed_in(four_pupils.files, () => {
     set_disk_fault(each(:error, :full))
     expect_bye("north", "unavailable", sent: order(["ann"]), replies: "ORDERING\nRANKED 1\n")
   })
 }
 
-const usual_rows = "ann,north,1\nbo,north,2\ncy,,\ndi,south,2\n"
-
-fn south_lodges() -> Text { lodge("south", ["di", "cy", "bo"]) }
-
 test "orders answer every round, whether or not their schools are connected" {
-  with_four_pupils(() => {
+  with_both_signed_in(four_pupils.files, () => {
     since = checkpoint()
     expect send("north", "ORDER\nRANK bo ann\nRANK di\nLODGE 3\n")
       == "ORDERING\nRANKED 2\nRANKED 3\nLODGED 3\nWAITING 1\n"
     close("north")
-    expect without_waiting(south_lodges()) == "FINAL 1\nPLACED di\n"
-    expect report_rows() == usual_rows
+    expect without_waiting(four_pupils.south_lodges()) == "FINAL 1\nPLACED di\n"
+    expect report_rows() == four_pupils.rows
     expect since.was_logged(`"north" confirmed round 2 by its order: kept 2, rejected 1`)
     expect not since.was_logged("confirmed round 4")
     expect sign_in("north") == "WELCOME north\nFINAL 2\nPLACED ann\nPLACED bo\n"
@@ -688,13 +650,13 @@ test "orders answer every round, whether or not their schools are connected" {
 }
 
 test "orders go on answering after a restart, with nobody reconnecting" {
-  with_four_pupils(() => {
+  with_both_signed_in(four_pupils.files, () => {
     expect lodge("north", ["bo", "ann", "di"]) == "WAITING 1\n"
     if each(true, false) {
       kill()
       start([])
       _ = reconnect("south")
-      _ = south_lodges()
+      _ = four_pupils.south_lodges()
     } else {
       set_disk_fault(:slow(500ms))  // So it's killed before the later rounds are saved.
       _ = send("south", "ORDER\nRANK di cy bo\n")
@@ -705,30 +667,33 @@ test "orders go on answering after a restart, with nobody reconnecting" {
       start([])
     }
 
-    expect report_rows() == usual_rows
+    expect report_rows() == four_pupils.rows
   })
 }
 
 test "a round that an order doesn't cover is answered by hand, or by a fuller order" {
-  with_four_pupils(() => {
-    expect lodge("north", ["ann"]) == north_first_notice
+  with_both_signed_in(four_pupils.files, () => {
+    expect lodge("north", ["ann"]) == four_pupils.north_round_1
     expect lodge("north", ["ann", "di"]) == "WAITING 1\n"
-    _ = south_lodges()
-    expect receive("north") == north_second_notice
+    _ = four_pupils.south_lodges()
+    expect receive("north") == four_pupils.north_round_2
     expect send("north", answer(2, ["ann", "bo"]))
       == "BEGUN 2\nKEPT 1\nKEPT 2\nCONFIRMED 2\nROUND 3 2 2\nHELD ann\nHELD bo\n"
     expect without_waiting(lodge("north", ["bo", "ann"])) == "FINAL 2\nPLACED ann\nPLACED bo\n"
-    expect report_rows() == usual_rows
+    expect report_rows() == four_pupils.rows
   })
 }
 
+const two_pupils_and_east = Files {
+  schools: "school,capacity\nnorth,1\nsouth,1\neast,1\n",
+  pupils: two_pupils.files.pupils,
+  tokens: "{usual_tokens}east 0 east-secret-0123456789\n",
+}
+
 test "a school that nobody ranked and that has no order confirms each round, and that's logged" {
-  with_two_pupils(() => {
-    write_file("schools.csv", "school,capacity\nnorth,1\nsouth,1\neast,1\n")
-    write_file("tokens.txt", "{tokens}east 0 east-secret-0123456789\n")
-    start([])
+  with_running_server(two_pupils_and_east, () => {
     since = checkpoint()
-    for school in ["north", "south"] { signs_in_and_lodges(school) }
+    for school in ["north", "south"] { two_pupils.visit_and_lodge(school) }
     expect sign_in("east") == "WELCOME east\nROUND 1 1 0\n"
     expect send("east", answer(1, [])) == "BEGUN 1\nCONFIRMED 1\nROUND 2 1 0\n"
     expect send("east", answer(2, [])) == "BEGUN 2\nCONFIRMED 2\nFINAL 0\n"
@@ -736,15 +701,15 @@ test "a school that nobody ranked and that has no order confirms each round, and
       expect since.was_logged("\"east\" confirmed round {round}: kept 0, rejected 0")
     }
 
-    expect report_rows() == two_rows
+    expect report_rows() == two_pupils.rows
   })
 }
 
 test "an order stays for the rounds after one that it didn't cover" {
-  with_four_pupils(() => {
+  with_both_signed_in(four_pupils.files, () => {
     _ = lodge("north", ["ann", "di"])
     _ = send("south", answer(1, ["cy"]))
-    expect receive("north") == north_second_notice
+    expect receive("north") == four_pupils.north_round_2
     _ = send("north", answer(2, ["ann"], ["bo", "di"]))
     _ = send("south", answer(2, ["cy"]))
     expect send("north", "BEGIN 3\n") == "WAITING 3\nREFUSED already_confirmed\n"
@@ -752,36 +717,35 @@ test "an order stays for the rounds after one that it didn't cover" {
 }
 
 test "a new order is asked about the held pupils, though the school has no newcomers" {
-  with_two_pupils(() => {
-    start([])
-    signs_in_and_lodges("north")
+  with_running_server(two_pupils.files, () => {
+    two_pupils.visit_and_lodge("north")
     _ = sign_in("north")
     bars_ann = each(true, false)
     _ = send("north", if bars_ann { "ORDER\nBAR ann\nLODGE 0\n" } else { order(["bo"]) })
     since = checkpoint()
-    signs_in_and_lodges("south")
+    two_pupils.visit_and_lodge("south")
     if bars_ann {
       expect report_rows() == "ann,south,2\nbo,,\n"
       expect since.was_logged(`"north" confirmed round 2 by its order: kept 0, rejected 1`)
     } else {
-      expect receive("north") == north_round_2
+      expect receive("north") == two_pupils.north_round_2
     }
   })
 }
 
 test "orders that are running on by themselves stop at the first newcomer whom one doesn't name" {
-  with_four_pupils(() => {
+  with_both_signed_in(four_pupils.files, () => {
     _ = lodge("north", ["bo", "ann", "di"])
     expect without_waiting(lodge("south", ["cy", "bo"])) == "ROUND 3 1 2\nHELD cy\nNEW di\n"
     if each(false, true) { kill_and_restart(["south"]) }
     expect reconnect("north") == "WAITING 3\n"
     expect send("south", answer(3, ["di"])).ends_with("FINAL 1\nPLACED di\n")
-    expect report_rows() == usual_rows
+    expect report_rows() == four_pupils.rows
   })
 }
 
 test "an order that's lodged while several rounds are being saved changes none of them" {
-  with_four_pupils(() => {
+  with_both_signed_in(four_pupils.files, () => {
     _ = lodge("north", ["bo", "ann", "di"])
     _ = send("north", "ORDER\nBAR ann bo di\n")
     _ = send("south", "ORDER\nRANK di cy bo\n")
@@ -790,40 +754,40 @@ test "an order that's lodged while several rounds are being saved changes none o
     expect receive("north") == "WAITING 2\n"
     expect write_bytes("north", "LODGE 0\n", 20s).bytes().starts_with("LODGED 0\n")
     wait(20s)
-    expect report_rows() == usual_rows
+    expect report_rows() == four_pupils.rows
   })
 }
 
 test "an order turns away those that it bars, and leaves the seat empty" {
-  with_four_pupils(() => {
+  with_both_signed_in(four_pupils.files, () => {
     expect send("north", "ORDER\nBAR di bo\nRANK ann\nLODGE 1\n")
       == "ORDERING\nBARRED 2\nRANKED 1\nLODGED 1\nWAITING 1\n"
-    _ = south_lodges()
+    _ = four_pupils.south_lodges()
     expect report_rows() == "ann,north,1\nbo,,\ncy,,\ndi,south,2\n"
   })
 }
 
 test "an empty order goes back to answering by hand, and the earlier one's answer stands" {
-  with_four_pupils(() => {
+  with_both_signed_in(four_pupils.files, () => {
     _ = lodge("north", ["bo", "ann", "di"])
     expect send("north", "ORDER\nLODGE 0\n") == "ORDERING\nLODGED 0\nWAITING 1\n"
     expect send("north", "BEGIN 1\n") == "REFUSED already_confirmed\n"
-    _ = south_lodges()
-    expect receive("north") == north_second_notice
+    _ = four_pupils.south_lodges()
+    expect receive("north") == four_pupils.north_round_2
   })
 }
 
 test "an order doesn't call back a pupil who was rejected by hand" {
-  with_four_pupils(() => {
+  with_both_signed_in(four_pupils.files, () => {
     expect send("north", answer(1, ["ann"], ["di"])).ends_with("CONFIRMED 1\n")
     expect lodge("north", ["di", "bo", "ann"]) == "WAITING 1\n"
-    _ = south_lodges()
-    expect report_rows() == usual_rows
+    _ = four_pupils.south_lodges()
+    expect report_rows() == four_pupils.rows
   })
 }
 
 test "an order that's left unfinished counts for nothing, and the earlier one stands" {
-  with_four_pupils(() => {
+  with_both_signed_in(four_pupils.files, () => {
     _ = lodge("north", ["bo", "ann", "di"])
     expect send("north", "ORDER\nRANK di ann bo\n") == "ORDERING\nRANKED 3\n"
     match each("stalls", "hangs up", "is refused", "is still at it") {
@@ -836,43 +800,41 @@ test "an order that's left unfinished counts for nothing, and the earlier one st
       else => {}
     }
 
-    _ = south_lodges()
-    expect report_rows() == usual_rows
+    _ = four_pupils.south_lodges()
+    expect report_rows() == four_pupils.rows
   })
 }
 
 test "an order that was begun in one round can be lodged in the next" {
-  with_four_pupils(() => {
+  with_both_signed_in(four_pupils.files, () => {
     _ = send("north", "{answer(1, ["ann", "di"])}ORDER\nRANK bo\n")
-    _ = south_lodges()
-    expect receive("north") == north_second_notice
+    _ = four_pupils.south_lodges()
+    expect receive("north") == four_pupils.north_round_2
     expect send("north", "RANK ann di\nLODGE 3\n").starts_with("RANKED 3\nLODGED 3\n")
-    expect report_rows() == usual_rows
+    expect report_rows() == four_pupils.rows
   })
 }
 
 // North's order covers round 2, but the disk goes bad just as south's answer closes round 1.
-fn with_unsaved_answer(scene: fn()) {
-  with_four_pupils(() => {
-    _ = lodge("north", ["bo", "ann", "di"])
-    _ = send("south", "BEGIN 1\nKEEP cy\n")
-    set_disk_fault(:slow(2s))
-    expect send("south", "CONFIRM 1\n") == ""
+fn play_until_an_answer_cannot_be_saved() {
+  _ = lodge("north", ["bo", "ann", "di"])
+  _ = send("south", "BEGIN 1\nKEEP cy\n")
+  set_disk_fault(:slow(2s))
+  expect send("south", "CONFIRM 1\n") == ""
 
-    // A full disk fails the next write, and an error fails the sync that's under way.
-    is_full = each(true, false)
-    if is_full { set_disk_fault(:full) }
-    wait(2s)
-    if not is_full { set_disk_fault(:error) }
-    wait(2s)
-    expect receive("south") == "CONFIRMED 1\nROUND 2 1 1\nHELD cy\n"
-    expect receive("north") == "WAITING 2\n"
-    scene()
-  })
+  // A full disk fails the next write, and an error fails the sync that's under way.
+  is_full = each(true, false)
+  if is_full { set_disk_fault(:full) }
+  wait(2s)
+  if not is_full { set_disk_fault(:error) }
+  wait(2s)
+  expect receive("south") == "CONFIRMED 1\nROUND 2 1 1\nHELD cy\n"
+  expect receive("north") == "WAITING 2\n"
 }
 
 test "while an order's answer can't be saved, the round waits and the server tries again" {
-  with_unsaved_answer(() => {
+  with_both_signed_in(four_pupils.files, () => {
+    play_until_an_answer_cannot_be_saved()
     since = checkpoint()
     expect send("north", "BEGIN 2\n") == "REFUSED already_confirmed\n"
     expect reconnect("north") == "WAITING 2\n"
@@ -888,7 +850,8 @@ test "while an order's answer can't be saved, the round waits and the server tri
 }
 
 test "an order that's replaced before its answer is saved still gives that answer" {
-  with_unsaved_answer(() => {
+  with_both_signed_in(four_pupils.files, () => {
+    play_until_an_answer_cannot_be_saved()
     set_disk_fault(:ok)
     expect lodge("north", each([], ["di", "ann", "bo"])) == "WAITING 2\n"
     power_loss()
@@ -899,7 +862,7 @@ test "an order that's replaced before its answer is saved still gives that answe
 }
 
 test "an order that's lodged as a round closes answers the next one" {
-  with_four_pupils(() => {
+  with_both_signed_in(four_pupils.files, () => {
     _ = send("north", "{answer(1, ["ann", "di"])}ORDER\nRANK bo ann di\n")
     _ = send("south", "BEGIN 1\nKEEP cy\n")
     set_disk_fault(:slow(2s))
@@ -912,7 +875,7 @@ test "an order that's lodged as a round closes answers the next one" {
 }
 
 test "when an order is withdrawn as a round opens, all of a school's connections hear the truth" {
-  with_four_pupils(() => {
+  with_both_signed_in(four_pupils.files, () => {
     _ = lodge("north", ["bo", "ann", "di"])
     _ = send("other", "{hello("north")}ORDER\n")
     _ = send("south", "BEGIN 1\nKEEP cy\n")
@@ -921,14 +884,15 @@ test "when an order is withdrawn as a round opens, all of a school's connections
     _ = simulate(only: [], () => tasks.map(turns, ((name, line)) => send(name, line)))
     wait(5s)
     has_answered = since.was_logged(`"north" confirmed round 2 by its order`)
-    expect receive("north") == if has_answered { "WAITING 2\n" } else { north_second_notice }
-    expect reconnect("north") == if has_answered { "WAITING 2\n" } else { north_second_notice }
+    expect receive("north") == if has_answered { "WAITING 2\n" } else { four_pupils.north_round_2 }
+    expect reconnect("north")
+      == if has_answered { "WAITING 2\n" } else { four_pupils.north_round_2 }
   })
 }
 
 // This runs many times, with a crash, a power loss or a bad disk at each step in turn.
 test "whatever fails as schools lodge together and their orders answer, none acknowledged is lost" {
-  with_four_pupils(() => {
+  with_both_signed_in(four_pupils.files, () => {
     turns = [("north", "bo ann di"), ("south", "di cy bo")]
     for (school, ids) in turns { _ = send(school, "ORDER\nRANK {ids}\n") }
     replies = simulate(() => {
@@ -949,7 +913,7 @@ test "whatever fails as schools lodge together and their orders answer, none ack
     }
 
     wait(11s)
-    expect report_rows() == usual_rows
+    expect report_rows() == four_pupils.rows
   })
 }
 
@@ -980,7 +944,7 @@ fn pry_by_extensions() -> Text {
 }
 
 test "an order's replies are the same, whatever the rankings and whoever else exists" {
-  with_district(() => {
+  with_running_server(five_pupils.files, () => {
     heard_extending = pry_by_extensions()
     expect heard_extending.ends_with("REFUSED cannot_extend\n")
     heard = pry_by_orders()
@@ -1003,18 +967,18 @@ test "an order's replies are the same, whatever the rankings and whoever else ex
 
 fn north_ranks_ann_and_bars_bo() {
   expect send("north", "ORDER\nRANK ann\nBAR bo\nLODGE 1\n")
-    == "ORDERING\nRANKED 1\nBARRED 1\nLODGED 1\n{north_first_notice}"
+    == "ORDERING\nRANKED 1\nBARRED 1\nLODGED 1\n{four_pupils.north_round_1}"
 }
 
 test "an extension adds pupils at the end, and can be extended in its turn, even after a restart" {
-  with_four_pupils(() => {
+  with_both_signed_in(four_pupils.files, () => {
     is_restarted = each(false, true)
     _ = lodge("north", ["ann"])
     if is_restarted { kill_and_restart(["north", "south"]) }
     expect send("north", "EXTEND\nRANK di\nLODGE 2\n")
       == "EXTENDING 1 0\nRANKED 2\nLODGED 2\nWAITING 1\n"
-    _ = south_lodges()
-    expect receive("north") == north_second_notice
+    _ = four_pupils.south_lodges()
+    expect receive("north") == four_pupils.north_round_2
 
     if is_restarted { kill_and_restart(["north"]) }
     expect without_waiting(send("north", "EXTEND\nRANK bo\nLODGE 3\n"))
@@ -1024,19 +988,19 @@ test "an extension adds pupils at the end, and can be extended in its turn, even
 }
 
 test "an extension bars more pupils, and is logged with the whole order's totals" {
-  with_four_pupils(() => {
+  with_both_signed_in(four_pupils.files, () => {
     north_ranks_ann_and_bars_bo()
     since = checkpoint()
     expect send("north", "EXTEND\nBAR di\nLODGE 1\n")
       == "EXTENDING 1 1\nBARRED 2\nLODGED 1\nWAITING 1\n"
     expect since.was_logged(`"north" lodged an order: ranked 1, barred 2`)
-    _ = south_lodges()
+    _ = four_pupils.south_lodges()
     expect report_rows() == "ann,north,1\nbo,,\ncy,,\ndi,south,2\n"
   })
 }
 
 test "an extension is refused by the whole order, and a refusal drops it" {
-  with_four_pupils(() => {
+  with_both_signed_in(four_pupils.files, () => {
     north_ranks_ann_and_bars_bo()
     for (lines, replies) in [
       ("RANK ann", "REFUSED repeated"),
@@ -1052,7 +1016,7 @@ test "an extension is refused by the whole order, and a refusal drops it" {
 }
 
 test "a school with no order can't extend, but one with an empty order can" {
-  with_four_pupils(() => {
+  with_both_signed_in(four_pupils.files, () => {
     _ = lodge("south", ["cy"])  // Another school's order is no help.
     expect send("north", "BEGIN 1\nEXTEND\nKEEP ann\n")
       == "BEGUN 1\nREFUSED cannot_extend\nREFUSED not_begun\n"
@@ -1066,7 +1030,7 @@ test "a school with no order can't extend, but one with an empty order can" {
 }
 
 test "a stall or a disconnection drops an extension, and the lodged order stands" {
-  with_four_pupils(() => {
+  with_both_signed_in(four_pupils.files, () => {
     _ = lodge("north", ["ann"])
     expect send("north", "EXTEND\nRANK di\n") == "EXTENDING 1 0\nRANKED 2\n"
     stalls = each(true, false)
@@ -1075,16 +1039,16 @@ test "a stall or a disconnection drops an extension, and the lodged order stands
       expect_bye("north", "timeout")
     }
 
-    expect reconnect("north") == north_first_notice
+    expect reconnect("north") == four_pupils.north_round_1
     expect send("north", "EXTEND\n") == "EXTENDING 1 0\n"
   })
 }
 
 test "ORDER drops an extension and starts from nothing, and EXTEND drops what's unfinished" {
-  with_four_pupils(() => {
+  with_both_signed_in(four_pupils.files, () => {
     _ = lodge("north", ["ann"])
     expect send("north", "EXTEND\nORDER\nRANK di\nLODGE 1\n")
-      == "EXTENDING 1 0\nORDERING\nRANKED 1\nLODGED 1\n{north_first_notice}"
+      == "EXTENDING 1 0\nORDERING\nRANKED 1\nLODGED 1\n{four_pupils.north_round_1}"
     expect send("north", "EXTEND\nRANK ann\n") == "EXTENDING 1 0\nRANKED 2\n"
 
     expect send("north", "EXTEND\nRANK ann\n") == "EXTENDING 1 0\nRANKED 2\n"
@@ -1094,19 +1058,19 @@ test "ORDER drops an extension and starts from nothing, and EXTEND drops what's 
 }
 
 test "a school that has confirmed can extend, and a round's closing doesn't drop that" {
-  with_four_pupils(() => {
+  with_both_signed_in(four_pupils.files, () => {
     _ = lodge("north", ["bo"])
     expect send("north", answer(1, ["ann", "di"])).ends_with("CONFIRMED 1\n")
     expect send("north", "EXTEND\nRANK ann\n") == "EXTENDING 1 0\nRANKED 2\n"
-    _ = south_lodges()
-    expect receive("north") == north_second_notice
+    _ = four_pupils.south_lodges()
+    expect receive("north") == four_pupils.north_round_2
     expect send("north", "RANK di\nLODGE 3\n").starts_with("RANKED 3\nLODGED 3\n")
-    expect report_rows() == usual_rows
+    expect report_rows() == four_pupils.rows
   })
 }
 
 test "an extension's totals and repeats go by every id, even those that can never apply" {
-  with_four_pupils(() => {
+  with_both_signed_in(four_pupils.files, () => {
     _ = send("north", "ORDER\nRANK ann cy nobody\nBAR stranger\nLODGE 3\n")
     power_loss()
     start([])
@@ -1119,7 +1083,7 @@ test "an extension's totals and repeats go by every id, even those that can neve
 }
 
 test "an extension can't undo what another connection has lodged since it began" {
-  with_four_pupils(() => {
+  with_both_signed_in(four_pupils.files, () => {
     _ = lodge("north", ["ann"])
     expect send("late", "{hello("north")}EXTEND\nRANK di\n").ends_with("RANKED 2\n")
     (lines, totals) = each(
@@ -1135,35 +1099,36 @@ test "an extension can't undo what another connection has lodged since it began"
     (total, reason) = each((2, "cannot_extend"), (3, "wrong_count"))
     expect send("late", "LODGE {total}\nRANK cy\n") == "REFUSED {reason}\nREFUSED not_begun\n"
     expect not since.was_logged("north")
-    expect reconnect("north") == north_first_notice
+    expect reconnect("north") == four_pupils.north_round_1
     expect send("late", "EXTEND\n") == "EXTENDING {totals}\n"
   })
 }
 
 test "a whole order replaces an extension that was lodged meanwhile" {
-  with_four_pupils(() => {
+  with_both_signed_in(four_pupils.files, () => {
     _ = lodge("north", ["ann"])
     _ = send("late", "{hello("north")}ORDER\nBAR ann\n")
     expect send("north", "EXTEND\nRANK bo\nLODGE 2\n").contains("LODGED 2\n")
-    expect send("late", "LODGE 0\nEXTEND\n") == "LODGED 0\n{north_first_notice}EXTENDING 0 1\n"
+    expect send("late", "LODGE 0\nEXTEND\n")
+      == "LODGED 0\n{four_pupils.north_round_1}EXTENDING 0 1\n"
   })
 }
 
 test "when a school extends on two connections at once, one is refused and can start again" {
-  with_four_pupils(() => {
+  with_both_signed_in(four_pupils.files, () => {
     _ = lodge("north", ["ann"])
     for id in ["bo", "cy"] { _ = send(id, "{hello("north")}EXTEND\nBAR {id}\n") }
     replies = simulate(only: [], () => tasks.map(["bo", "cy"], id => send(id, "LODGE 1\n")))
-    expect replies.sorted() == ["LODGED 1\n{north_first_notice}", "REFUSED cannot_extend\n"]
+    expect replies.sorted() == ["LODGED 1\n{four_pupils.north_round_1}", "REFUSED cannot_extend\n"]
 
     refused = if replies[0].starts_with("LODGED") { "cy" } else { "bo" }
     expect send(refused, "EXTEND\nBAR {refused}\nLODGE 1\n")
-      == "EXTENDING 1 1\nBARRED 2\nLODGED 1\n{north_first_notice}"
+      == "EXTENDING 1 1\nBARRED 2\nLODGED 1\n{four_pupils.north_round_1}"
   })
 }
 
 test "an extension can't undo a lodging that was still on its way to the disk" {
-  with_four_pupils(() => {
+  with_both_signed_in(four_pupils.files, () => {
     _ = lodge("north", ["ann"])
     _ = send("north", "EXTEND\nBAR bo\n")
     set_disk_fault(:slow(4s))
@@ -1175,17 +1140,16 @@ test "an extension can't undo a lodging that was still on its way to the disk" {
   })
 }
 
-// North has lodged just ann, and its extension that bars di lacks only the LODGE.
-fn with_unlodged_bar(scene: fn()) {
-  with_district(autostart: false, () => {
-    write_file("schools.csv", "school,capacity\nnorth,2\nsouth,1\n")
-    write_file("pupils.csv", "pupil,ranking\nann,north\ndi,north south\n")
-    start([])
-    _ = sign_in("north")
-    _ = lodge("north", ["ann"])
-    expect send("north", "EXTEND\nBAR di\n") == "EXTENDING 1 0\nBARRED 1\n"
-    scene()
-  })
+const ann_and_di = Files {
+  schools: "school,capacity\nnorth,2\nsouth,1\n",
+  pupils: "pupil,ranking\nann,north\ndi,north south\n",
+}
+
+// North signs in and lodges just ann. Its extension that bars di then lacks only the LODGE.
+fn begin_to_bar_di() {
+  _ = sign_in("north")
+  _ = lodge("north", ["ann"])
+  expect send("north", "EXTEND\nBAR di\n") == "EXTENDING 1 0\nBARRED 1\n"
 }
 
 // Follows README.md's way to be sure after a LODGE with no reply. Returns how many tries that took.
@@ -1210,7 +1174,8 @@ fn bar_di_for_certain() -> Int {
 }
 
 test "after a LODGE with no reply, the next LODGED settles it, however slow the first save was" {
-  with_unlodged_bar(() => {
+  with_running_server(ann_and_di, () => {
+    begin_to_bar_di()
     (delay, tries) = each((1ms, 1), (4s, 2), (10s, 2))
     set_disk_fault(:slow(delay))
     _ = send("north", "LODGE 1\n")
@@ -1220,7 +1185,8 @@ test "after a LODGE with no reply, the next LODGED settles it, however slow the 
 
 // This runs many times, with a crash, a power loss or a bad disk at each step in turn.
 test "whatever became of a LODGE with no reply, the next LODGED settles it" {
-  with_unlodged_bar(() => {
+  with_running_server(ann_and_di, () => {
+    begin_to_bar_di()
     _ = simulate(() => send("north", "LODGE 1\n"))
     _ = bar_di_for_certain()
   })
@@ -1228,7 +1194,7 @@ test "whatever became of a LODGE with no reply, the next LODGED settles it" {
 
 // This runs many times, with a crash, a power loss or a bad disk at each step in turn.
 test "whatever fails as an extension is lodged, all of it is saved or none, and the rest stands" {
-  with_four_pupils(() => {
+  with_both_signed_in(four_pupils.files, () => {
     _ = lodge("north", ["bo", "nobody"])
     _ = send("north", "EXTEND\nRANK ann di\nBAR cy\n")
     reply = simulate(() => send("north", "LODGE 4\n"))
@@ -1246,14 +1212,12 @@ test "whatever fails as an extension is lodged, all of it is saved or none, and 
     }
 
     _ = reconnect("south")
-    _ = south_lodges()
-    expect report_rows() == usual_rows
+    _ = four_pupils.south_lodges()
+    expect report_rows() == four_pupils.rows
   })
 }
 
 // ## The report
-
-const final_report = "pupil,school,choice\nann,north,1\nbo,south,2\ncy,south,1\ndi,,\ned,,\n"
 
 // After this, places are final as soon as south keeps bo and cy.
 fn play_until_last_answer() {
@@ -1263,51 +1227,52 @@ fn play_until_last_answer() {
 }
 
 test "the report is written once places are final, and again at each start" {
-  with_district(() => {
+  with_running_server(five_pupils.files, () => {
     play_until_last_answer()
     expect read_file("report.csv") is none
 
     _ = send("south", answer(2, ["bo", "cy"]))
     wait(1s)  // Schools are told their places without waiting for the report.
-    expect read_file("report.csv") == final_report
+    expect read_file("report.csv") == five_pupils.report
 
     remove_file("report.csv")
     start([])
     wait(1s)
-    expect read_file("report.csv") == final_report
+    expect read_file("report.csv") == five_pupils.report
   })
 }
 
 test "a file that's put at the report's path after the start stays there until places are final" {
-  with_district(() => {
+  with_running_server(five_pupils.files, () => {
     write_file("report.csv", "last year's")
     play_until_last_answer()
     expect read_file("report.csv") == "last year's"
 
     _ = send("south", answer(2, ["bo", "cy"]))
     wait(1s)
-    expect read_file("report.csv") == final_report
+    expect read_file("report.csv") == five_pupils.report
   })
 }
 
 test "whatever fails after the last answer, the report is written" {
-  with_district(() => {
+  with_running_server(five_pupils.files, () => {
     play_until_last_answer()
     simulate(() => {
       _ = send("south", answer(2, ["bo", "cy"]))
       wait(1s)
     })
 
-    if reconnect("south") == south_round_2 { _ = send("south", answer(2, ["bo", "cy"])) }
+    if reconnect("south") == five_pupils.south_round_2 {
+      _ = send("south", answer(2, ["bo", "cy"]))
+    }
+
     wait(11s)
-    expect read_file("report.csv") == final_report
+    expect read_file("report.csv") == five_pupils.report
   })
 }
 
 test "with no applications to make, the report is written at once" {
-  with_district(autostart: false, () => {
-    write_file("pupils.csv", "pupil,ranking\ned,\n")
-    start([])
+  with_running_server(no_choices.files, () => {
     expect sign_in("north") == "WELCOME north\nFINAL 0\n"
     wait(1s)
     expect read_file("report.csv") == "pupil,school,choice\ned,,\n"
@@ -1315,15 +1280,14 @@ test "with no applications to make, the report is written at once" {
 }
 
 test "the report isn't written over the pupils' file" {
-  with_district(autostart: false, () => {
-    write_file("pupils.csv", "pupil,ranking\ned,\n")
+  with_stopped_server(no_choices.files, () => {
     expect_refused_start(["--report"], options_with_report("pupils.csv"))
-    expect read_file("pupils.csv") == "pupil,ranking\ned,\n"
+    expect read_file("pupils.csv") == no_choices.files.pupils
   })
 }
 
 test "wherever the report is sent, it replaces nothing that the server needs" {
-  with_district(() => {
+  with_running_server(five_pupils.files, () => {
     play_until_last_answer()
     _ = send("south", answer(2, ["bo", "cy"]))
     wait(1s)
@@ -1345,13 +1309,12 @@ test "wherever the report is sent, it replaces nothing that the server needs" {
     start_with(options_with_report(path))
     expect reconnect("north") == "FINAL 1\nPLACED ann\n"
     wait(1s)
-    expect read_file(path.trim_prefix("data/../")) == final_report
+    expect read_file(path.trim_prefix("data/../")) == five_pupils.report
   })
 }
 
 test "at the first start, the report's path may lead through the data folder, but not end there" {
-  with_district(autostart: false, () => {
-    write_file("pupils.csv", "pupil,ranking\ned,\n")
+  with_stopped_server(no_choices.files, () => {
     (path, exit_code) = each(("new/../report.csv", none), ("new/../new/report.csv", some(2)))
     server = start_command("{options_with_report(path)} --data new")
     expect server.wait_for_exit(5s) == exit_code
@@ -1360,7 +1323,7 @@ test "at the first start, the report's path may lead through the data folder, bu
 }
 
 test "a report path that can't work stops the first start, which says why" {
-  with_district(autostart: false, () => {
+  with_stopped_server(five_pupils.files, () => {
     make_folder("out")
     make_link("link.csv", "data/report.csv")
     (path, why) = each(
@@ -1376,14 +1339,14 @@ test "a report path that can't work stops the first start, which says why" {
 }
 
 test "the report may be a link to a file that's yet to be written in another folder" {
-  with_district(autostart: false, () => {
+  with_stopped_server(five_pupils.files, () => {
     make_folder("out")
     make_link("report.csv", "out/places.csv")
     start([])
     play_until_last_answer()
     _ = send("south", answer(2, ["bo", "cy"]))
     wait(1s)
-    expect read_file("out/places.csv") == final_report
+    expect read_file("out/places.csv") == five_pupils.report
   })
 }
 
@@ -1400,7 +1363,7 @@ fn each_way_to(destination: Str) -> Text {
 }
 
 test "wherever a new report path leads, it's refused, or the report is written and restarts work" {
-  with_two_pupils(() => {
+  with_stopped_server(two_pupils.files, () => {
     make_folder("out")
     make_link("loop", "loop")
     make_link("to_data", "data")
@@ -1422,25 +1385,25 @@ test "wherever a new report path leads, it's refused, or the report is written a
     has_lodged = each(false, true)
     if has_lodged {
       start([])
-      signs_in_and_lodges("north")
+      two_pupils.visit_and_lodge("north")
       send_sigterm()
     }
 
     if not can_work { expect_refused_start(["--report"], changed) }
 
     start_with(if can_work { changed } else { usual_options })
-    if not has_lodged { signs_in_and_lodges("north") }
-    signs_in_and_lodges("south")
+    if not has_lodged { two_pupils.visit_and_lodge("north") }
+    two_pupils.visit_and_lodge("south")
     wait(1s)
     expect read_file(if can_work { destination } else { "report.csv" })
-      == "pupil,school,choice\n{two_rows}"
+      == "pupil,school,choice\n{two_pupils.rows}"
     start([])
     expect sign_in("north") == "WELCOME north\nFINAL 1\nPLACED ann\n"
   })
 }
 
 test "if a good path goes bad later, the server keeps trying, even after a restart" {
-  with_district(autostart: false, () => {
+  with_stopped_server(five_pupils.files, () => {
     make_folder("out")
     start_with(options_with_report("out/report.csv"))
     play_until_last_answer()
@@ -1455,29 +1418,11 @@ test "if a good path goes bad later, the server keeps trying, even after a resta
 
     make_folder("out")
     wait(11s)
-    expect read_file("out/report.csv") == final_report
+    expect read_file("out/report.csv") == five_pupils.report
   })
 }
 
 // ## A report that's already there
-
-const two_rows = "ann,north,1\nbo,south,2\n"
-
-// North and south have a seat each, and ann and bo both rank north and then south. The server
-// hasn't been started.
-fn with_two_pupils(scene: fn()) {
-  with_district(autostart: false, () => {
-    write_file("schools.csv", "school,capacity\nnorth,1\nsouth,1\n")
-    write_file("pupils.csv", "pupil,ranking\nann,north south\nbo,north south\n")
-    scene()
-  })
-}
-
-fn signs_in_and_lodges(school: Str) {
-  _ = sign_in(school)
-  _ = lodge(school, ["ann", "bo"])
-  close(school)
-}
 
 fn expect_refusal_over_report() {
   report = read_file("report.csv")
@@ -1486,10 +1431,9 @@ fn expect_refusal_over_report() {
 }
 
 test "if the data is lost, the admissions aren't run again until the report is moved away" {
-  with_two_pupils(() => {
-    start([])
-    for school in ["north", "south"] { signs_in_and_lodges(school) }
-    expect report_rows() == two_rows
+  with_running_server(two_pupils.files, () => {
+    for school in ["north", "south"] { two_pupils.visit_and_lodge(school) }
+    expect report_rows() == two_pupils.rows
     start([])
     expect sign_in("north") == "WELCOME north\nFINAL 1\nPLACED ann\n"
 
@@ -1499,21 +1443,21 @@ test "if the data is lost, the admissions aren't run again until the report is m
 
     remove_file("report.csv")
     start([])
-    expect reconnect("north") == north_round_1
+    expect reconnect("north") == two_pupils.north_round_1
   })
 }
 
 test "an empty file doesn't stop the start, and an older copy of the data does" {
-  with_two_pupils(() => {
+  with_stopped_server(two_pupils.files, () => {
     write_file("report.csv", "")
     start([])
-    signs_in_and_lodges("north")
+    two_pupils.visit_and_lodge("north")
     send_sigterm()
     older = copy_data()
 
     start([])
-    signs_in_and_lodges("south")
-    expect report_rows() == two_rows
+    two_pupils.visit_and_lodge("south")
+    expect report_rows() == two_pupils.rows
     send_sigterm()
     replace_data(older)
     expect_refusal_over_report()
@@ -1521,15 +1465,13 @@ test "an empty file doesn't stop the start, and an older copy of the data does" 
     // The refusal has left north's order as it was.
     remove_file("report.csv")
     start([])
-    signs_in_and_lodges("south")
-    expect report_rows() == two_rows
+    two_pupils.visit_and_lodge("south")
+    expect report_rows() == two_pupils.rows
   })
 }
 
 test "a report that was written before anyone signed in doesn't stop a restart" {
-  with_two_pupils(() => {
-    write_file("pupils.csv", "pupil,ranking\ned,\n")
-    start([])
+  with_running_server(no_choices.files, () => {
     expect report_rows() == "ed,,\n"
     start([])
 
@@ -1544,14 +1486,14 @@ test "a report that was written before anyone signed in doesn't stop a restart" 
 // ## The district's files
 
 test "a mistake in a file is named, and stops the server from starting" {
-  with_district(autostart: false, () => {
+  with_stopped_server(five_pupils.files, () => {
     (file, contents, complaint) = each(
       ("schools.csv", "school,capacity\nnorth,1\nnorth,2\n", "is listed twice"),
       ("schools.csv", "school,capacity\nnorth,-1\nsouth,2\n", "capacity"),
       ("schools.csv", "school,capacity\nnorth side,1\n", "letters, digits"),
       ("schools.csv", "school,capacity\nnorth,1\nsouth,2\neast,3\n", "no token for the school"),
-      ("tokens.txt", "{tokens}east 0 east-secret-0123456789\n", "a school that isn't listed"),
-      ("tokens.txt", tokens.replace("south-secret", "north-secret")[..], "exactly once"),
+      ("tokens.txt", "{usual_tokens}east 0 east-secret-0123456789\n", "a school that isn't listed"),
+      ("tokens.txt", usual_tokens.replace("south-secret", "north-secret")[..], "exactly once"),
       ("pupils.csv", "pupil,ranking\nann,north\nann,south\n", "is listed twice"),
       ("pupils.csv", "pupil,ranking\nann,north east\n", "isn't a school"),
       ("pupils.csv", "pupil,ranking\nann,north south north\n", "twice"),
@@ -1566,7 +1508,7 @@ test "a mistake in a file is named, and stops the server from starting" {
 }
 
 test "a value that has spilled into a column with no heading stops the server from starting" {
-  with_district(autostart: false, () => {
+  with_stopped_server(five_pupils.files, () => {
     (file, contents) = each(
       ("pupils.csv", "pupil,ranking,\nann,north,\nbo,north,south\n"),
       ("schools.csv", "school,capacity,\nnorth,900,\nsouth,1,200\n"),
@@ -1576,15 +1518,15 @@ test "a value that has spilled into a column with no heading stops the server fr
   })
 }
 
-fn with_streets(second: Str, third: Str) -> Text {
+fn pupils_with_streets(second: Str, third: Str) -> Text {
   "pupil,ranking,street\nann,north,Elm Road\nbo,north,{second}\ncy,south,{third}\ndi,,Oak Road\n"
 }
 
 test "ditto marks stop the server from starting, and it names the line of the first" {
-  with_district(autostart: false, () => {
+  with_stopped_server(five_pupils.files, () => {
     (file, contents) = each(
-      ("pupils.csv", with_streets(`"`, `"`)),
-      ("pupils.csv", with_streets(`"`, `"2, Elm Road"`)),
+      ("pupils.csv", pupils_with_streets(`"`, `"`)),
+      ("pupils.csv", pupils_with_streets(`"`, `"2, Elm Road"`)),
       ("schools.csv", "school,capacity,street\nnorth,2,Elm Road\nsouth,1,\"\neast,1,\"\n"),
     )
     write_file(file, contents)
@@ -1593,9 +1535,8 @@ test "ditto marks stop the server from starting, and it names the line of the fi
 }
 
 test "quoted cells on one line are loaded, and each start logs its totals" {
-  with_district(autostart: false, () => {
-    write_file("schools.csv", "school,capacity\nnorth,2\nsouth,1\n")
-    write_file("pupils.csv", with_streets(`"2, Elm Road"`, `""""`))
+  pupils = pupils_with_streets(`"2, Elm Road"`, `""""`)
+  with_stopped_server(Files { schools: "school,capacity\nnorth,2\nsouth,1\n", pupils }, () => {
     for _ in 0..2 {
       since = checkpoint()
       start([])
@@ -1605,20 +1546,21 @@ test "quoted cells on one line are loaded, and each start logs its totals" {
 }
 
 // The pupils' file, with two neighboring rows the other way round.
-fn with_rows_swapped(first: Str, second: Str) -> Text {
-  pupils.replace("{first}\n{second}\n", "{second}\n{first}\n")
+fn pupils_with_rows_swapped(first: Str, second: Str) -> Text {
+  five_pupils.files.pupils.replace("{first}\n{second}\n", "{second}\n{first}\n")
 }
 
 test "the files can be corrected until a school has signed in, and not after that" {
-  with_district(() => {
+  with_running_server(five_pupils.files, () => {
+    (schools, pupils) = (five_pupils.files.schools[..], five_pupils.files.pupils[..])
     (file, original, corrected) = each(
       ("schools.csv", schools, "school,capacity\nnorth,1\nsouth,3\n"),
       ("schools.csv", schools, "school,capacity\nsouth,2\nnorth,1\n"),
       ("pupils.csv", pupils, pupils.replace("bo,north south", "bo,north")[..]),
       ("pupils.csv", pupils, pupils.replace("ed,", "eve,")[..]),
       ("pupils.csv", pupils, pupils.replace("bo,north south", "bo,south north")[..]),
-      ("pupils.csv", pupils, with_rows_swapped("ann,north south", "bo,north south")[..]),
-      ("pupils.csv", pupils, with_rows_swapped("bo,north south", "cy,south north")[..]),
+      ("pupils.csv", pupils, pupils_with_rows_swapped("ann,north south", "bo,north south")[..]),
+      ("pupils.csv", pupils, pupils_with_rows_swapped("bo,north south", "cy,south north")[..]),
       ("pupils.csv", pupils, pupils.replace("di,south\ned,", "di,\ned,south")[..]),
     )
     write_file(file, corrected)
@@ -1641,34 +1583,28 @@ test "the files can be corrected until a school has signed in, and not after tha
   })
 }
 
-const only_ann = "pupil,ranking\nann,north\n"
-const ann_and_bo = "pupil,ranking\nann,north\nbo,north\n"
-
-// Starts the server with two seats at north, and ann as the only pupil.
-fn with_only_ann(scene: fn()) {
-  with_district(autostart: false, () => {
-    write_file("schools.csv", "school,capacity\nnorth,2\nsouth,1\n")
-    write_file("pupils.csv", only_ann)
-    start([])
-    scene()
-  })
+const only_ann = Files {
+  schools: "school,capacity\nnorth,2\nsouth,1\n",
+  pupils: "pupil,ranking\nann,north\n",
 }
 
+const ann_and_bo = "pupil,ranking\nann,north\nbo,north\n"
+
 test "a pupil can't be added once a school has been sent its applicants" {
-  with_only_ann(() => {
+  with_running_server(only_ann, () => {
     expect sign_in("north") == "WELCOME north\nROUND 1 2 1\nNEW ann\n"
     kill()
     write_file("pupils.csv", ann_and_bo)
     expect_refused_start(["have changed", "Put the files back"])
 
-    write_file("pupils.csv", only_ann)
+    write_file("pupils.csv", only_ann.pupils)
     start([])
     expect reconnect("north") == "ROUND 1 2 1\nNEW ann\n"
   })
 }
 
 test "a HELLO that's denied doesn't fix the files" {
-  with_only_ann(() => {
+  with_running_server(only_ann, () => {
     expect_bye("north", "denied", sent: "HELLO north wrong\n")
     kill()
     write_file("pupils.csv", ann_and_bo)
@@ -1678,33 +1614,30 @@ test "a HELLO that's denied doesn't fix the files" {
 }
 
 test "no school is sent a notice until the first sign-in can be saved" {
-  with_district(() => {
+  with_running_server(five_pupils.files, () => {
     set_disk_fault(each(:error, :full))
     for school in ["north", "south"] { expect_bye(school, "unavailable", sent: hello(school)) }
 
     set_disk_fault(:ok)
     wait(1m)
-    expect reconnect("north") == north_round_1
+    expect reconnect("north") == five_pupils.north_round_1
     power_loss()
-    write_file("pupils.csv", only_ann)
+    write_file("pupils.csv", only_ann.pupils)
     expect_refused_start(["have changed"])
   })
 }
 
 test "once the files are fixed, signing in needs no write" {
-  with_district(() => {
+  with_running_server(five_pupils.files, () => {
     _ = sign_in("north")
     set_disk_fault(:error, optional: true)
-    expect sign_in("south") == "WELCOME south\n{south_round_1}"
+    expect sign_in("south") == "WELCOME south\n{five_pupils.south_round_1}"
   })
 }
 
 // This runs many times, with a crash, a power loss or a bad disk at each step in turn.
 test "whatever fails as schools sign in together, no notice is followed by other pupils" {
-  with_district(autostart: false, () => {
-    // It's final at once.
-    if each(false, true) { write_file("pupils.csv", "pupil,ranking\ned,\n") }
-    start([])
+  with_running_server(each(five_pupils.files, no_choices.files), () => {
     heard = simulate(() => {
       first = tasks.map(["north", "south"], school => sign_in(school))
 
@@ -1716,7 +1649,7 @@ test "whatever fails as schools sign in together, no notice is followed by other
 
     power_loss()
     remove_file("report.csv")  // or that alone would stop the start
-    write_file("pupils.csv", "{pupils}flo,north\n")
+    write_file("pupils.csv", "{five_pupils.files.pupils}flo,north\n")
     exit_code = start_command(usual_options).wait_for_exit(5s)
     if heard.any(text => text.contains("ROUND") or text.contains("FINAL")) { expect exit_code == 2 }
   })
@@ -1729,20 +1662,18 @@ test "whatever fails as schools sign in together, no notice is followed by other
 const old_unanswered: [u8] = embed "old_data/unanswered.journal"
 const old_answered: [u8] = embed "old_data/answered.journal"
 
-fn with_old_data(journal: [u8], scene: fn()) {
-  with_district(autostart: false, () => {
-    write_file("data/state.0", "\n{"-".repeat(62)}\n")
-    write_file("data/state.1", journal)
-    scene()
-  })
+fn write_old_data(journal: [u8]) {
+  write_file("data/state.0", "\n{"-".repeat(62)}\n")
+  write_file("data/state.1", journal)
 }
 
 test "an old answer that left a seat free stands, and has fixed the files" {
-  with_old_data(old_answered, () => {
-    write_file("pupils.csv", only_ann)
+  with_stopped_server(five_pupils.files, () => {
+    write_old_data(old_answered)
+    write_file("pupils.csv", only_ann.pupils)
     expect_refused_start(["have changed"])
 
-    write_file("pupils.csv", pupils)
+    write_file("pupils.csv", five_pupils.files.pupils)
     start(["DATA_THERE=1"])
     expect sign_in("south") == "WELCOME south\nWAITING 1\n"
     _ = send("north", "{hello("north")}{answer(1, ["ann"])}")
@@ -1751,24 +1682,26 @@ test "an old answer that left a seat free stands, and has fixed the files" {
 }
 
 test "an order can be lodged on old data, and the old answers stand" {
-  with_old_data(old_answered, () => {
+  with_stopped_server(five_pupils.files, () => {
+    write_old_data(old_answered)
     start(["DATA_THERE=1"])
     sign_in_both()
     expect lodge("south", ["di", "cy", "bo"]) == "WAITING 1\n"
     _ = lodge("north", ["ann", "bo"])
     wait(1s)
-    expect read_file("report.csv") == final_report
+    expect read_file("report.csv") == five_pupils.report
   })
 }
 
 test "old data with no answer is fixed at the next sign-in" {
-  with_old_data(old_unanswered, () => {
-    write_file("pupils.csv", only_ann)
+  with_stopped_server(five_pupils.files, () => {
+    write_old_data(old_unanswered)
+    write_file("pupils.csv", only_ann.pupils)
     start(["DATA_THERE=1"])
     expect sign_in("north") == "WELCOME north\nROUND 1 1 1\nNEW ann\n"
 
     kill()
-    write_file("pupils.csv", pupils)
+    write_file("pupils.csv", five_pupils.files.pupils)
     expect_refused_start(["have changed"])
   })
 }
@@ -1777,25 +1710,24 @@ test "old data with no answer is fixed at the next sign-in" {
 // bo, nobody, ann, di and cy, and barred stranger. South had lodged an empty order.
 const old_ordered: [u8] = embed "old_data/ordered.journal"
 
-fn with_old_orders(scene: fn()) {
-  with_old_data(old_ordered, () => {
-    write_four_pupils()
-    start(["DATA_THERE=1"])
-    expect sign_in("north") == "WELCOME north\nWAITING 1\n"
-    expect sign_in("south") == "WELCOME south\nROUND 1 1 2\nNEW bo\nNEW cy\n"
-    scene()
-  })
+fn start_on_old_orders_and_sign_in() {
+  write_old_data(old_ordered)
+  start(["DATA_THERE=1"])
+  expect sign_in("north") == "WELCOME north\nWAITING 1\n"
+  expect sign_in("south") == "WELCOME south\nROUND 1 1 2\nNEW bo\nNEW cy\n"
 }
 
 test "an old order answers as it did, and can be replaced" {
-  with_old_orders(() => {
-    _ = south_lodges()
-    expect report_rows() == usual_rows
+  with_stopped_server(four_pupils.files, () => {
+    start_on_old_orders_and_sign_in()
+    _ = four_pupils.south_lodges()
+    expect report_rows() == four_pupils.rows
   })
 }
 
 test "an old order can't be extended, even an empty one, until it has been sent again" {
-  with_old_orders(() => {
+  with_stopped_server(four_pupils.files, () => {
+    start_on_old_orders_and_sign_in()
     for school in ["north", "south"] {
       expect send(school, "EXTEND\n") == "REFUSED cannot_extend\n"
     }
@@ -1803,7 +1735,7 @@ test "an old order can't be extended, even an empty one, until it has been sent 
     _ = lodge("south", ["di"])
     expect send("south", "EXTEND\nRANK cy bo\nLODGE 3\n")
       .starts_with("EXTENDING 1 0\nRANKED 3\nLODGED 3\n")
-    expect report_rows() == usual_rows
+    expect report_rows() == four_pupils.rows
   })
 }
 
@@ -1812,8 +1744,7 @@ test "an old order can't be extended, even an empty one, until it has been sent 
 const school_ids: List<Text> = ["north", "south", "east"]
 const pupil_ids: List<Text> = ["flo", "ann", "ed", "bo", "di", "cy"]
 
-// Writes the files of a small district, and returns its model.
-fn write_random_district(edit rng: random.Rng) -> Model {
+fn random_district(edit rng: random.Rng) -> Model {
   capacities = Map.of(school_ids, id => (id, Size(rng.below(4))))
   var model = Model { capacities, pupils: [] }
   for at, id in pupil_ids {
@@ -1823,17 +1754,18 @@ fn write_random_district(edit rng: random.Rng) -> Model {
     model.pupils.push(ModelPupil { id, ranking })
   }
 
-  write_district_of(model)
   model
 }
 
-fn write_district_of(model: Model) {
+fn files_of(model: Model) -> Files {
   school_rows = model.capacities.map((id, capacity) => "{id},{capacity}\n")
   pupil_rows = model.pupils.map(pupil => "{pupil.id},{pupil.ranking.join(" ")}\n")
   token_rows = model.capacities.map((id, _) => "{id} 0 {id}-secret-0123456789\n")
-  write_file("schools.csv", "school,capacity\n{school_rows.join("")}")
-  write_file("pupils.csv", "pupil,ranking\n{pupil_rows.join("")}")
-  write_file("tokens.txt", token_rows.join(""))
+  Files {
+    schools: "school,capacity\n{school_rows.join("")}",
+    pupils: "pupil,ranking\n{pupil_rows.join("")}",
+    tokens: token_rows.join(""),
+  }
 }
 
 // The lines of an answer that the school could give in the open round. It may forget to decline
@@ -1999,10 +1931,9 @@ fn play_to_the_end(edit rng: random.Rng, edit model: Model, step_count: Int, bet
 test "through mistakes, stalls and power cuts, the server says just what a plain version does" (
   seed: Int,
 ) {
-  with_district(autostart: false, () => {
-    var rng = random.new(seed)
-    var model = write_random_district(edit rng)
-    start([])
+  var rng = random.new(seed)
+  var model = random_district(edit rng)
+  with_running_server(files_of(model), () => {
     play_to_the_end(edit rng, edit model, 80, () => {})
   })
 }
@@ -2010,10 +1941,9 @@ test "through mistakes, stalls and power cuts, the server says just what a plain
 test "whichever earlier data a start finds, the places in a report aren't given out again" (
   seed: Int,
 ) {
-  with_district(autostart: false, () => {
-    var rng = random.new(seed)
-    var model = write_random_district(edit rng)
-    start([])
+  var rng = random.new(seed)
+  var model = random_district(edit rng)
+  with_running_server(files_of(model), () => {
     var copies: List<Folder> = [[]]
     play_to_the_end(edit rng, edit model, 10, () => copies.push_unique(copy_data()))
     send_sigterm()
@@ -2047,7 +1977,7 @@ fn shuffled(edit rng: random.Rng, take ids: List<Text>) -> List<Text> {
 
 // A district with about as many pupils as seats, who each rank every school. That takes many
 // rounds.
-fn write_tight_district(edit rng: random.Rng) -> Model {
+fn tight_district(edit rng: random.Rng) -> Model {
   ids = List.filled_by(2 + rng.below(12), at => "school{at}")
   capacities = Map.of(ids, id => (id, Size(1 + rng.below(3))))
   pupil_count = capacities.values().sum() + rng.below(3)
@@ -2056,7 +1986,6 @@ fn write_tight_district(edit rng: random.Rng) -> Model {
     model.pupils.push(ModelPupil { id: "p{at}", ranking: shuffled(edit rng, ids) })
   }
 
-  write_district_of(model)
   model
 }
 
@@ -2084,10 +2013,9 @@ fn play_by_orders(edit model: Model) -> List<Text> {
 test "however many rounds orders take, the wait is short, and the log and data go by who moves" (
   seed: Int,
 ) {
-  with_district(autostart: false, () => {
-    var rng = random.new(seed)
-    var model = write_tight_district(edit rng)
-    start([])
+  var rng = random.new(seed)
+  var model = tight_district(edit rng)
+  with_running_server(files_of(model), () => {
     since = checkpoint()
     for school in model.capacities.keys() {
       ranked = shuffled(edit rng, model.pupils.map(pupil => pupil.id))

@@ -5,9 +5,44 @@ import system
 import server/scenarios {
   kill, main_host, read_file, read_file_bytes, remove_file, start, start_command, wait, write_file,
 }
-import ./client { reconnect }
+import /src/main
+import ./client { reconnect, sign_in_both }
 
 pub const usual_options = "--listen 127.0.0.1:8090 --schools schools.csv --pupils pupils.csv --tokens tokens.txt --report report.csv"
+
+pub const usual_tokens = "north 0 north-secret-0123456789\nsouth 0 south-secret-0123456789\n"
+
+// What's in a district's files when a scene begins.
+pub data Files { schools: Text, pupils: Text, tokens: Text = usual_tokens }
+
+// The scene makes the first start itself.
+pub fn with_stopped_server(files: Files, scene: fn()) {
+  scenarios.run(
+    main.main,
+    autostart: false,
+    settings: usual_options.words().list(),
+    files: [
+      ("schools.csv", files.schools),
+      ("pupils.csv", files.pupils),
+      ("tokens.txt", files.tokens),
+    ],
+    scene,
+  )
+}
+
+pub fn with_running_server(files: Files, scene: fn()) {
+  with_stopped_server(files, () => {
+    start([])
+    scene()
+  })
+}
+
+pub fn with_both_signed_in(files: Files, scene: fn()) {
+  with_running_server(files, () => {
+    sign_in_both()
+    scene()
+  })
+}
 
 pub fn options_with_report(path: Str) -> Text { usual_options.replace("report.csv", path) }
 
