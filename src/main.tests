@@ -1,12 +1,10 @@
 // These tests run the real main on a simulated network, disk and clock.
 import io
-import random
 import tasks
 import server/scenarios {
   checkpoint, close, day, kill, main_host, power_loss, read_file, read_file_bytes, remove_file,
-  send_sigterm, set_disk_fault, start, start_command, stored_rows, wait, write_bytes, write_file,
+  send_sigterm, set_disk_fault, start, start_command, wait, write_bytes, write_file,
 }
-import ./model { Caller, Model, ModelOrder, ModelPupil }
 import ./scenes/districts/five_pupils
 import ./scenes/districts/four_pupils
 import ./scenes/districts/no_choices
@@ -16,9 +14,9 @@ import ./scenes/support/client {
   sign_in_both, without_waiting,
 }
 import ./scenes/support/harness {
-  Files, Folder, copy_data, expect_refused_start, kill_and_restart, make_folder, make_link,
-  options_with_report, replace_data, report_rows, start_with, usual_options, usual_tokens,
-  with_both_signed_in, with_running_server, with_stopped_server,
+  Files, copy_data, expect_refusal_over_report, expect_refused_start, kill_and_restart, make_folder,
+  make_link, options_with_report, replace_data, report_rows, start_with, usual_options,
+  usual_tokens, with_both_signed_in, with_running_server, with_stopped_server,
 }
 
 with scenarios
@@ -1424,12 +1422,6 @@ test "if a good path goes bad later, the server keeps trying, even after a resta
 
 // ## A report that's already there
 
-fn expect_refusal_over_report() {
-  report = read_file("report.csv")
-  expect_refused_start(["report.csv", "Restore the data", "move the file away"])
-  expect read_file("report.csv") == report
-}
-
 test "if the data is lost, the admissions aren't run again until the report is moved away" {
   with_running_server(two_pupils.files, () => {
     for school in ["north", "south"] { two_pupils.visit_and_lodge(school) }
@@ -1736,309 +1728,5 @@ test "an old order can't be extended, even an empty one, until it has been sent 
     expect send("south", "EXTEND\nRANK cy bo\nLODGE 3\n")
       .starts_with("EXTENDING 1 0\nRANKED 3\nLODGED 3\n")
     expect report_rows() == four_pupils.rows
-  })
-}
-
-// ## Against a plain version
-
-const school_ids: List<Text> = ["north", "south", "east"]
-const pupil_ids: List<Text> = ["flo", "ann", "ed", "bo", "di", "cy"]
-
-fn random_district(edit rng: random.Rng) -> Model {
-  capacities = Map.of(school_ids, id => (id, Size(rng.below(4))))
-  var model = Model { capacities, pupils: [] }
-  for at, id in pupil_ids {
-    var ranking = copy school_ids
-    rng.shuffle(edit ranking)
-    if at > 0 { ranking.truncate(rng.below(4)) }  // So there's always a round to play.
-    model.pupils.push(ModelPupil { id, ranking })
-  }
-
-  model
-}
-
-fn files_of(model: Model) -> Files {
-  school_rows = model.capacities.map((id, capacity) => "{id},{capacity}\n")
-  pupil_rows = model.pupils.map(pupil => "{pupil.id},{pupil.ranking.join(" ")}\n")
-  token_rows = model.capacities.map((id, _) => "{id} 0 {id}-secret-0123456789\n")
-  Files {
-    schools: "school,capacity\n{school_rows.join("")}",
-    pupils: "pupil,ranking\n{pupil_rows.join("")}",
-    tokens: token_rows.join(""),
-  }
-}
-
-// The lines of an answer that the school could give in the open round. It may forget to decline
-// someone.
-fn random_answer(edit rng: random.Rng, model: Model, school: Str) -> List<Text> {
-  var kept = model.applicants(school).map(pupil => pupil.id)
-  rng.shuffle(edit kept)
-  var declined = kept.split_off(min(kept.size, min(model.capacities[school], rng.below(5))))
-  if rng.below(2) == 0 { declined.truncate(rng.below(declined.size + 1)) }
-  var lines = kept.chunks(1 + rng.below(2)).map(ids => "KEEP {ids.join(" ")}")
-  lines += declined.chunks(1 + rng.below(2)).map(ids => "DECLINE {ids.join(" ")}")
-  rng.shuffle(edit lines)
-  ["BEGIN {model.round}"] + lines + ["CONFIRM {kept.size}"]
-}
-
-// The lines of an order, or of an extension of the school's. It may leave pupils out, and name
-// someone who isn't one.
-fn random_order(edit rng: random.Rng, model: Model, school: Str) -> List<Text> {
-  extends = rng.below(if model.orders.has(school) { 2 } else { 10 }) == 0
-  base = if extends and model.orders.get(school) is some(lodged) { lodged } else { ModelOrder {} }
-  var ranked = (pupil_ids + ["nobody"]).filter(id => not base.names(id))
-  rng.shuffle(edit ranked)
-  if rng.below(2) == 0 and not ranked.is_empty() { ranked.truncate(rng.below(ranked.size)) }
-  barred = ranked.split_off(ranked.size - min(ranked.size, rng.below(3)))
-  var lines = ranked.chunks(2 + rng.below(3)).map(ids => "RANK {ids.join(" ")}")
-  if not barred.is_empty() {
-    lines.insert(rng.below(lines.size + 1), "BAR {barred.join(" ")}")
-  }
-
-  first: Text = if extends { "EXTEND" } else { "ORDER" }
-  [first] + lines + ["LODGE {base.ranked.size + ranked.size}"]
-}
-
-fn stray_command(edit rng: random.Rng, model: Model) -> Text {
-  pupil = pupil_ids.get(rng.below(pupil_ids.size + 1)) else "nobody"
-  match rng.below(11) {
-    0 => "BEGIN {model.round - 1 + rng.below(3)}"
-    1 => "CONFIRM {rng.below(3)}"
-    2 | 3 => "KEEP {pupil}"
-    4 | 5 => "DECLINE {pupil}"
-    6 => "ORDER"
-    7 => "RANK {pupil}"
-    8 => "BAR {pupil}"
-    9 => "EXTEND"
-    else => "LODGE {rng.below(3)}"
-  }
-}
-
-// Sends each line to the server and the model, signing in first if need be. Every connection has to
-// hear the same from both.
-fn send_to_both(edit model: Model, connection: Str, school: Str, lines: [Text]) {
-  if not model.callers.has(connection) {
-    model.callers[connection] = Caller { school }
-    expect send(connection, hello(school)) == "WELCOME {school}\n{model.notice(school)}"
-  }
-
-  for line in lines {
-    if model.is_final() { return }
-    reply = model.run(connection, line)
-    var due = Map<Text, List<Text>>()  // each connection's notices
-    due[connection] = if reply.starts_with("LODGED") { [model.notice(school)] } else { [] }
-    while model.close_round() {
-      for name, caller in model.callers {
-        due.get_or_insert(name, []).push(model.notice(caller.school))
-      }
-    }
-
-    heard = send(connection, "{line}\n")
-    expect heard.starts_with("{reply}\n")
-    for name, notices in due {
-      expect_notices(
-        if name == connection { heard.trim_prefix("{reply}\n") } else { receive(name) },
-        notices,
-      )
-    }
-  }
-}
-
-// A school may miss the WAITING of a round that has already closed, and nothing else.
-fn expect_notices(heard: Str, notices: [Text]) {
-  var rest = heard
-  for at, notice in notices {
-    may_miss = at < notices.size - 1 and notice.starts_with("WAITING")
-    expect may_miss or rest.starts_with(notice)
-    rest = rest.trim_prefix(notice)
-  }
-
-  expect rest == ""
-}
-
-fn hang_up(edit model: Model, connection: Str) {
-  if model.callers.swap_remove(connection) is not none { close(connection) }
-}
-
-fn take_random_step(edit rng: random.Rng, edit model: Model, order_percent: Int) {
-  school = school_ids[rng.below(school_ids.size)]
-  connection = "{school} {rng.below(2)}"
-  is_order = rng.below(100) < order_percent
-  var lines = if is_order {
-    random_order(edit rng, model, school)
-  } else {
-    random_answer(edit rng, model, school)
-  }
-
-  match rng.below(20) {
-    0 => {
-      power_loss()
-      for name in model.callers.keys() { hang_up(edit model, name) }
-      return start([])
-    }
-    1 => {
-      wait(61s)
-      for name, caller in copy model.callers {
-        if caller.unfinished is none and caller.ordering is none { continue }
-        expect_bye(name, "timeout")
-        hang_up(edit model, name)
-      }
-
-      return
-    }
-    2 | 3 => return hang_up(edit model, connection)
-    4..=7 => lines.truncate(lines.size - 1)
-    8..=11 => lines = [stray_command(edit rng, model)]
-    12..=15 => lines.insert(1 + rng.below(lines.size - 1), stray_command(edit rng, model))
-    16 | 17 if is_order => {
-      // Another of the school's connections lodges an order partway through this one.
-      rest = lines.split_off(1 + rng.below(lines.size - 1))
-      send_to_both(edit model, connection, school, lines)
-      if model.is_final() { return }
-      send_to_both(edit model, "{school} 2", school, random_order(edit rng, model, school))
-      lines = rest
-    }
-    else => {}
-  }
-
-  send_to_both(edit model, connection, school, lines)
-}
-
-// Takes random steps, and then has the schools finish by hand. Calls `between` before each step.
-fn play_to_the_end(edit rng: random.Rng, edit model: Model, step_count: Int, between: fn()) {
-  order_percent = [0, 25, 70][rng.below(3)]
-  for _ in 0..step_count {
-    if model.is_final() { break }
-    between()
-    take_random_step(edit rng, edit model, order_percent)
-  }
-
-  // No round's closing ends these, so they could time out at any point in what follows.
-  for name, caller in copy model.callers {
-    if caller.ordering is not none { hang_up(edit model, name) }
-  }
-
-  while not model.is_final() {
-    between()
-    school = school_ids.first_where(id => not model.kept.has(id)) else panic("the round is open")
-    send_to_both(edit model, school, school, random_answer(edit rng, model, school))
-  }
-
-  wait(1s)
-  expect read_file("report.csv") == model.report()
-}
-
-test "through mistakes, stalls and power cuts, the server says just what a plain version does" (
-  seed: Int,
-) {
-  var rng = random.new(seed)
-  var model = random_district(edit rng)
-  with_running_server(files_of(model), () => {
-    play_to_the_end(edit rng, edit model, 80, () => {})
-  })
-}
-
-test "whichever earlier data a start finds, the places in a report aren't given out again" (
-  seed: Int,
-) {
-  var rng = random.new(seed)
-  var model = random_district(edit rng)
-  with_running_server(files_of(model), () => {
-    var copies: List<Folder> = [[]]
-    play_to_the_end(edit rng, edit model, 10, () => copies.push_unique(copy_data()))
-    send_sigterm()
-    finished = copy_data()
-    for folder in copies {
-      replace_data(folder)
-      expect_refusal_over_report()
-    }
-
-    replace_data(finished)
-    start([])
-    expect send("late", hello("north")) == "WELCOME north\n{model.notice("north")}"
-    send_sigterm()
-
-    // With the data gone, nothing ties the files. These would make places final with no answer.
-    if model.pupils.any(pupil => pupil.is_held) {
-      replace_data([])
-      rows = pupil_ids.first_items(rng.below(7)).map(id => "{id},\n")
-      write_file("pupils.csv", "pupil,ranking\n{rows.join("")}")
-      expect_refusal_over_report()
-    }
-
-    expect read_file("report.csv") == model.report()
-  })
-}
-
-fn shuffled(edit rng: random.Rng, take ids: List<Text>) -> List<Text> {
-  rng.shuffle(edit ids)
-  ids
-}
-
-// A district with about as many pupils as seats, who each rank every school. That takes many
-// rounds.
-fn tight_district(edit rng: random.Rng) -> Model {
-  ids = List.filled_by(2 + rng.below(12), at => "school{at}")
-  capacities = Map.of(ids, id => (id, Size(1 + rng.below(3))))
-  pupil_count = capacities.values().sum() + rng.below(3)
-  var model = Model { capacities, pupils: [] }
-  for at in 0..pupil_count {
-    model.pupils.push(ModelPupil { id: "p{at}", ranking: shuffled(edit rng, ids) })
-  }
-
-  model
-}
-
-// Closes every round, and returns what has to be logged of them. That leaves out an order's
-// confirmation where the school has no newcomers and rejects nobody.
-fn play_by_orders(edit model: Model) -> List<Text> {
-  var lines = List<Text>()
-  while not model.is_final() {
-    for school, kept in model.kept {
-      applicants = model.applicants(school)
-      rejected_count = applicants.size - kept.size
-      if rejected_count == 0 and applicants.all(pupil => pupil.is_held) { continue }
-      lines.push(
-        "\"{school}\" confirmed round {model.round} by its order: kept {kept.size}, rejected {rejected_count}"
-      )
-    }
-
-    lines.push("round {model.round} is closed")
-    expect model.close_round()
-  }
-
-  lines
-}
-
-test "however many rounds orders take, the wait is short, and the log and data go by who moves" (
-  seed: Int,
-) {
-  var rng = random.new(seed)
-  var model = tight_district(edit rng)
-  with_running_server(files_of(model), () => {
-    since = checkpoint()
-    for school in model.capacities.keys() {
-      ranked = shuffled(edit rng, model.pupils.map(pupil => pupil.id))
-      lines = [
-        "ORDER",
-        "RANK {ranked[1..].join(" ")}",
-        "BAR {ranked[0]}",
-        "LODGE {ranked.size - 1}",
-      ]
-      model.callers[school] = Caller { school }
-      for line in lines { _ = model.run(school, line) }
-      _ = sign_in(school)
-      set_disk_fault(:slow(500ms))
-      _ = send(school, "{lines.join("\n")}\n")
-    }
-
-    expected = play_by_orders(edit model)
-    wait(3s)
-    expect read_file("report.csv") == model.report()
-    logged = since.log_lines().filter(line => line.contains("round "))
-    expect logged.sorted() == expected.sorted()
-
-    // Beyond those, there may be a few rows for each school.
-    expect stored_rows().size <= expected.size + 3 * model.capacities.size + 10
   })
 }

@@ -56,6 +56,12 @@ pub fn expect_refused_start(phrases: [Str], options: Str = usual_options) {
   for phrase in phrases { expect server.stderr().contains(phrase) }
 }
 
+pub fn expect_refusal_over_report() {
+  report = read_file("report.csv")
+  expect_refused_start(["report.csv", "Restore the data", "move the file away"])
+  expect read_file("report.csv") == report
+}
+
 pub fn kill_and_restart(schools_back: [Str]) {
   kill()
   start([])
