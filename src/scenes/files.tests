@@ -7,6 +7,7 @@ import server/scenarios {
 import ./districts/five_pupils
 import ./districts/no_choices
 import ./districts/only_ann
+import ./districts/two_pupils
 import ./support/client { answer, expect_bye, hello, reconnect, send, sign_in }
 import ./support/harness {
   Files, expect_refused_start, usual_options, usual_tokens, with_running_server,
@@ -177,5 +178,15 @@ test "whatever fails as schools sign in together, no notice is followed by other
     write_file("pupils.csv", "{five_pupils.files.pupils}flo,north\n")
     exit_code = start_command(usual_options).wait_for_exit(5s)
     if heard.any(text => text.contains("ROUND") or text.contains("FINAL")) { expect exit_code == 2 }
+  })
+}
+
+test "adding a column, or moving one, isn't a change to fixed files" {
+  with_running_server(two_pupils.files, () => {
+    two_pupils.visit_and_lodge("north")
+    kill()
+    write_file("pupils.csv", "name,ranking,pupil\nAnn,north south,ann\nBo,north south,bo\n")
+    start([])
+    expect sign_in("north") == "WELCOME north\nWAITING 1\n"
   })
 }

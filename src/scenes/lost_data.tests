@@ -1,11 +1,11 @@
-// Starting over a report that's already there, with or without the data behind it.
-import server/scenarios { remove_file, send_sigterm, start, write_file }
+// Starting when the data has been lost, or over a report that's already there.
+import server/scenarios { kill, remove_file, send_sigterm, start, write_file }
 import ./districts/no_choices
 import ./districts/two_pupils
 import ./support/client { reconnect, sign_in }
 import ./support/harness {
-  copy_data, expect_refusal_over_report, replace_data, report_rows, with_running_server,
-  with_stopped_server,
+  copy_data, expect_refusal_over_report, expect_refused_start, remove_entry, replace_data,
+  report_rows, usual_options, with_running_server, with_stopped_server,
 }
 
 with scenarios
@@ -60,5 +60,18 @@ test "a report that was written before anyone signed in doesn't stop a restart" 
     start([])
     expect report_rows() == "flo,,\n"
     expect sign_in("north") == "WELCOME north\nFINAL 0\n"
+  })
+}
+
+test "where there's no report, only DATA_THERE notices that the data is lost" {
+  with_running_server(two_pupils.files, () => {
+    two_pupils.visit_and_lodge("north")
+    kill()
+    replace_data([])
+    remove_entry("data")
+    expect_refused_start(["DATA_THERE"], "DATA_THERE=1 {usual_options}")
+
+    start([])
+    expect sign_in("north") == "WELCOME north\n{two_pupils.north_round_1}"
   })
 }

@@ -11,7 +11,6 @@ with scenarios
 // The build from before DECLINE and saved sign-ins wrote these as data/state.1, with zeros after
 // them. In both, south had signed in. In the second it had also kept just cy, and left a seat free.
 const old_unanswered: [u8] = embed "journals/unanswered.journal"
-
 const old_answered: [u8] = embed "journals/answered.journal"
 
 // The build from before EXTEND wrote this one, for the district of four pupils. North had ranked

@@ -387,3 +387,25 @@ test "whatever fails as schools lodge together and their orders answer, none ack
     expect report_rows() == four_pupils.rows
   })
 }
+
+test "an empty order spares a school that nobody ranked every round" {
+  with_running_server(two_pupils.files_with_east, () => {
+    _ = sign_in("east")
+    expect send("east", "ORDER\nLODGE 0\n") == "ORDERING\nLODGED 0\nWAITING 1\n"
+    close("east")
+    for school in ["north", "south"] { two_pupils.visit_and_lodge(school) }
+    expect report_rows() == two_pupils.rows
+    expect sign_in("east") == "WELCOME east\nFINAL 0\n"
+  })
+}
+
+test "a RANK may have 4,096 bytes before its LF, and no more" {
+  with_running_server(two_pupils.files, () => {
+    _ = sign_in("north")
+    ids = List.filled_by(62, at => at.zero_pad(64))
+    line = "RANK {ids.join(" ")} {"a".repeat(61)}"
+    expect line.size == 4_096
+    expect send("north", "ORDER\n{line}\n") == "ORDERING\nRANKED 63\n"
+    expect_bye("north", "too_long", sent: "ORDER\n{line}a\n", replies: "ORDERING\n")
+  })
+}

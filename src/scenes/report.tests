@@ -1,7 +1,7 @@
 // When the report is written, and which paths it may have.
 import io
 import server/scenarios {
-  checkpoint, main_host, read_file, read_file_bytes, remove_file, send_sigterm, start,
+  checkpoint, kill, main_host, read_file, read_file_bytes, remove_file, send_sigterm, start,
   start_command, wait, write_file,
 }
 import ./districts/five_pupils
@@ -9,8 +9,8 @@ import ./districts/no_choices
 import ./districts/two_pupils
 import ./support/client { answer, play_round, reconnect, send, sign_in, sign_in_both }
 import ./support/harness {
-  expect_refused_start, kill_and_restart, make_folder, make_link, options_with_report, start_with,
-  usual_options, with_running_server, with_stopped_server,
+  expect_refused_start, kill_and_restart, make_folder, make_link, options_with_report, remove_entry,
+  start_with, usual_options, with_running_server, with_stopped_server,
 }
 
 with scenarios
@@ -203,7 +203,7 @@ test "if a good path goes bad later, the server keeps trying, even after a resta
     make_folder("out")
     start_with(options_with_report("out/report.csv"))
     play_until_last_answer()
-    main_host().run_function(() => io.remove("out") catch e { panic("{e}") })
+    remove_entry("out")
     if each(false, true) { kill_and_restart(["south"]) }
 
     since = checkpoint()
@@ -215,5 +215,28 @@ test "if a good path goes bad later, the server keeps trying, even after a resta
     make_folder("out")
     wait(11s)
     expect read_file("out/report.csv") == five_pupils.report
+  })
+}
+
+test "a path that was accepted stops a restart while it leads to an input file" {
+  with_running_server(two_pupils.files, () => {
+    two_pupils.visit_and_lodge("north")
+    kill()
+    make_link("report.csv", "pupils.csv")
+    expect_refused_start(["--report would replace"])
+    expect read_file("pupils.csv") == two_pupils.files.pupils
+
+    remove_entry("report.csv")
+    start([])
+    expect sign_in("north") == "WELCOME north\nWAITING 1\n"
+  })
+}
+
+test "a path that was accepted stops a restart if it leads into the data folder, or in a loop" {
+  with_running_server(two_pupils.files, () => {
+    kill()
+    (target, why) = each(("data/new.csv", "has to be outside"), ("report.csv", "can't be written"))
+    make_link("report.csv", target)
+    expect_refused_start(["--report", why])
   })
 }

@@ -1,8 +1,11 @@
 // Who may sign in, and what they're sent.
 import server/scenarios { checkpoint, start, wait, write_file }
 import ./districts/five_pupils
-import ./support/client { answer, expect_bye, hello, receive, reconnect, send, sign_in }
-import ./support/harness { with_both_signed_in, with_running_server }
+import ./districts/two_pupils
+import ./support/client { answer, expect_bye, hello, lodge, receive, reconnect, send, sign_in }
+import ./support/harness {
+  Files, report_rows, usual_tokens, with_both_signed_in, with_running_server, with_stopped_server,
+}
 
 with scenarios
 
@@ -66,5 +69,29 @@ test "a caller has ten seconds to say hello" {
     expect receive("stranger") == ""
     wait(10s)
     expect_bye("stranger", "timeout")
+  })
+}
+
+test "a school may have two tokens, and the log warns of a short one without showing it" {
+  files = Files { ..two_pupils.files, tokens: "{usual_tokens}north 0 tiny73519\n" }
+  with_stopped_server(files, () => {
+    since = checkpoint()
+    start([])
+    expect send("short", "HELLO north tiny73519\n") == "WELCOME north\n{two_pupils.north_round_1}"
+    expect sign_in("north") == "WELCOME north\n{two_pupils.north_round_1}"
+    expect since.was_logged("16 bytes") and not since.was_logged("tiny73519")
+  })
+}
+
+test "a school's order stays in force when its token is replaced" {
+  with_running_server(two_pupils.files, () => {
+    _ = sign_in("north")
+    _ = lodge("north", ["bo", "ann"])
+    write_file("tokens.txt", usual_tokens.replace("north-secret", "another-secret"))
+    start([])
+    expect send("new", "HELLO north another-secret-0123456789\nEXTEND\n")
+      == "WELCOME north\nWAITING 1\nEXTENDING 2 0\n"
+    two_pupils.visit_and_lodge("south")
+    expect report_rows() == "ann,south,2\nbo,north,1\n"
   })
 }

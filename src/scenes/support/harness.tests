@@ -85,6 +85,11 @@ pub fn make_link(link: Str, target: Str) {
   })
 }
 
+// Removes a link or an empty folder.
+pub fn remove_entry(path: Path) {
+  main_host().run_function(() => io.remove(path) catch e { panic("{e}") })
+}
+
 pub type Folder = List<(Text, List<u8>)>
 
 pub fn copy_data() -> Folder {
