@@ -4,11 +4,11 @@
 import shared_state { SharedState }
 import tasks
 import server/saved_state
-import ./answers { State, database }
 import ./district { District }
 import ./replay
 import ./report
 import ./rounds { Round }
+import ./state { State, database }
 
 const reminder_interval = 10m
 const retry_interval = 1s
@@ -44,7 +44,7 @@ pub fn run_rounds(report_file: Path) {
   }
 
   // Orders answer only the round that's open.
-  claim before answers.answer_by_orders(answered) {
+  claim before state.answer_by_orders(answered) {
     last current_round returned current and identical(answered, current.value)
   }
 
@@ -94,7 +94,7 @@ fn wait_for_answers(round: Round) {
 // Keeps trying until they're saved. An order that's lodged after this saves its own answer.
 fn save_answers_of_orders(round: Round) {
   loop {
-    return answers.answer_by_orders(round) catch e {
+    return state.answer_by_orders(round) catch e {
       Log.line("can't save the orders' answers to round {round.number}, and will try again: {e}")
       if tasks.sleep(retry_interval) is :woke { continue }
       return

@@ -9,12 +9,12 @@ import tasks
 import server/config
 import server/listener
 import server/saved_state
-import ./answers { database }
 import ./coordinator
 import ./district_files
 import ./report
 import ./rounds { Round }
 import ./session
+import ./state { database }
 import ./talk
 
 // Runs school admissions in rounds of deferred acceptance.
@@ -30,22 +30,22 @@ data Options is cli.Cli {
 
 // Nothing else changes what's saved.
 claim never uses saved_state.Database.change except [
-  answers.answer_by_orders,
-  answers.confirm,
-  answers.fix_district,
-  answers.lodge,
-  answers.remember_report_path,
-  answers.tie_to_district,
+  state.answer_by_orders,
+  state.confirm,
+  state.fix_district,
+  state.lodge,
+  state.remember_report_path,
+  state.tie_to_district,
 ]
 
-claim never uses answers.answer_by_orders except [coordinator.run_rounds]
-claim never uses answers.confirm except [session.Session.run]
-claim never uses answers.lodge except [session.Session.run]
-claim never uses answers.fix_district except [talk.handle_connection]
+claim never uses state.answer_by_orders except [coordinator.run_rounds]
+claim never uses state.confirm except [session.Session.run]
+claim never uses state.lodge except [session.Session.run]
+claim never uses state.fix_district except [talk.handle_connection]
 
 // Saved answers are only replayed for the district that they were checked against.
 claim before coordinator.start(district) {
-  any answers.tie_to_district(tied) returned _ { identical(tied, district.value) }
+  any state.tie_to_district(tied) returned _ { identical(tied, district.value) }
 }
 
 // Unless places are final already, no school is served and no round is run over a report.
@@ -126,10 +126,10 @@ fn main() {
   data: Path = options.data?.path() else "data"
   with saved_state.Store = database.open_in(data) {
     check_report_path(options, data)  // A path or a link into the folder can only be followed now.
-    answers.tie_to_district(district)
+    state.tie_to_district(district)
     round = coordinator.start(district)
     refuse_to_run_again(round, options.report.path(), data)
-    answers.remember_report_path(options.report.path().display())
+    state.remember_report_path(options.report.path().display())
     with coordinator.Current = shared_state.new(round) {
       database.upkeep().run(() => {
         has_listened = listener.serve(

@@ -1,7 +1,7 @@
 // Works out the rounds from the saved answers, and from nothing else.
-import ./answers { State }
 import ./district { District, PupilIndex, SchoolIndex }
 import ./rounds { Round }
+import ./state { State }
 
 // How far down their ranking a pupil is in a round. They move one step for each earlier round in
 // which the school that they were before confirmed that it rejects them.

@@ -1,11 +1,11 @@
 // Carries out the commands of a school that has signed in.
 import server/saved_state
-import ./answers { State, database }
 import ./district { SchoolIndex, is_id }
 import ./drafts { Draft }
 import ./order_drafts { OrderDraft }
 import ./refusal { Refusal }
 import ./rounds { Round }
+import ./state { State, database }
 
 pub type Command =
   | begin(round: Int)
@@ -217,7 +217,7 @@ pub fn Session.run(edit self, command: Command) -> Text {
     }
   }
 
-  // A LODGE is refused for a wrong total. Otherwise only an extension can be (see answers.lodge).
+  // A LODGE is refused for a wrong total. Otherwise only an extension can be (see state.lodge).
   claim if command is :lodge(count) and old @unfinished is some(:order(earlier)) {
     if count != earlier.order.ranked_count {
       fails Refusal.wrong_count
@@ -227,15 +227,15 @@ pub fn Session.run(edit self, command: Command) -> Text {
   }
 
   // Only CONFIRM and LODGE save anything, and what they save is the answer or order as it stood.
-  claim never uses saved_state.Database.change except [answers.confirm, answers.lodge]
-  claim before answers.lodge(draft, ranked_count, round) {
+  claim never uses saved_state.Database.change except [state.confirm, state.lodge]
+  claim before state.lodge(draft, ranked_count, round) {
     command == :lodge(ranked_count)
       and old @unfinished is some(:order(earlier))
       and identical(draft, earlier)
       and identical(round, (old @round).value)
   }
 
-  claim before answers.confirm(draft, kept_count) {
+  claim before state.confirm(draft, kept_count) {
     command == :confirm(kept_count)
       and old @unfinished is some(:answer(earlier))
       and identical(draft, earlier)
@@ -243,15 +243,15 @@ pub fn Session.run(edit self, command: Command) -> Text {
 
   // Each is acknowledged exactly when that has succeeded.
   claim if command is :lodge(count) and old @unfinished is some(:order(_)) {
-    answers.lodge called
-      and succeeds == answers.lodge returned _
+    state.lodge called
+      and succeeds == state.lodge returned _
       and @unfinished is none
       and if succeeds { result == "LODGED {count}" }
   }
 
   claim if command is :confirm(_) and old @unfinished is some(:answer(_)) {
-    answers.confirm called
-      and succeeds == answers.confirm returned _
+    state.confirm called
+      and succeeds == state.confirm returned _
       and @unfinished is none
       and if succeeds { result == "CONFIRMED {@round.number}" }
   }
@@ -279,7 +279,7 @@ pub fn Session.run(edit self, command: Command) -> Text {
       reply
     }
     :confirm(kept_count) => {
-      answers.confirm(answer_in(unfinished), kept_count)
+      state.confirm(answer_in(unfinished), kept_count)
       "CONFIRMED {@round.number}"
     }
     :order => {
@@ -307,7 +307,7 @@ pub fn Session.run(edit self, command: Command) -> Text {
       reply
     }
     :lodge(ranked_count) => {
-      answers.lodge(order_in(unfinished), ranked_count, @round)
+      state.lodge(order_in(unfinished), ranked_count, @round)
       "LODGED {ranked_count}"
     }
   }

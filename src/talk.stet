@@ -5,13 +5,13 @@ import server/auth_throttle
 import server/config
 import server/listener
 import server/saved_state
-import ./answers { State, database }
 import ./coordinator
 import ./district { District, SchoolIndex }
 import ./notices
 import ./refusal { Refusal }
 import ./rounds { Round }
 import ./session { Session, parse_command }
+import ./state { State, database }
 
 const max_line_size = 4_096
 
@@ -35,10 +35,10 @@ pub fn handle_connection(
 
   // A school is told nothing about the district until that's fixed, and a stranger can't fix it.
   claim before listener.Connection.send(_, bytes) {
-    answers.fix_district returned _ or bytes == "BYE denied\n" or bytes == "BYE unavailable\n"
+    state.fix_district returned _ or bytes == "BYE denied\n" or bytes == "BYE unavailable\n"
   }
 
-  claim before answers.fix_district { sign_in returned some(_) }
+  claim before state.fix_district { sign_in returned some(_) }
 
   // The claims about `send` cover all that's written. A read only flushes what it held back.
   claim never uses Net.write except [
@@ -56,7 +56,7 @@ pub fn handle_connection(
   claim before serve_round(_, session, _) { is_served(session.round, session.school) }
 
   school = sign_in(edit connection, district, tokens) else return connection.send("BYE denied\n")
-  answers.fix_district() catch e {
+  state.fix_district() catch e {
     Log.line("can't save that {district.schools[school].id} has signed in: {e}")
     return connection.send("BYE unavailable\n")
   }
