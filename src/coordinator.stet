@@ -44,7 +44,7 @@ pub fn run_rounds(report_file: Path) {
   }
 
   // Orders answer only the round that's open.
-  claim before state.answer_by_orders(answered) {
+  claim before state.save_due_answers(answered) {
     last current_round returned current and identical(answered, current.value)
   }
 
@@ -94,7 +94,7 @@ fn wait_for_answers(round: Round) {
 // Keeps trying until they're saved. An order that's lodged after this saves its own answer.
 fn save_answers_of_orders(round: Round) {
   loop {
-    return state.answer_by_orders(round) catch e {
+    return state.save_due_answers(round) catch e {
       Log.line("can't save the orders' answers to round {round.number}, and will try again: {e}")
       if tasks.sleep(retry_interval) is :woke { continue }
       return

@@ -30,15 +30,15 @@ data Options is cli.Cli {
 
 // Nothing else changes what's saved.
 claim never uses saved_state.Database.change except [
-  state.answer_by_orders,
   state.confirm,
   state.fix_district,
   state.lodge,
   state.remember_report_path,
+  state.save_due_answers,
   state.tie_to_district,
 ]
 
-claim never uses state.answer_by_orders except [coordinator.run_rounds]
+claim never uses state.save_due_answers except [coordinator.run_rounds]
 claim never uses state.confirm except [session.Session.run]
 claim never uses state.lodge except [session.Session.run]
 claim never uses state.fix_district except [talk.handle_connection]

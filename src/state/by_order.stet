@@ -3,39 +3,40 @@ part of state
 
 // Returns once the answer of each order that covers the round is on disk. If no school is needed,
 // they may have answered later rounds too.
-pub fn answer_by_orders(round: Round) {
-  // They answer that round, and any later one only by way of `answer_whole_rounds`.
-  claim before State.answer_whole_rounds(_, first, _) { identical(first, round) }
-  claim never uses State.answer_whole_round except [State.answer_whole_rounds]
+pub fn save_due_answers(round: Round) {
+  // They answer that round, and any later one only by way of `fast_forward`.
+  claim before State.fast_forward(_, first, _) { identical(first, round) }
+  claim never uses State.add_whole_round except [State.fast_forward]
   claim if succeeds {
     last saved_state.Database<State>.state returned found
-      and (not found.awaits_an_order(round) or saved_state.Database.change returned _)
+      and (not found.has_answer_due(round) or saved_state.Database.change returned _)
   }
 
-  if not database.state().awaits_an_order(round) { return }
+  if not database.state().has_answer_due(round) { return }
   database.change(rules.no_caller(), (state, tx) => {
-    claim before State.answer_by_order(_, answered, _, _) {
+    claim before State.ask_one_order(_, answered, _, _) {
       identical(answered, round)
-        or (last State.is_left_to_orders(_, later) returned true and identical(answered, later))
+        or (last State.can_fast_forward(_, later) returned true and identical(answered, later))
     }
 
     claim state.only_gains_answers(old state)
-    claim round.is_final() or not state.awaits_an_order(round)
+    claim round.is_final() or not state.has_answer_due(round)
     claim every school in 0..round.applicants.size { state.follows_order(old state, round, school) }
 
     if round.is_final() { return }
-    state.answer_whole_rounds(round, edit tx)
+    state.fast_forward(round, edit tx)
     for school in 0..round.applicants.size {
       invariant every earlier in 0..school {
         state.has_confirmed(round.number, earlier) or not state.order_covers(round, earlier)
       }
 
-      state.answer_by_order(round, school, edit tx)
+      state.ask_one_order(round, school, edit tx)
     }
   })
 }
 
-fn State.awaits_an_order(self, round: Round) -> Bool {
+// An answer is due from each order that covers the round, until its school has confirmed.
+fn State.has_answer_due(self, round: Round) -> Bool {
   claim result == any school in 0..round.applicants.size {
     not @has_confirmed(round.number, school) and @order_covers(round, school)
   }
@@ -48,7 +49,7 @@ fn State.awaits_an_order(self, round: Round) -> Bool {
 }
 
 // If the school hasn't confirmed the round and its order covers it, adds that order's answer.
-fn State.answer_by_order(edit self, round: Round, school: SchoolIndex, edit tx: saved_state.Tx) {
+fn State.ask_one_order(edit self, round: Round, school: SchoolIndex, edit tx: saved_state.Tx) {
   require school < round.applicants.size
   proved require not round.is_final()
   claim identical(self, State { ..old self, answers: @answers })

@@ -8,9 +8,9 @@ const max_work_per_save = 200_000
 // Answers this round and those that follow, for as long as the orders can do that alone. They may
 // be tens of thousands, so they don't each wait for the disk. A round that's too busy to share a
 // save is left alone.
-fn State.answer_whole_rounds(edit self, from: Round, edit tx: saved_state.Tx) {
+fn State.fast_forward(edit self, from: Round, edit tx: saved_state.Tx) {
   // Each round that it answers is the one that the answers before it lead to.
-  claim before State.answer_whole_round(state, answered, _) {
+  claim before State.add_whole_round(state, answered, _) {
     if replay.follows_from(from, old self) { replay.follows_from(answered, state) }
   }
 
@@ -18,11 +18,11 @@ fn State.answer_whole_rounds(edit self, from: Round, edit tx: saved_state.Tx) {
   claim @only_gains_answers(old self)
 
   var work = work_of(from)
-  if work > max_work_per_save or not @is_left_to_orders(from) { return }
+  if work > max_work_per_save or not @can_fast_forward(from) { return }
   if not @orders_rank_the_held(from) { return }
 
   var round = copy from
-  while work <= max_work_per_save and @is_left_to_orders(round) {
+  while work <= max_work_per_save and @can_fast_forward(round) {
     // An order keeps only pupils whom it ranks, so this needn't be tested again.
     invariant ranks_the_held(@orders, round)
     invariant if replay.follows_from(from, old self) { replay.follows_from(round, self) }
@@ -31,7 +31,7 @@ fn State.answer_whole_rounds(edit self, from: Round, edit tx: saved_state.Tx) {
 
     spec earlier = self
     spec closed = round
-    @answer_whole_round(round, edit tx)
+    @add_whole_round(round, edit tx)
     prove if replay.follows_from(round, earlier) { replay.follows_from(round, self) } by {
       replay.later_answers_move_nobody(round, earlier, self)
     }
@@ -44,9 +44,9 @@ fn State.answer_whole_rounds(edit self, from: Round, edit tx: saved_state.Tx) {
   }
 }
 
-// Adds every school's answer.
-fn State.answer_whole_round(edit self, round: Round, edit tx: saved_state.Tx) {
-  proved require @awaits_only_orders(round), ranks_the_held(@orders, round)
+// Adds every school's answer to one round.
+fn State.add_whole_round(edit self, round: Round, edit tx: saved_state.Tx) {
+  proved require @is_unanswered_and_covered(round), ranks_the_held(@orders, round)
 
   // Even a school that isn't asked has the very answer that its order would have given.
   claim @has_answers_of_orders(round) and @only_gains_answers(old self)
@@ -62,7 +62,7 @@ fn State.answer_whole_round(edit self, round: Round, edit tx: saved_state.Tx) {
       }
     }
 
-    if round.has_newcomers(school) { @answer_by_order(round, school, edit tx) }
+    if round.has_newcomers(school) { @ask_one_order(round, school, edit tx) }
   }
 
   @whole_rounds.insert(round.number, WholeRound {})
@@ -78,7 +78,7 @@ fn State.answer_whole_round(edit self, round: Round, edit tx: saved_state.Tx) {
   }
 }
 
-// How many schools and applicants `answer_whole_round` looks at.
+// How many schools and applicants `add_whole_round` looks at.
 fn work_of(round: Round) -> Int {
   var work = round.applicants.size
   for school, pupils in round.applicants {
@@ -88,9 +88,9 @@ fn work_of(round: Round) -> Int {
   work
 }
 
-// Whether nobody has answered the round yet, and each school with newcomers has an order that can.
-fn State.is_left_to_orders(self, round: Round) -> Bool {
-  claim if result { @awaits_only_orders(round) }
+// This looks only at the schools with newcomers. `orders_rank_the_held` vouches for the others.
+fn State.can_fast_forward(self, round: Round) -> Bool {
+  claim if result { @is_unanswered_and_covered(round) }
 
   if round.is_final() or @whole_rounds.has(round.number) { return false }
   if @answers.count_under(round.number) > 0 { return false }
@@ -116,7 +116,8 @@ fn State.orders_rank_the_held(self, round: Round) -> Bool {
   true
 }
 
-spec fn State.awaits_only_orders(self, round: Round) -> Bool {
+// Whether nobody has answered the round yet, and each school with newcomers has an order that can.
+spec fn State.is_unanswered_and_covered(self, round: Round) -> Bool {
   not round.is_final() and every school in 0..round.applicants.size {
     not @has_confirmed(round.number, school)
       and (not round.has_newcomers(school) or @order_covers(round, school))

@@ -70,13 +70,13 @@ pub fn lodge(draft: OrderDraft, ranked_count: Int, seen: Round) {
     round = replay.catch_up(seen, state)
 
     // The earlier order has had that round since it opened, and WAITING may have been sent.
-    if not round.is_final() { state.answer_by_order(round, draft.school, edit tx) }
+    if not round.is_final() { state.ask_one_order(round, draft.school, edit tx) }
 
     edition = (lodged?.edition else 0) + 1
     state.orders.put(draft.school, Frozen.of(Order { ..draft.order, edition }))
     barred_count = draft.order.barred_count
     tx.log_after_commit("{id} lodged an order: ranked {ranked_count}, barred {barred_count}")
-    if not round.is_final() { state.answer_by_order(round, draft.school, edit tx) }
+    if not round.is_final() { state.ask_one_order(round, draft.school, edit tx) }
     true
   })
 
