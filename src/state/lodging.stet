@@ -20,65 +20,70 @@ pub fn lodge(draft: OrderDraft, ranked_count: Int, seen: Round) {
   }
 
   draft.check_count(ranked_count)
-  id = draft.district.schools[draft.school].id
   is_saved = database.change(rules.no_caller(), (state, tx) => {
     // It's refused exactly when it extends an order that's no longer the school's.
     claim result == (not draft.is_extension() or (old state).orders.row(draft.school) == draft.base)
-
-    // An extension takes nothing from the order that it replaces.
-    claim if result and draft.is_extension() {
-      (old state).orders.row(draft.school) is some(earlier)
-        and state.orders.row(draft.school) is some(saved)
-        and saved.only_adds_to(earlier)
-    }
-
-    // The change replaces this school's order with the whole of the new one, and no other school's.
-    claim if result {
-      state.orders.row(draft.school) is some(saved)
-        and saved.edition is not none
-        and identical(saved.value, Order { ..draft.order, edition: saved.edition })
-    }
-
-    claim state.orders.differs_only_at(old state.orders, draft.school)
-    claim identical(state, State { ..old state, orders: state.orders, answers: state.answers })
-
-    // It answers the open round if the school hadn't, by the first of the two orders that covers
-    // it.
+    claim if result { state.has_lodged(draft, old state) } else { identical(state, old state) }
     claim if result {
       last replay.catch_up(from, saved) returned open
         and identical(from, seen)
         and identical(saved, old state)
-        and state.answers.differs_only_at(old state.answers, (open.number, draft.school))
-        and if open.is_final() or saved.has_confirmed(open.number, draft.school) {
-          identical(state.answers, saved.answers)
-        } else if saved.orders.row(draft.school) is some(earlier)
-            and earlier.covers(open, draft.school) {
-              state.has_answer(open.number, draft.school, earlier.answer(open, draft.school))
-            } else if draft.order.covers(open, draft.school) {
-              state.has_answer(open.number, draft.school, draft.order.answer(open, draft.school))
-            } else {
-              identical(state.answers, saved.answers)
-            }
-    } else {
-      identical(state, old state)
+        and state.has_answered_on_lodging(draft, open, saved)
     }
 
-    lodged = state.order_of(draft.school)
-    if not draft.may_replace(lodged) { return false }
+    if not draft.may_replace(state.order_of(draft.school)) { return false }
 
     // An answer may have closed that round since, even one that's still on its way to the disk.
     round = replay.catch_up(seen, state)
-
-    // The earlier order has had that round since it opened, and WAITING may have been sent.
-    if not round.is_final() { state.ask_one_order(round, draft.school, edit tx) }
-
-    edition = (lodged?.edition else 0) + 1
-    state.orders.put(draft.school, Frozen.of(Order { ..draft.order, edition }))
-    barred_count = draft.order.barred_count
-    tx.log_after_commit("{id} lodged an order: ranked {ranked_count}, barred {barred_count}")
-    if not round.is_final() { state.ask_one_order(round, draft.school, edit tx) }
+    state.replace_order(draft, round, edit tx)
     true
   })
 
   if not is_saved { fail Refusal.cannot_extend }
+}
+
+fn State.replace_order(edit self, draft: OrderDraft, open: Round, edit tx: saved_state.Tx) {
+  school = draft.school
+  order = draft.order
+
+  // The earlier order has had this round since it opened, and WAITING may have been sent.
+  if not open.is_final() { @ask_one_order(open, school, edit tx) }
+
+  edition = (@order_of(school)?.edition else 0) + 1
+  @orders.put(school, Frozen.of(Order { ..order, edition }))
+  id = draft.district.schools[school].id
+  tx.log_after_commit(
+    "{id} lodged an order: ranked {order.ranked_count}, barred {order.barred_count}"
+  )
+  if not open.is_final() { @ask_one_order(open, school, edit tx) }
+}
+
+// The school's order is the whole of the draft, and an extension has taken nothing from the order
+// that it replaced. Apart from answers, nothing else has changed.
+spec fn State.has_lodged(self, draft: OrderDraft, before: State) -> Bool {
+  identical(self, State { ..before, orders: @orders, answers: @answers })
+    and @orders.differs_only_at(before.orders, draft.school)
+    and @orders.row(draft.school) is some(saved)
+    and saved.edition is not none
+    and identical(saved.value, Order { ..draft.order, edition: saved.edition })
+    and if draft.is_extension() {
+      before.orders.row(draft.school) is some(earlier) and saved.only_adds_to(earlier)
+    }
+}
+
+// If the school had yet to answer the open round, it has the answer of the first of its two orders
+// that covers that round. No other answer has changed.
+spec fn State.has_answered_on_lodging(self, draft: OrderDraft, open: Round, before: State) -> Bool {
+  school = draft.school
+  is_unchanged = identical(@answers, before.answers)
+  if not @answers.differs_only_at(before.answers, (open.number, school)) { return false }
+  if open.is_final() or before.has_confirmed(open.number, school) { return is_unchanged }
+  if school >= open.applicants.size { return false }  // `covers` requires a known school.
+  if before.orders.row(school) is some(earlier) and earlier.covers(open, school) {
+    @has_answer(open.number, school, earlier.answer(open, school))
+  } else if draft.order.covers(open, school) {
+    @has_answer(open.number, school, draft.order.answer(open, school))
+  } else {
+    is_unchanged
+  }
 }
