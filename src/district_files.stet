@@ -4,8 +4,7 @@ import csv
 import io
 import server/config
 import ./district { District, Id, Pupil, School }
-
-const bad_input_code = 2
+import ./exit
 
 // The ranking is the ids of schools, with spaces between them.
 data PupilRow { pupil: Id, ranking: Text }
@@ -30,11 +29,11 @@ LineBreak is Shown {
 pub fn read_district(schools_file: Path, pupils_file: Path) -> District {
   var district = District.new()
   add_schools(edit district, io.read_text(schools_file)) catch e {
-    fail config.exit_error(bad_input_code, "can't load {schools_file}: {e}")
+    fail exit.bad_input("can't load {schools_file}: {e}")
   }
 
   add_pupils(edit district, io.read_text(pupils_file)) catch e {
-    fail config.exit_error(bad_input_code, "can't load {pupils_file}: {e}")
+    fail exit.bad_input("can't load {pupils_file}: {e}")
   }
 
   district
@@ -121,12 +120,12 @@ pub fn read_tokens(file: Path, district: District) -> config.Tokens {
   tokens = config.tokens_from_file(file)
   names = Set.of(tokens.names())
   if district.schools.first_where(school => not names.has(school.id)) is some(school) {
-    fail config.exit_error(bad_input_code, "{file} has no token for the school {school.id}")
+    fail exit.bad_input("{file} has no token for the school {school.id}")
   }
 
   for name in names {
     if district.find_school(name) is none {
-      fail config.exit_error(bad_input_code, "{file} has a token for a school that isn't listed")
+      fail exit.bad_input("{file} has a token for a school that isn't listed")
     }
   }
 

@@ -6,11 +6,11 @@ import net
 import shared_state
 import system
 import tasks
-import server/config
 import server/listener
 import server/saved_state
 import ./coordinator
 import ./district_files
+import ./exit
 import ./report
 import ./rounds { Round }
 import ./session
@@ -77,7 +77,7 @@ fn check_report_path(options: Options, data: Path) {
   is_new = path.display() != database.state().report_path
   target = file_details.resolve_link(path) catch e {
     if is_new {
-      fail config.exit_error(2, "--report doesn't lead into a folder that can be used: {e}")
+      fail exit.bad_input("--report doesn't lead into a folder that can be used: {e}")
     }
 
     path
@@ -86,18 +86,18 @@ fn check_report_path(options: Options, data: Path) {
   {
     // The report replaces what's there, and the server can't start again without these.
     if io.is_within(target, data) {
-      fail config.exit_error(2, "--report has to be outside {data}, the folder for saved answers")
+      fail exit.bad_input("--report has to be outside {data}, the folder for saved answers")
     }
 
     for input in [options.schools.path(), options.pupils.path(), options.tokens.path()] {
       if io.is_same_file(path, input) {
-        fail config.exit_error(2, "--report would replace {input}, which the server needs")
+        fail exit.bad_input("--report would replace {input}, which the server needs")
       }
     }
 
     if is_new { report.check_can_save(target) }
   } catch io.Error(e) {
-    fail config.exit_error(2, "--report can't be written: {e}")
+    fail exit.bad_input("--report can't be written: {e}")
   }
 }
 
@@ -109,9 +109,8 @@ fn refuse_to_run_again(round: Round, path: Path, data: Path) {
 
   // If no pupil has a choice, as in a file that's cut short, places are final with no answer.
   if round.is_final() and (round.number > 1 or not report.gives_a_place(io.read(path))) { return }
-  fail config.exit_error(
-    2,
-    "{path} isn't empty, but the answers in {data} don't lead to final places. Restore the data or, to start over, move the file away",
+  fail exit.bad_input(
+    "{path} isn't empty, but the answers in {data} don't lead to final places. Restore the data or, to start over, move the file away"
   )
 }
 

@@ -4,12 +4,12 @@
 part state/by_hand, state/by_order, state/fast_forward
 part state/fixing, state/lodging, state/report_path
 
-import server/config
 import server/rules
 import server/saved_state
 import server/store
 import ./district { District, PupilIndex, SchoolIndex }
 import ./drafts { Draft }
+import ./exit
 import ./order_drafts { OrderDraft }
 import ./orders { Order }
 import ./refusal { Refusal }

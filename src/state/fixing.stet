@@ -24,9 +24,8 @@ pub fn tie_to_district(district: District) {
   saved = database.state()
   if saved.district_fingerprint == fingerprint { return }
   if saved.is_district_fixed() {
-    fail config.exit_error(
-      2,
-      "the schools or pupils have changed, or are in another order, since a school signed in, and it may answer from the list that it was sent. Put the files back, or start over with a new --data folder and tell every school to discard its list",
+    fail exit.bad_input(
+      "the schools or pupils have changed, or are in another order, since a school signed in, and it may answer from the list that it was sent. Put the files back, or start over with a new --data folder and tell every school to discard its list"
     )
   }
 
