@@ -1,6 +1,5 @@
 // Runs a district's school admissions in rounds of deferred acceptance. README.md has the protocol.
 import cli
-import file_details
 import io
 import net
 import shared_state
@@ -10,9 +9,8 @@ import server/listener
 import server/saved_state
 import ./coordinator
 import ./district_files
-import ./exit
 import ./report
-import ./rounds { Round }
+import ./report_checks
 import ./session
 import ./state { database }
 import ./talk
@@ -70,50 +68,6 @@ claim never uses listener.Connection.send except [talk.handle_connection]
 claim never uses talk.serve_round except [talk.handle_connection]
 claim never uses session.Session.run except [talk.serve_round]
 
-fn check_report_path(options: Options, data: Path) {
-  path = options.report.path()
-
-  // A path that an earlier start accepted may come right again, so it holds up no school.
-  is_new = path.display() != database.state().report_path
-  target = file_details.resolve_link(path) catch e {
-    if is_new {
-      fail exit.bad_input("--report doesn't lead into a folder that can be used: {e}")
-    }
-
-    path
-  }
-
-  {
-    // The report replaces what's there, and the server can't start again without these.
-    if io.is_within(target, data) {
-      fail exit.bad_input("--report has to be outside {data}, the folder for saved answers")
-    }
-
-    for input in [options.schools.path(), options.pupils.path(), options.tokens.path()] {
-      if io.is_same_file(path, input) {
-        fail exit.bad_input("--report would replace {input}, which the server needs")
-      }
-    }
-
-    if is_new { report.check_can_save(target) }
-  } catch io.Error(e) {
-    fail exit.bad_input("--report can't be written: {e}")
-  }
-}
-
-// Schools may have been told the places in a report, so if the answers behind it have been lost,
-// starting again could give a pupil a second place.
-fn refuse_to_run_again(round: Round, path: Path, data: Path) {
-  found = io.stat(path) else return
-  if found.kind is not :file or found.size == 0 { return }
-
-  // If no pupil has a choice, as in a file that's cut short, places are final with no answer.
-  if round.is_final() and (round.number > 1 or not report.gives_a_place(io.read(path))) { return }
-  fail exit.bad_input(
-    "{path} isn't empty, but the answers in {data} don't lead to final places. Restore the data or, to start over, move the file away"
-  )
-}
-
 // The exit code is 2 for a bad option or input file, 3 if the data is in use, 4 if it's damaged,
 // and 1 for any other failure.
 fn main() {
@@ -123,12 +77,15 @@ fn main() {
   district_files.log_totals(district)
   tokens = district_files.read_tokens(options.tokens.path(), district)
   data: Path = options.data?.path() else "data"
+  report_file = options.report.path()
+  inputs = [options.schools.path(), options.pupils.path(), options.tokens.path()]
   with saved_state.Store = database.open_in(data) {
-    check_report_path(options, data)  // A path or a link into the folder can only be followed now.
+    // A path or a link into the data folder can only be followed now that it's there.
+    report_checks.check_path(report_file, inputs, data)
     state.tie_to_district(district)
     round = coordinator.start(district)
-    refuse_to_run_again(round, options.report.path(), data)
-    state.remember_report_path(options.report.path().display())
+    report_checks.refuse_to_run_again(round, report_file, data)
+    state.remember_report_path(report_file.display())
     with coordinator.Current = shared_state.new(round) {
       database.upkeep().run(() => {
         has_listened = listener.serve(
@@ -143,7 +100,7 @@ fn main() {
             options.stall_timeout,
           ),
           talk.send_goodbye,
-          background: () => coordinator.run_rounds(options.report.path()),
+          background: () => coordinator.run_rounds(report_file),
         )
         if not has_listened { tasks.quit(1) }
       })

@@ -2,8 +2,9 @@
 import csv
 import io
 import tasks
-import unix { FileControl, FileInfo }
 import ./rounds { Round }
+
+pub const headings: List<Text> = ["pupil", "school", "choice"]
 
 const retry_interval = 10s
 
@@ -27,7 +28,7 @@ fn report_text(round: Round) -> Text {
   claim result == first_rows(round, round.district.pupils.size)
 
   var writer = csv.Writer.for_programs(',', line_ending: :lf)
-  writer.write_row(["pupil", "school", "choice"])
+  writer.write_row(headings)
   for at, standing in round.standings {
     invariant not writer.escapes_formulas()
       and writer.separator_byte() == ','
@@ -49,29 +50,6 @@ fn report_text(round: Round) -> Text {
   }
 
   writer.take_text()
-}
-
-// Whether this is a report in which some pupil has a place.
-pub fn gives_a_place(contents: [u8]) -> Bool {
-  rows = contents.strip_prefix("pupil,school,choice") else return false
-  rows.words().any(row => not row.ends_with(",,"))
-}
-
-// Fails if a save couldn't work as things stand. It writes nothing, and doesn't follow a link.
-pub fn check_can_save(file: Path) fails io.Error {
-  kind = io.stat(file)?.kind
-  if kind is some(:folder) or file.display().ends_with("/") { fail io.error(file, :is_folder) }
-  if kind is not none and file.display().starts_with("/dev/") { return }  // It's written directly.
-
-  name = file.name() else fail io.error(file, :missing)
-  folder = match FileInfo.open_parent(file, :manage) {
-    :ok(opened) => opened
-    :failed(reason) => fail io.error(file, reason)
-  }
-
-  if FileControl.check_write_access_in(folder, name.bytes, true) is :failed(reason) {
-    fail io.error(file, reason)
-  }
 }
 
 // Keeps trying until the report is saved or the server stops. The next start saves it again.

@@ -71,8 +71,10 @@ pub State is saved_state.Stored {
   }
 }
 
+pub fn State.has_any_answer(self) -> Bool { @answers.size() > 0 }
+
 // Data from before sign-ins were saved can have answers and no sign-in.
-pub fn State.is_district_fixed(self) -> Bool { @has_sign_in or @answers.size() > 0 }
+pub fn State.is_district_fixed(self) -> Bool { @has_sign_in or @has_any_answer() }
 
 pub fn State.has_confirmed(self, round: Int, school: SchoolIndex) -> Bool {
   claim result
