@@ -1,6 +1,6 @@
-// Keeps the round that's open, has the standing orders answer it, and closes it once every school
-// has confirmed. The round is only ever worked out from answers that are already on disk, so a
-// restart arrives at the same one.
+// Keeps the round that's open, has the standing orders answer as far as they can, and closes each
+// round that every school has confirmed. The round is only ever worked out from answers that are
+// already on disk, so a restart arrives at the same one.
 import shared_state { SharedState }
 import tasks
 import server/saved_state
@@ -43,7 +43,7 @@ pub fn run_rounds(report_file: Path) {
       and identical(next, opened.value)
   }
 
-  // Orders answer only the round that's open.
+  // Orders begin at the round that's open, though they may go on to answer later ones.
   claim before state.save_due_answers(answered) {
     last current_round returned current and identical(answered, current.value)
   }

@@ -95,7 +95,7 @@ pub fn part_count(round: Round, school: SchoolIndex) -> Int {
   1 + round.applicants[school].size.ceil_div(lines_per_part)
 }
 
-// The caller works out `is_final` once for all the parts, since that looks at every pupil.
+// The caller works out `is_final` once for all the parts, since that may look at every school.
 pub fn part_text(round: Round, school: SchoolIndex, is_final: Bool, at: Size) -> Text {
   require school < round.applicants.size
   proved require is_final == round.is_final()

@@ -76,24 +76,38 @@ pub fn Round.first(take district: Frozen<District>) -> Round {
 
   standings =
     district.pupils.map(pupil => Standing { rank: 0, school: pupil.ranking.get(0), is_held: false })
-  applicants = group_by_school(standings, district.schools.size)
+  everyone: List<PupilIndex> = List.filled_by(standings.size, pupil => pupil)
+  applicants = group_by_school(everyone, standings, district.schools.size)
   Round { district, number: 1, standings, applicants, newcomers: applicants }
 }
 
-fn group_by_school(standings: [Standing], school_count: Size) -> List<List<PupilIndex>> {
+// For each school, lists those of these pupils who are before it.
+fn group_by_school(
+  pupils: [PupilIndex],
+  standings: [Standing],
+  school_count: Size,
+) -> List<List<PupilIndex>> {
+  proved require pupils.all_distinct(pupil => pupil)
   proved require every standing in standings {
     if standing.school is some(school) { school < school_count }
   }
 
-  claim result.size == school_count and lists_each_pupil(result, standings)
-  claim every pupils in result { pupils.is_sorted() }
-
-  var applicants = List.filled(school_count, List<PupilIndex>())
-  for pupil, standing in standings {
-    if standing.school is some(school) { applicants[school].push(pupil) }
+  claim result.size == school_count and every school, group in result {
+    group.all_distinct(pupil => pupil) and every pupil: PupilIndex {
+      group.has(pupil) == (pupils.has(pupil) and standings.get(pupil)?.school == school)
+    }
   }
 
-  applicants
+  claim if pupils.is_sorted() {
+    every group in result { group.is_sorted() }
+  }
+
+  var groups = List.filled(school_count, List<PupilIndex>())
+  for pupil in pupils {
+    if standings[pupil].school is some(school) { groups[school].push(pupil) }
+  }
+
+  groups
 }
 
 // In a final round there's nothing to answer, and each school's list is the pupils that it admits.
@@ -157,8 +171,11 @@ pub fn Round.close(take self, answers: [Rejections]) -> Round {
   spec before = self
   moving = @rejected_applicants(answers)
   Round { district, number, standings: stood, applicants: applied, newcomers: were_new } = take self
+
+  // Every newcomer is first marked as held, which saves looking each up in their school's answer.
+  // `move_on` then replaces the standings of all who are rejected, whether they were new or held.
   standings = move_on(hold(stood, were_new), moving, district)
-  newcomers = group_by_next_school(moving, standings, answers.size)
+  newcomers = group_by_school(moving, standings, answers.size)
   applicants = applicants_after(applied, answers, newcomers)
   prove lists_each_pupil(applicants, standings)
   prove every school, pupils in applicants {
@@ -248,26 +265,6 @@ fn move_on(
   }
 
   standings
-}
-
-fn group_by_next_school(
-  moving: [PupilIndex],
-  standings: [Standing],
-  school_count: Size,
-) -> List<List<PupilIndex>> {
-  proved require moving.all_distinct(pupil => pupil)
-  claim result.size == school_count and every school, pupils in result {
-    pupils.all_distinct(pupil => pupil) and every pupil: PupilIndex {
-      pupils.has(pupil) == (moving.has(pupil) and standings.get(pupil)?.school == school)
-    }
-  }
-
-  var groups = List.filled(school_count, List<PupilIndex>())
-  for pupil in moving {
-    if standings[pupil].school is some(school) { groups[school].push(pupil) }
-  }
-
-  groups
 }
 
 // Whether `next` is in order, and has just the pupils who stay and those who arrive.
