@@ -1,6 +1,6 @@
 // A school's answer, while it's still arriving. A Draft belongs to one connection and changes
 // nothing else, so dropping it undoes the answer entirely.
-import ./district { PupilIndex, SchoolIndex }
+import ./district { District, PupilIndex, SchoolIndex }
 import ./refusal { Refusal, decline_refusal, keep_refusal }
 import ./rounds { Rejections, Round }
 
@@ -19,6 +19,9 @@ pub type Draft {
 
   // Nobody is both kept and declined.
   claim every pupil in @declined { not @kept.has(pupil) }
+
+// What a school says of the pupils whom a command names.
+pub type Decision = keep | decline
 
 pub fn Draft.new(take round: Frozen<Round>, school: SchoolIndex) -> Draft {
   require school < round.applicants.size
@@ -71,106 +74,75 @@ fn Draft.check_undecided(self, pupil: PupilIndex) fails Refusal {
   if @kept.has(pupil) or @declined.has(pupil) { fail Refusal.repeated }
 }
 
-// Why a KEEP of these pupils would be refused, if it would.
-pub spec fn Draft.refusal_to_keep(self, ids: [Text]) -> Refusal? {
+// Why a KEEP or a DECLINE of these pupils would be refused, if it would, from position `at` on.
+pub spec fn Draft.refusal_to(self, decision: Decision, ids: [Text], at: Int) -> Refusal? {
   district = @round.district
   applicants = district.ids_of(@round.applicants[@school])
-  keep_refusal(
-    ids,
-    0,
-    applicants,
-    district.ids_of(@kept.keys()),
-    district.ids_of(@declined.keys()),
-    district.schools[@school].capacity,
-  )
+  kept = district.ids_of(@kept.keys())
+  declined = district.ids_of(@declined.keys())
+  match decision {
+    :keep => keep_refusal(ids, at, applicants, kept, declined, district.schools[@school].capacity)
+    :decline => decline_refusal(ids, at, applicants, kept, declined)
+  }
 }
 
-// Keeps each of these pupils in turn, and stops at the first that it can't.
-pub fn Draft.keep_named(edit self, ids: [Text]) fails Refusal {
-  claim if (old self).refusal_to_keep(ids) is some(reason) { fails reason } else { succeeds }
+// Whether `after` is `before` with just the pupils who are named added to it.
+spec fn adds_just(
+  after: Set<PupilIndex>,
+  before: Set<PupilIndex>,
+  ids: [Text],
+  district: District,
+) -> Bool {
+  after.size == before.size + ids.size and every at, pupil in district.pupils {
+    after.has(at) == (before.has(at) or ids.has(pupil.id))
+  }
+}
 
-  // It adds just the pupils who are named.
-  claim if succeeds {
-    @kept.size == (old @kept).size + ids.size and every at, pupil in @round.district.pupils {
-      @kept.has(at) == ((old @kept).has(at) or ids.has(pupil.id))
-    }
+// Whether it differs from the earlier draft only by that decision about these pupils.
+spec fn Draft.has_decided(self, decision: Decision, ids: [Text], earlier: Draft) -> Bool {
+  identical(@round, earlier.round) and @school == earlier.school and match decision {
+    :keep => adds_just(@kept, earlier.kept, ids, @round.district)
+      and identical(@declined, earlier.declined)
+    :decline => adds_just(@declined, earlier.declined, ids, @round.district)
+      and identical(@kept, earlier.kept)
+  }
+}
+
+// Keeps or declines each of these pupils in turn, and stops at the first that it can't.
+pub fn Draft.decide(edit self, decision: Decision, ids: [Text]) fails Refusal {
+  claim if (old self).refusal_to(decision, ids, 0) is some(reason) {
+    fails reason
+  } else {
+    succeeds
   }
 
+  claim if succeeds { @has_decided(decision, ids, old self) }
+
+  // Even if it stops partway, it has changed nothing else.
   claim identical(@round, old @round) and @school == old @school
-  claim identical(@declined, old @declined)
-
-  spec applicants = @round.district.ids_of(@round.applicants[@school])
-  spec kept = @round.district.ids_of(@kept.keys())
-  spec declined = @round.district.ids_of(@declined.keys())
-  spec capacity = @round.district.schools[@school].capacity
-  for at, id in ids {
-    invariant identical(@round, old @round) and @school == old @school
-    invariant identical(@declined, old @declined)
-    invariant @kept.size == (old @kept).size + at
-    invariant every other, pupil in @round.district.pupils {
-      @kept.has(other) == ((old @kept).has(other) or ids[..at].has(pupil.id))
-    }
-
-    invariant (old self).refusal_to_keep(ids)
-      == keep_refusal(ids, at, applicants, kept, declined, capacity)
-
-    prove applicants.has(id)
-      == (@round.district.find_pupil(id) is some(pupil) and @round.applicants[@school].has(pupil))
-    prove kept.has(id) == (@round.district.find_pupil(id) is some(pupil) and (old @kept).has(pupil))
-    prove declined.has(id)
-      == (@round.district.find_pupil(id) is some(pupil) and @declined.has(pupil))
-    @keep(@round.district.find_pupil(id) else fail Refusal.not_applicant)
-  }
-}
-
-// Why a DECLINE of these pupils would be refused, if it would.
-pub spec fn Draft.refusal_to_decline(self, ids: [Text]) -> Refusal? {
-  district = @round.district
-  applicants = district.ids_of(@round.applicants[@school])
-  decline_refusal(
-    ids,
-    0,
-    applicants,
-    district.ids_of(@kept.keys()),
-    district.ids_of(@declined.keys()),
-  )
-}
-
-// Declines each of these pupils in turn, and stops at the first that it can't.
-pub fn Draft.decline_named(edit self, ids: [Text]) fails Refusal {
-  claim if (old self).refusal_to_decline(ids) is some(reason) { fails reason } else { succeeds }
-
-  // It adds just the pupils who are named.
-  claim if succeeds {
-    @declined.size == (old @declined).size + ids.size
-      and every at, pupil in @round.district.pupils {
-        @declined.has(at) == ((old @declined).has(at) or ids.has(pupil.id))
-      }
+  claim if decision is :keep {
+    identical(@declined, old @declined)
+  } else {
+    identical(@kept, old @kept)
   }
 
-  claim identical(@round, old @round) and @school == old @school
-  claim identical(@kept, old @kept)
-
-  spec applicants = @round.district.ids_of(@round.applicants[@school])
-  spec kept = @round.district.ids_of(@kept.keys())
-  spec declined = @round.district.ids_of(@declined.keys())
+  spec district = @round.district
   for at, id in ids {
-    invariant identical(@round, old @round) and @school == old @school
-    invariant identical(@kept, old @kept)
-    invariant @declined.size == (old @declined).size + at
-    invariant every other, pupil in @round.district.pupils {
-      @declined.has(other) == ((old @declined).has(other) or ids[..at].has(pupil.id))
+    invariant @has_decided(decision, ids[..at], old self)
+    invariant (old self).refusal_to(decision, ids, 0) == (old self).refusal_to(decision, ids, at)
+
+    found = @round.district.find_pupil(id)
+    prove district.ids_of(@round.applicants[@school]).has(id)
+      == (found is some(pupil) and @round.applicants[@school].has(pupil))
+    prove district.ids_of((old @kept).keys()).has(id)
+      == (found is some(pupil) and (old @kept).has(pupil))
+    prove district.ids_of((old @declined).keys()).has(id)
+      == (found is some(pupil) and (old @declined).has(pupil))
+    pupil = found else fail Refusal.not_applicant
+    match decision {
+      :keep => @keep(pupil)
+      :decline => @decline(pupil)
     }
-
-    invariant (old self).refusal_to_decline(ids)
-      == decline_refusal(ids, at, applicants, kept, declined)
-
-    prove applicants.has(id)
-      == (@round.district.find_pupil(id) is some(pupil) and @round.applicants[@school].has(pupil))
-    prove kept.has(id) == (@round.district.find_pupil(id) is some(pupil) and @kept.has(pupil))
-    prove declined.has(id)
-      == (@round.district.find_pupil(id) is some(pupil) and (old @declined).has(pupil))
-    @decline(@round.district.find_pupil(id) else fail Refusal.not_applicant)
   }
 }
 

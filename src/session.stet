@@ -132,11 +132,15 @@ pub fn Session.run(edit self, command: Command) -> Text {
 
   // Whether a KEEP or a DECLINE is refused, and why, depends only on what the school already knows.
   claim if command is :keep(ids) and old @unfinished is some(:answer(earlier)) {
-    if earlier.refusal_to_keep(ids) is some(reason) { fails Refusal(reason) } else { succeeds }
+    if earlier.refusal_to(:keep, ids, 0) is some(reason) { fails Refusal(reason) } else { succeeds }
   }
 
   claim if command is :decline(ids) and old @unfinished is some(:answer(earlier)) {
-    if earlier.refusal_to_decline(ids) is some(reason) { fails Refusal(reason) } else { succeeds }
+    if earlier.refusal_to(:decline, ids, 0) is some(reason) {
+      fails Refusal(reason)
+    } else {
+      succeeds
+    }
   }
 
   // KEEP keeps just the pupils whom it names, and declines nobody.
@@ -266,14 +270,14 @@ pub fn Session.run(edit self, command: Command) -> Text {
     }
     :keep(ids) => {
       var draft = answer_in(unfinished)
-      draft.keep_named(ids)
+      draft.decide(:keep, ids)
       reply = "KEPT {draft.kept.size}"
       @unfinished = :answer(draft)
       reply
     }
     :decline(ids) => {
       var draft = answer_in(unfinished)
-      draft.decline_named(ids)
+      draft.decide(:decline, ids)
       reply = "DECLINED {draft.declined.size}"
       @unfinished = :answer(draft)
       reply
