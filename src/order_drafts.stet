@@ -45,6 +45,9 @@ pub type OrderDraft {
     }
   }
 
+// What a school says of the ids that a command names.
+pub type Listing = rank | bar
+
 pub fn OrderDraft.new(take district: Frozen<District>, school: SchoolIndex) -> OrderDraft {
   claim identical(result.district, district) and result.school == school
   claim result.ranked.is_empty() and result.barred.is_empty() and not result.is_extension()
@@ -107,45 +110,36 @@ pub proof fn refusals_go_by_the_ids(
   if 0 <= at < ids.size { refusals_go_by_the_ids(draft, ranked, barred, ids, at + 1) }
 }
 
-// Adds each id to the end of the order in turn, and stops at the first that it can't.
-pub fn OrderDraft.rank_named(edit self, ids: [Text]) fails Refusal {
+// Whether the school has sent just these ids since the earlier draft, to rank or to bar.
+spec fn OrderDraft.has_listed(self, listing: Listing, ids: [Text], earlier: OrderDraft) -> Bool {
+  match listing {
+    :rank => @ranked == earlier.ranked + ids and @barred == earlier.barred
+    :bar => @barred == earlier.barred + ids and @ranked == earlier.ranked
+  }
+}
+
+// Ranks each id in turn at the end of the order, or bars it, and stops at the first that it can't.
+pub fn OrderDraft.add(edit self, listing: Listing, ids: [Text]) fails Refusal {
   claim if (old self).refusal_to_name(ids, 0) is some(reason) { fails reason } else { succeeds }
-  claim if succeeds { @ranked == old @ranked + ids and @barred == old @barred }
+  claim if succeeds { @has_listed(listing, ids, old self) }
   claim identical(@district, old @district) and @school == old @school
   claim identical(@base, old @base)
 
   for at, id in ids {
-    invariant @ranked == old @ranked + ids[..at] and @barred == old @barred
+    invariant @has_listed(listing, ids[..at], old self)
     invariant (old self).refusal_to_name(ids, 0) == (old self).refusal_to_name(ids, at)
 
-    @add(id, is_barred: false)
+    @add_one(listing, id)
   }
 }
 
-// Bars each id in turn, and stops at the first that it can't.
-pub fn OrderDraft.bar_named(edit self, ids: [Text]) fails Refusal {
-  claim if (old self).refusal_to_name(ids, 0) is some(reason) { fails reason } else { succeeds }
-  claim if succeeds { @barred == old @barred + ids and @ranked == old @ranked }
-  claim identical(@district, old @district) and @school == old @school
-  claim identical(@base, old @base)
-
-  for at, id in ids {
-    invariant @barred == old @barred + ids[..at] and @ranked == old @ranked
-    invariant (old self).refusal_to_name(ids, 0) == (old self).refusal_to_name(ids, at)
-
-    @add(id, is_barred: true)
-  }
-}
-
-fn OrderDraft.add(edit self, id: Text, is_barred: Bool) fails Refusal {
+fn OrderDraft.add_one(edit self, listing: Listing, id: Text) fails Refusal {
   claim if (old @order).names(who_is(id, @district, @school)) {
     fails Refusal.repeated
   } else if (old @order).ranked_count + (old @order).barred_count >= max_ids {
     fails Refusal.too_many
-  } else if is_barred {
-    succeeds and @barred == old @barred + [id] and @ranked == old @ranked
   } else {
-    succeeds and @ranked == old @ranked + [id] and @barred == old @barred
+    succeeds and @has_listed(listing, [id], old self)
   }
 
   claim identical(@district, old @district) and @school == old @school
@@ -156,13 +150,13 @@ fn OrderDraft.add(edit self, id: Text, is_barred: Bool) fails Refusal {
   if @order.ranked_count + @order.barred_count >= max_ids { fail Refusal.too_many }
 
   match who {
-    :may_apply(pupil) if is_barred => @order.barred.add(pupil)
+    :may_apply(pupil) if listing is :bar => @order.barred.add(pupil)
     :may_apply(pupil) => @order.ranks[pupil] = @order.ranked_count
     :other_pupil(pupil) => @order.other_pupils.add(pupil)
     :unknown(_) => @order.unknown_ids.add(id)
   }
 
-  if is_barred {
+  if listing is :bar {
     @order.barred_count += 1
     @barred = proof_only(@barred + [id])
   } else {

@@ -8,9 +8,9 @@ fn new_draft() -> OrderDraft {
 
 test "every id counts and is kept, but only those who may apply have a rank or a bar" {
   var draft = new_draft()
-  draft.rank_named(["p2", "nobody"])
-  draft.bar_named(["p1", "stranger"])
-  draft.rank_named(["p3", "p0"])
+  draft.add(:rank, ["p2", "nobody"])
+  draft.add(:bar, ["p1", "stranger"])
+  draft.add(:rank, ["p3", "p0"])
   expect draft.order == Order {
     ranks: Map.of_pairs([(2, 0), (0, 3)]),
     barred: Set.of([1]),
@@ -27,18 +27,18 @@ test "every id counts and is kept, but only those who may apply have a rank or a
 test "an id can't be named twice, whoever's it is" {
   ids: List<Text> = [each("p0", "p3", "nobody")]
   var draft = new_draft()
-  if each(true, false) { draft.rank_named(ids) } else { draft.bar_named(ids) }
-  expect draft.rank_named(ids) fails :repeated
-  expect draft.bar_named(ids) fails :repeated
+  draft.add(each(Listing.all), ids)
+  expect draft.add(:rank, ids) fails :repeated
+  expect draft.add(:bar, ids) fails :repeated
 }
 
 test "an order names 100,000 ids at most, and each is checked in turn, for a repeat first" {
   var draft = new_draft()
-  draft.rank_named(List.filled_by(99_998, at => "id{at}"))
-  draft.bar_named(["p0"])
-  expect draft.rank_named(["p3", each("p1", "nobody"), "p0"]) fails :too_many
+  draft.add(:rank, List.filled_by(99_998, at => "id{at}"))
+  draft.add(:bar, ["p0"])
+  expect draft.add(:rank, ["p3", each("p1", "nobody"), "p0"]) fails :too_many
   expect draft.order.ranked_count == 99_999
-  expect draft.bar_named(["p0", "p1"]) fails :repeated
+  expect draft.add(:bar, ["p0", "p1"]) fails :repeated
 }
 
 fn as_lodged(draft: OrderDraft, edition: Int? = 1) -> Frozen<Order> {
@@ -56,8 +56,9 @@ test "an extension ends as the order would have, had it been sent whole" {
   var whole = new_draft(), extended = new_draft()
   for at, id in ids {
     if at == split { extended = extension_of(extended) }
-    if at == barred_at { whole.bar_named([id]) } else { whole.rank_named([id]) }
-    if at == barred_at { extended.bar_named([id]) } else { extended.rank_named([id]) }
+    listing: Listing = if at == barred_at { :bar } else { :rank }
+    whole.add(listing, [id])
+    extended.add(listing, [id])
   }
 
   expect as_lodged(extended) == as_lodged(whole)
@@ -66,19 +67,19 @@ test "an extension ends as the order would have, had it been sent whole" {
 test "an extension can't name an id of the old part, whoever's it is" {
   ids: List<Text> = [each("p0", "p3", "nobody")]
   var draft = new_draft()
-  if each(true, false) { draft.rank_named(ids) } else { draft.bar_named(ids) }
+  draft.add(each(Listing.all), ids)
   draft = extension_of(draft)
-  expect draft.rank_named(ids) fails :repeated
-  expect draft.bar_named(ids) fails :repeated
+  expect draft.add(:rank, ids) fails :repeated
+  expect draft.add(:bar, ids) fails :repeated
 }
 
 test "the old part counts toward the 100,000" {
   var draft = new_draft()
-  draft.rank_named(List.filled_by(99_998, at => "id{at}"))
-  draft.bar_named(["p3"])
+  draft.add(:rank, List.filled_by(99_998, at => "id{at}"))
+  draft.add(:bar, ["p3"])
   draft = extension_of(draft)
-  draft.rank_named(["p0"])
-  expect draft.bar_named(["p1"]) fails :too_many
+  draft.add(:rank, ["p0"])
+  expect draft.add(:bar, ["p1"]) fails :too_many
 }
 
 test "only an order with an edition can be extended" {

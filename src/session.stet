@@ -298,14 +298,14 @@ pub fn Session.run(edit self, command: Command) -> Text {
     }
     :rank(ids) => {
       var draft = order_in(unfinished)
-      draft.rank_named(ids)
+      draft.add(:rank, ids)
       reply = "RANKED {draft.order.ranked_count}"
       @unfinished = :order(draft)
       reply
     }
     :bar(ids) => {
       var draft = order_in(unfinished)
-      draft.bar_named(ids)
+      draft.add(:bar, ids)
       reply = "BARRED {draft.order.barred_count}"
       @unfinished = :order(draft)
       reply
