@@ -10,37 +10,38 @@ const max_ids = 100_000
 pub type OrderDraft {
   pub readonly district: Frozen<District>,
   pub readonly school: SchoolIndex,
-  pub readonly base: Frozen<Order>,  // what it began from: the lodged order, or an empty one
+  pub readonly base: Frozen<Order>?,  // the lodged order that it extends, if it's an extension
   pub readonly order: Order,
 
   // The ids as the school has sent them, since it began.
   pub readonly ranked: ProofOnly<List<Text>> = proof_only([]),
   pub readonly barred: ProofOnly<List<Text>> = proof_only([]),
 }
-  claim @base.edition is not none or @base.stands_for([], [], @district, @school)
-  claim @order.only_adds_to(@base)
+  claim if @base is some(base) { @order.only_adds_to(base) }
 
   // The order names what its base does and the ids that were sent, and none of them twice.
-  claim @order.ranked_count == @base.ranked_count + @ranked.size
-  claim @order.barred_count == @base.barred_count + @barred.size
+  claim @order.ranked_count == (@base?.ranked_count else 0) + @ranked.size
+  claim @order.barred_count == (@base?.barred_count else 0) + @barred.size
   claim every id in @barred { not @ranked.has(id) }
   claim every id: Text {
     who = who_is(id, @district, @school)
+    was_named = @base is some(base) and base.names(who)
     if @ranked.has(id) or @barred.has(id) {
-      @order.names(who) and not @base.names(who)
+      @order.names(who) and not was_named
     } else {
-      @order.names(who) == @base.names(who)
+      @order.names(who) == was_named
     }
   }
 
   // For anyone who may apply, it says just what the school did, with new ranks after the base's.
   claim every at, pupil in @district.pupils {
     if pupil.ranking.has(@school) {
-      @order.barred.has(at) == (@base.barred.has(at) or @barred.has(pupil.id))
+      was_barred = @base is some(base) and base.barred.has(at)
+      @order.barred.has(at) == (was_barred or @barred.has(pupil.id))
         and if @ranked.find(pupil.id) is some(position) {
-          @order.ranks.get(at) is some(rank) and rank == @base.ranked_count + position
+          @order.ranks.get(at) is some(rank) and rank == (@base?.ranked_count else 0) + position
         } else {
-          @order.ranks.get(at) == @base.ranks.get(at)
+          @order.ranks.get(at) == @base?.ranks.get(at)
         }
     }
   }
@@ -52,7 +53,7 @@ pub fn OrderDraft.new(take district: Frozen<District>, school: SchoolIndex) -> O
   claim identical(result.district, district) and result.school == school
   claim result.ranked.is_empty() and result.barred.is_empty() and not result.is_extension()
 
-  OrderDraft { district, school, base: Frozen.of(Order {}), order: Order {} }
+  OrderDraft { district, school, base: none, order: Order {} }
 }
 
 // Begins from the school's lodged order, if all of that was saved.
@@ -63,7 +64,7 @@ pub fn OrderDraft.extend(
 ) -> OrderDraft fails Refusal {
   claim if lodged is some(order) and order.edition is not none {
     succeeds
-      and identical(result.base, order)
+      and identical(result.base, lodged)
       and identical(result.district, district)
       and result.school == school
       and result.ranked.is_empty()
@@ -77,7 +78,7 @@ pub fn OrderDraft.extend(
   OrderDraft { district, school, base, order: base.value }
 }
 
-pub fn OrderDraft.is_extension(self) -> Bool { @base.edition is not none }
+pub fn OrderDraft.is_extension(self) -> Bool { @base is not none }
 
 // An extension may only replace the order that it began from. Otherwise it could undo a rank or a
 // bar that another connection has lodged since.
@@ -180,7 +181,7 @@ pub proof fn a_whole_order_is_as_sent(draft: OrderDraft) {
 
 // An extension stands for its base's ids and then its own, so the same goes for an extension of it.
 pub proof fn an_extension_is_as_if_sent_whole(draft: OrderDraft, ranked: [Text], barred: [Text]) {
-  require draft.base.stands_for(ranked, barred, draft.district, draft.school)
+  require draft.base is some(base) and base.stands_for(ranked, barred, draft.district, draft.school)
   claim draft.order.stands_for(
     ranked + draft.ranked,
     barred + draft.barred,

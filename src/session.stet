@@ -184,7 +184,7 @@ pub fn Session.run(edit self, command: Command) -> Text {
           and result == "EXTENDING {lodged.ranked_count} {lodged.barred_count}"
           and @unfinished is some(:order(draft))
           and identical(draft.district, @round.district)
-          and identical(draft.base, lodged)
+          and identical(draft.base, some(lodged))
           and draft.ranked.is_empty()
           and draft.barred.is_empty()
       } else {
