@@ -4,13 +4,12 @@
 // every school lodging an order of all the city's pupils at once, and has to end the same way. Half
 // of them send it in two parts, by EXTEND, and a few of those fill it up to the limit.
 import csv
-import exec
 import io
 import net
 import random
-import settings
 import tasks
 import server/listener
+import ./support/built_server { token }
 
 const school_count = 400
 const pupil_count = 80_000
@@ -31,24 +30,6 @@ fn random_ranking(edit rng: random.Rng) -> List<Int> {
   }
 
   ranking
-}
-
-fn token(school: Int) -> Text { "secret-of-school-{school}" }
-
-fn write_files(rankings: [List<Int>]) {
-  var schools = "school,capacity\n", tokens = "", pupils = "pupil,ranking\n"
-  for school in 0..school_count {
-    schools.add("{school},{capacity}\n")
-    tokens.add("{school} 0 {token(school)}\n")
-  }
-
-  for pupil, ranking in rankings {
-    pupils.add("{pupil},{ranking.map(school => "{school}").join(" ")}\n")
-  }
-
-  io.save("schools.csv", schools)
-  io.save("tokens.txt", tokens)
-  io.save("pupils.csv", pupils)
 }
 
 fn number(word: Str) -> Int { word.to_int() else panic("{word} isn't a number") }
@@ -207,32 +188,30 @@ fn run_city<E>(
   rankings: [List<Int>],
   play: concurrent fn(Int) -> List<Int> fails E,
 ) -> Text {
-  program = Env.get("PROGRAM") else panic("PROGRAM isn't set")
-  report: Path = "./{name}.csv"
-  files =
-    "--schools schools.csv --pupils pupils.csv --tokens tokens.txt --report {report} --data {name}"
-  command =
-    exec.any_program(program, "--listen 127.0.0.1:{port} {files}".words().map(word => copy word))
-  :started(server) = exec.start(command, exec.Start { output: :pipe, error: :inherit })
-    else panic("the server didn't start")
-  if Exec.stream(server, :output)?.next() is none { panic("the server didn't start") }
+  var admitted = List<List<Int>>()
+  built_server.run(port, data: name, () => {
+    admitted = tasks.map_index(school_count, school => play(school))
+    for _ in 0..300 {
+      if not io.exists("report.csv") { _ = tasks.sleep(100ms) }
+    }
+  })
 
-  admitted = tasks.map_index(school_count, school => play(school))
-  for _ in 0..300 {
-    if not io.exists(report) { _ = tasks.sleep(100ms) }
-  }
-
-  text = io.read_text(report)
+  text = io.read_text("report.csv")
   check_report(csv.decode<Row>(text, ','), rankings, admitted)
-  if exec.stop(server, :term, 10s) is not :exited(0) { panic("the server didn't stop cleanly") }
+  io.remove("report.csv")
   text
 }
 
 fn main() {
-  port = settings.port("PORT") else panic("PORT isn't set")
+  port = built_server.first_port()
   var rng = random.new(1)
   rankings = List.filled_by(pupil_count, _ => random_ranking(edit rng))
-  write_files(rankings)
+  var rows = ""
+  for pupil, ranking in rankings {
+    rows.add("{pupil},{ranking.map(school => "{school}").join(" ")}\n")
+  }
+
+  built_server.write_files(school_count, capacity, rows)
 
   by_hand = run_city("by_hand", port, rankings, school => play_school(port, school))
   orders = List.filled_by(school_count, all_pupils_in_order)

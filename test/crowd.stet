@@ -1,11 +1,10 @@
 // Fills the built server with connections that do nothing. A school still has to be able to get in
 // and answer, or its round would never close.
 import exec
-import io
 import net
-import settings
 import tasks
 import server/listener
+import ./support/built_server { token }
 
 const max_files = 128  // The server has room for fewer connections than this.
 
@@ -18,20 +17,6 @@ type Crowd =
   | leaked     // one school's forgotten connections
   | deciding   // schools that haven't begun to answer
   | waiting    // schools that have confirmed
-
-fn token(school: Int) -> Text { "secret-of-school-{school}" }
-
-fn write_files() {
-  var schools = "school,capacity\n", tokens = ""
-  for school in 0..=late_school {
-    schools.add("{school},1\n")
-    tokens.add("{school} 0 {token(school)}\n")
-  }
-
-  io.save("schools.csv", schools)
-  io.save("tokens.txt", tokens)
-  io.save("pupils.csv", "pupil,ranking\nann,{early_school}\n")
-}
 
 type Client { socket: net.Conn, connection: listener.Connection }
 
@@ -92,24 +77,11 @@ fn answer_through(port: net.Port, crowd: Crowd) {
   early.ask("CONFIRM 1\n", "CONFIRMED 1")
 }
 
-fn run_server_with(program: Str, port: net.Port, crowd: Crowd) {
-  files = "--schools schools.csv --pupils pupils.csv --tokens tokens.txt --report report.csv"
-  arguments = "--listen 127.0.0.1:{port} --data {crowd.name} {files}"
-  command = exec.any_program(program, arguments.words().map(word => copy word))
-  limit = exec.ResourceLimit { resource: :files, soft: max_files, hard: max_files }
-  :started(server) = exec.start(command, exec.Start { output: :pipe, limits: [limit] })
-    else panic("the server didn't start")
-  if Exec.stream(server, :output)?.next() is none { panic("the server didn't start") }
-
-  answer_through(port, crowd)
-  if exec.stop(server, :term, 10s) is not :exited(0) { panic("the server didn't stop cleanly") }
-}
-
 fn main() {
-  program = Env.get("PROGRAM") else panic("PROGRAM isn't set")
-  first_port = settings.port("PORT") else panic("PORT isn't set")
-  write_files()
+  built_server.write_files(late_school + 1, capacity: 1, pupil_rows: "ann,{early_school}\n")
+  limit = exec.ResourceLimit { resource: :files, soft: max_files, hard: max_files }
   _ = tasks.map(Crowd.all, crowd => {
-    run_server_with(program, net.Port(Int(first_port) + Int(crowd)), crowd)
+    port = net.Port(Int(built_server.first_port()) + Int(crowd))
+    built_server.run(port, data: crowd.name, limits: [limit], () => answer_through(port, crowd))
   })
 }
