@@ -15,11 +15,10 @@ pub const usual_tokens = "north 0 north-secret-0123456789\nsouth 0 south-secret-
 // What's in a district's files when a scene begins.
 pub data Files { schools: Text, pupils: Text, tokens: Text = usual_tokens }
 
-// The scene makes the first start itself.
-pub fn with_stopped_server(files: Files, scene: fn()) {
+fn run_scene(files: Files, autostart: Bool, scene: fn()) {
   scenarios.run(
     main.main,
-    autostart: false,
+    autostart,
     settings: usual_options.words().list(),
     files: [
       ("schools.csv", files.schools),
@@ -30,12 +29,10 @@ pub fn with_stopped_server(files: Files, scene: fn()) {
   )
 }
 
-pub fn with_running_server(files: Files, scene: fn()) {
-  with_stopped_server(files, () => {
-    start([])
-    scene()
-  })
-}
+// The scene makes the first start itself.
+pub fn with_stopped_server(files: Files, scene: fn()) { run_scene(files, autostart: false, scene) }
+
+pub fn with_running_server(files: Files, scene: fn()) { run_scene(files, autostart: true, scene) }
 
 pub fn with_both_signed_in(files: Files, scene: fn()) {
   with_running_server(files, () => {
