@@ -1,8 +1,8 @@
 #!/usr/bin/env python3
 # Runs a city with one pupil more than it has seats through the built server. Every school lodges a
 # full order, and then tens of thousands of rounds follow, in most of which one pupil moves. It's run
-# once straight through, and once with a kill partway. This is in Python because the city is the one
-# in REVIEWS.md, which Python's random numbers define.
+# once straight through, and once with a kill partway. This is in Python because Python's random
+# numbers define the city, and so which round is its last.
 import heapq
 import os
 import random
