@@ -25,6 +25,8 @@ fn State.fast_forward(edit self, from: Round, edit tx: saved_state.Tx) {
   while work <= max_work_per_save and @can_fast_forward(round) {
     // An order keeps only pupils whom it ranks, so this needn't be tested again.
     invariant ranks_the_held(@orders, round)
+
+    // This carries the first claim from each round to the next.
     invariant if replay.follows_from(from, old self) { replay.follows_from(round, self) }
     invariant @only_gains_answers(old self)
     invariant (identical(self, old self) and identical(round, from)) or @has_answers_of_orders(from)
